@@ -1,0 +1,49 @@
+// captionmeter SCRIPT
+//
+// Lines up live captions with a timed script, to show how late they are and which words were lost.
+import cli
+import io
+import screen_io { ScreenIo }
+import terminal
+import extra/term_ui as ui
+import ./script { Script }
+import ./view
+
+// Shows how late live captions are, and which words were lost.
+data Options {
+  script: cli.File,  // a time and a word on each line, such as "1:23.5 Hello,"
+}
+
+Options is cli.Cli { script as "SCRIPT" }
+
+// How long the program has to finish after a signal such as SIGTERM.
+const time_to_stop = 5s
+
+// Takes over the terminal, runs the view until it ends, and then puts the terminal back.
+fn run_on_screen(edit reference: Script) -> ui.Ending {
+  (ending, received) = terminal.full_screen(time_to_stop, screen => with ScreenIo = screen.io() {
+    ui.run(edit reference, (edit draft, edit provider) => with ui.View = edit provider {
+      view.show(draft)
+    })
+  })
+
+  // If a signal stopped the program, it exits by that signal once main has returned.
+  if received is some(signal) { Signals.exit_with_signal(signal) }
+  ending
+}
+
+fn main() -> u8 {
+  options = cli.read<Options>("captionmeter") catch e { return cli.report(e) }
+  var reference = Script.parse(io.read_text(options.script.path())) catch e {
+    return io.report(1, "captionmeter: can't read the script: {e}")
+  }
+
+  ending = run_on_screen(edit reference) catch e {
+    return io.report(1, "captionmeter: can't use the terminal: {e}")
+  }
+
+  match ending {
+    :quit => 0
+    :interrupted => 130  // as a shell reports Ctrl-C
+  }
+}

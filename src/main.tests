@@ -1,0 +1,57 @@
+// These tests run the real main on a fake terminal. Time is simulated, so waiting takes no time.
+import sockets { FakeSignals }
+import system { FakeDisk, FakeEnv, FakeLog, FakeStdin, FakeStdout }
+import unix { FakeTerminal }
+import extra/tui
+
+fn disk_with_script() -> FakeDisk {
+  var disk = FakeDisk.new()
+  disk.files["news.txt"] = copy "1 Good\n2 evening\n3 and\n4 welcome.\n".bytes
+  disk
+}
+
+with Env = FakeEnv { vars: Map(), arguments: ["news.txt"] },
+  Fs, Disk = disk_with_script(),
+  Log = FakeLog.new(),
+  Signals = FakeSignals.new(),
+  Stdin = FakeStdin { input: [], stays_open: true },
+  Stdout, Console = FakeStdout.new(),
+  Terminal = FakeTerminal.new()
+
+// What the terminal showed just before the program left its screen.
+fn last_screen() -> Text {
+  var pane = tui.Pane.new(80, 24, 0)
+  _ = pane.push(Stdout.out.cut_bytes("\x1b[?1049l").0)
+  pane.frame(0).text()
+}
+
+test "Ctrl-Q quits, and the terminal is put back" {
+  run_as_written()  // If the key were lost, the program would rightly keep running.
+  Stdin.after(1s, "\x11")
+  expect main() == 0 and Terminal.mode is :normal
+  expect last_screen().contains("4 words")
+}
+
+test "Ctrl-C isn't a success" {
+  run_as_written()
+  Stdin.after(1s, "\x03")
+  expect main() == 130
+}
+
+test "the terminal is put back after SIGTERM" {
+  run_as_written()
+  Signals.after(1s, :term)
+  _ = main()
+  expect Terminal.mode is :normal and Signals.exit_signal == :term
+}
+
+test "it says what's wrong with a script" {
+  run_as_written()
+  Fs.files["news.txt"] = copy "2 Good\n1 evening\n".bytes
+  expect main() == 1 and Log.lines.any(line => line.contains("line 2: the time is earlier"))
+}
+
+test "it says so if there's no terminal" {
+  Terminal.attached = false
+  expect main() == 1 and Log.lines.any(line => line.contains("can't use the terminal"))
+}

@@ -1,0 +1,69 @@
+// The reference script: every word that's spoken, and when.
+import ./words { Word }
+
+// The words are in the order of their times, and there's at least one.
+pub type Script { pub readonly words: List<Word> }
+
+pub table Problem | message: LogLine {
+  bad_time        | "expected a time, such as 83.5 or 1:23.5, and then a word"
+  no_word         | "the time has no word after it"
+  out_of_order    | "the time is earlier than the one before it"
+}
+
+pub type ScriptError = bad_line(number: Size, problem: Problem) | empty
+
+ScriptError is Shown {
+  fn text(self) -> LogLine {
+    match self {
+      :bad_line(number, problem) => "line {number}: {problem.message}"
+      :empty => "it has no words"
+    }
+  }
+}
+
+// Reads lines such as "1:23.5 Hello,". Blank lines and those that begin with # are skipped.
+pub fn Script.parse(text: Str) -> Script {
+  var spoken = List<Word>(), latest = 0s
+  for index, untrimmed in text.trim_prefix("\u{feff}").lines() {
+    line = untrimmed.trim()
+    stamp = line.words().first() else continue
+    if stamp.starts_with("#") { continue }
+
+    time = parse_time(stamp) else fail ScriptError.bad_line(index + 1, :bad_time)
+    said = line.trim_prefix(stamp)
+    if said.is_empty() { fail ScriptError.bad_line(index + 1, :no_word) }
+    if time < latest { fail ScriptError.bad_line(index + 1, :out_of_order) }
+    latest = time
+    spoken.append(words.words_at(said, time))
+  }
+
+  if spoken.is_empty() { fail ScriptError.empty }
+  Script { words: spoken }
+}
+
+// The time of the last word.
+pub fn Script.length(self) -> Duration { @words[@words.size - 1].time }
+
+// How many words have been spoken by this time.
+pub fn Script.spoken_by(self, now: Duration) -> Size {
+  @words.partition_point(word => word.time <= now)
+}
+
+// Reads [[HOURS:]MINUTES:]SECONDS[.FRACTION], to the microsecond.
+fn parse_time(stamp: Str) -> Duration? {
+  (whole, fraction) = stamp.cut('.')
+  fields = whole.split(':').list()
+  if fields.size > 3 { return none }
+
+  var seconds = 0
+  for at, field in fields {
+    value = try Int.of(try field.parse_digits(10))
+    if at > 0 and value >= 60 { return none }
+    seconds = try (try seconds.checked_mul(60)).checked_add(value)
+  }
+
+  digits = fraction else "0"
+  if digits.is_empty() or not digits.bytes.all(byte => byte.is_digit()) { return none }
+  micros = try digits.first_bytes(6).pad_end(6, '0').to_int()
+  Duration.checked_from_micros(try (try seconds.checked_mul(1_000_000)).checked_add(micros))
+}

@@ -1,0 +1,31 @@
+test "a script has a time and a word on each line" {
+  script = Script.parse("\u{feff}# The news\r\n0.5 Good\r\n\r\n  1\tevening,  \r\n1:02.25 New York")
+  expect script.words.map(word => word.text) == ["Good", "evening,", "New", "York"]
+  expect script.words.map(word => word.time) == [500ms, 1s, 62250ms, 62250ms]
+  expect script.length() == 62250ms
+}
+
+test "a word has been spoken once its time has come" {
+  script = Script.parse("1 a\n2 b\n2 c")
+  expect [999ms, 1s, 2s, 1h].map(now => script.spoken_by(now)) == [0, 1, 3, 3]
+}
+
+test "times" {
+  expect parse_time("1:02:03.004") == 1h + 2m + 3s + 4ms
+  expect parse_time("90:00") == 90m and parse_time("0.30000000000000004") == 300ms
+  expect parse_time(each("", "-1", "1.", ".5", "1.-5", "1:60", "1:2:3:4", "1e3", "1.5s")) is none
+  expect parse_time(each("9999999999999", "9223372036854775807:00", "99999999999999999999")) is none
+}
+
+test "a mistake is reported with its line" {
+  expect Script.parse("1 a\n\nb 2") fails :bad_line(3, :bad_time)
+  expect Script.parse("1 a\n2") fails :bad_line(2, :no_word)
+  expect Script.parse("2 a\n1.9 b") fails :bad_line(2, :out_of_order)
+  expect Script.parse(each("", "# nothing", "1 ♪")) fails :empty
+}
+
+test "any text is either refused or read in order" (lines: List<(u16, Text)>, rest: Text) {
+  text = lines.map(((seconds, said)) => "{seconds} {said}\n").join("") + rest
+  script = Script.parse(text) catch _ { return }
+  expect script.words.size > 0 and script.words.map(word => word.time).is_sorted()
+}

@@ -1,0 +1,62 @@
+// What counts as a word. The script and the captions are both read by these rules.
+import unicode
+
+// `text` is the word as it was written, and `key` is the part that has to agree for a match. `time`
+// counts from the start of the program.
+pub data Word { text: Text, key: Text, time: Duration }
+
+pub data TimedChar { char: Char, time: Duration }
+
+// The characters from `start` up to `end`.
+pub data Span { start: Size, end: Size }
+
+// Finds the words that begin at `from` or later. A word ends before a space or after a dash, so
+// "well-known" agrees with "well known". Punctuation by itself, such as >>, isn't a word.
+pub fn find_words(chars: [TimedChar], from: Size) -> List<Span> {
+  require from <= chars.size
+
+  var spans = List<Span>(), start = from, has_letter = false
+  for at in from..chars.size {
+    char = chars[at].char
+    if is_spoken(char) { has_letter = true }
+    if char.is_space() or is_dash(char) {
+      if has_letter {
+        spans.push(Span { start, end: if char.is_space() { at } else { at + 1 } })
+      }
+
+      (start, has_letter) = (at + 1, false)
+    }
+  }
+
+  if has_letter { spans.push(Span { start, end: chars.size }) }
+  spans
+}
+
+// Reads one of the spans from `find_words`. A word is there once its last letter is, so punctuation
+// that comes afterward doesn't make it later.
+pub fn read_word(chars: [TimedChar]) -> Word {
+  last = chars.last_where(each => is_spoken(each.char)) else panic("a word has a letter or a digit")
+  text = text_of(chars)
+  bare = unicode.trim_where(text, char => not is_spoken(char)).replace("’", "'")
+  Word { text, key: unicode.nfc(unicode.fold_full(bare)), time: last.time }
+}
+
+pub fn text_of(chars: [TimedChar]) -> Text {
+  var text = ""
+  for each in chars { text.push_char(each.char) }
+  text
+}
+
+// Returns the words of a text that has one time throughout.
+pub fn words_at(text: Str, time: Duration) -> List<Word> {
+  chars = text.char_list().map(char => TimedChar { char, time })
+  find_words(chars, 0).map(span => read_word(chars[span.start..span.end]))
+}
+
+// Letters, digits and the accents that combine with them. A variation selector is a mark too, but
+// it only styles a symbol.
+fn is_spoken(char: Char) -> Bool {
+  unicode.category(char).label[0] is 'L' | 'N' | 'M' and not unicode.is_default_ignorable(char)
+}
+
+fn is_dash(char: Char) -> Bool { unicode.category(char) is :dash_punctuation }

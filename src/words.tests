@@ -1,0 +1,26 @@
+fn keys(text: Str) -> List<Text> { words_at(text, 0s).map(word => word.key) }
+
+test "case and the punctuation around a word don't matter" {
+  expect keys(`"Hello," she SAID.`) == ["hello", "she", "said"]
+  expect words_at("Hello, you", 2s)[0] == Word { text: "Hello,", key: "hello", time: 2s }
+}
+
+test "punctuation inside a word does" {
+  expect keys("we're were 3.5 35") == ["we're", "were", "3.5", "35"]
+  expect keys("we’re") == keys("we're")
+}
+
+test "a dash ends a word" { expect keys("well-known—yes") == ["well", "known", "yes"] }
+
+test "marks that nobody says aren't words" {
+  expect keys(">> -- ♪ ♪\u{fe0f} ...\n\t").is_empty()
+  expect keys("").is_empty()
+}
+
+test "an accent matters, but not how it's encoded" {
+  expect keys("CAFÉ") == keys("cafe\u{301}") and keys("café") != keys("cafe")
+}
+
+test "every word of any text has a key" (text: Text) {
+  expect keys(text).all(key => not key.is_empty())
+}

@@ -1,0 +1,38 @@
+// The captioner's output as it stands, after every backspace so far.
+import ./words { Span, TimedChar, Word }
+
+pub const backspace = '\u{8}'
+
+// `chars` holds only what hasn't been erased, and `spans` says where in it each of `words` is.
+pub type Captions {
+  pub readonly chars: List<TimedChar> = [],
+  pub readonly words: List<Word> = [],
+  spans: List<Span> = [],
+}
+
+pub fn Captions.new() -> Captions { Captions {} }
+
+// Takes characters and backspaces that arrived together.
+pub fn Captions.receive(edit self, keys: [Char], time: Duration) {
+  var untouched = @chars.size
+  for char in keys {
+    if char == backspace { _ = @chars.pop() } else { @chars.push(TimedChar { char, time }) }
+    untouched = min(untouched, @chars.size)
+  }
+
+  // A word is only sure to be the same if the character after it is untouched too.
+  while @spans.last() is some(span) and span.end >= untouched {
+    _ = @spans.pop()
+    _ = @words.pop()
+  }
+
+  for span in words.find_words(@chars, @spans.last()?.end else 0) {
+    @words.push(words.read_word(@chars[span.start..span.end]))
+    @spans.push(span)
+  }
+}
+
+// Whether nothing has come after the last word yet, so that more of it may be on its way.
+pub fn Captions.ends_in_word(self) -> Bool { @spans.last()?.end == @chars.size }
+
+pub fn Captions.text(self) -> Text { words.text_of(@chars) }

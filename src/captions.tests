@@ -1,0 +1,60 @@
+// Each group of keys arrives a second after the one before it. A < stands for a backspace.
+fn after_typing(groups: [Str]) -> Captions {
+  var captions = Captions.new()
+  for second, keys in groups {
+    captions.receive(keys.replace("<", "\u{8}").char_list(), 1s * second)
+  }
+
+  captions
+}
+
+fn Captions.timed_keys(self) -> List<(Text, Duration)> { @words.map(word => (word.key, word.time)) }
+
+test "a word arrives with its last letter" {
+  expect after_typing(["go", "od", ", ", "day"]).timed_keys() == [("good", 1s), ("day", 3s)]
+}
+
+test "a corrected word arrives with its correction" {
+  captions = after_typing(["the cta ", "<<<", "at"])
+  expect captions.timed_keys() == [("the", 0s), ("cat", 2s)] and captions.text() == "the cat"
+}
+
+test "erasing a space joins two words" {
+  expect after_typing(["any ", "<", "one"]).timed_keys() == [("anyone", 2s)]
+}
+
+test "backspaces can erase lines, whole characters and more than there is" {
+  expect after_typing(["a\nné", "<<<<<<", "b"]).timed_keys() == [("b", 2s)]
+}
+
+test "the last word is open until something follows it" {
+  expect after_typing(["so fa"]).ends_in_word()
+  expect not after_typing([each("", "so ", ">>")]).ends_in_word()
+}
+
+table Key | char: Char {
+  a       | 'a'
+  b       | 'B'
+  space   | ' '
+  dash    | '-'
+  period  | '.'
+  erase   | '\u{8}'
+}
+
+test "the words are those of the text that's left, read afresh" (groups: List<List<Key>>) {
+  var captions = Captions.new(), left = List<TimedChar>()
+  for second, keys in groups {
+    captions.receive(keys.map(key => key.char), 1s * second)
+    for key in keys {
+      if key is :erase {
+        _ = left.pop()
+      } else {
+        left.push(TimedChar { char: key.char, time: 1s * second })
+      }
+    }
+
+    expect captions.chars == left
+    expect captions.words
+      == words.find_words(left, 0).map(span => words.read_word(left[span.start..span.end]))
+  }
+}

@@ -1,0 +1,141 @@
+// Decides which captioned word is which spoken word.
+//
+// This is the usual dynamic program for a longest common subsequence, kept sparse: there's a link
+// for a pair of equal words that are close enough in time, and it points back to the best chain of
+// links that it can extend. Links form a stack, so a word is added or erased by looking only at
+// the speech near it, however long the session has run.
+import ./script { Script }
+import ./timing { Limits }
+import ./words { Word }
+
+// Positions in the script and in the captions.
+pub data Match { spoken: Size, captioned: Size }
+
+// The best chain has the most matches. Of those, it has the most that follow straight on from the
+// match before, so that a stray "the" isn't found in a sentence that was dropped. If there's still
+// a tie, the captioner gets the benefit of the doubt, and it has the least delay.
+type Score { matches: Int = 0, joins: Int = 0, delay: Duration = 0s }
+
+fn Score.beats(self, other: Score) -> Bool {
+  (@matches, @joins, other.delay) > (other.matches, other.joins, @delay)
+}
+
+// A chain is named by the position of its last link, and is none if it's empty. `replaced` is the
+// chain that was the best to end at this spoken word until this one came.
+type Link { pair: Match, score: Score, previous: Size?, replaced: Size? }
+
+// Where the search stood after a captioned word. No later word can match the speech before
+// `window_start`, and `settled` is the best chain that ends in that speech.
+type Progress { window_start: Size = 0, settled: Size? = none, best: Size? = none }
+
+pub type Alignment {
+  pub readonly script: Frozen<Script>,
+  pub readonly limits: Limits,
+  pub readonly captioned: List<Word> = [],
+  progress: List<Progress> = [],  // one for each captioned word
+  links: List<Link> = [],
+  best_ending_at: List<Size?>,  // one for each spoken word
+}
+
+pub fn Alignment.new(take script: Script, limits: Limits) -> Alignment {
+  best_ending_at: List<Size?> = List.filled(script.words.size, none)
+  Alignment { script: Frozen.of(script), limits, best_ending_at }
+}
+
+// Brings the alignment up to date with the captions, whose times have to be in order.
+pub fn Alignment.follow(edit self, captioned: [Word]) {
+  var same = 0
+  while same < min(captioned.size, @captioned.size) and captioned[same] == @captioned[same] {
+    same += 1
+  }
+
+  while @captioned.size > same { @remove_last_word() }
+  for word in captioned[same..] { @add_word(word) }
+}
+
+pub fn Alignment.matches(self) -> List<Match> {
+  var found = List<Match>(), chain = @progress.last()?.best
+  while chain is some(at) {
+    found.push(@links[at].pair)
+    chain = @links[at].previous
+  }
+
+  found.reversed()
+}
+
+fn Alignment.add_word(edit self, word: Word) {
+  var progress = @advance_window(word.time)
+
+  // These are the best chains that end before `spoken`, and just before it. Neither has a link for
+  // this word, since it can only be matched once.
+  var earlier = progress.settled
+  var adjacent = if progress.window_start > 0 {
+    @best_ending_at[progress.window_start - 1]
+  } else {
+    none
+  }
+
+  for spoken in progress.window_start..@script.words.size {
+    said = @script.words[spoken]
+    if timing.is_too_new(said.time, word.time) { break }
+
+    replaced = @best_ending_at[spoken]
+    if said.key == word.key {
+      (previous, before) = best_start(@links, earlier, adjacent)
+      score = Score {
+        matches: before.matches + 1,
+        joins: before.joins,
+        delay: before.delay + timing.delay(said.time, word.time),
+      }
+
+      if score.beats(score_of(@links, replaced)) {
+        pair = Match { spoken, captioned: @captioned.size }
+        @links.push(Link { pair, score, previous, replaced })
+        @best_ending_at[spoken] = @links.size - 1
+        progress.best = better(@links, progress.best, @links.size - 1)
+      }
+    }
+
+    (earlier, adjacent) = (better(@links, earlier, replaced), replaced)
+  }
+
+  @captioned.push(word)
+  @progress.push(progress)
+}
+
+// Moves past the speech that's too old for a word that was captioned at this time.
+fn Alignment.advance_window(self, time: Duration) -> Progress {
+  var progress = @progress.last() else Progress {}
+  while @script.words.get(progress.window_start) is some(said)
+      and @limits.is_too_old(said.time, time) {
+    progress.settled = better(@links, progress.settled, @best_ending_at[progress.window_start])
+    progress.window_start += 1
+  }
+
+  progress
+}
+
+fn Alignment.remove_last_word(edit self) {
+  _ = @captioned.pop()
+  _ = @progress.pop()
+  while @links.last() is some(link) and link.pair.captioned == @captioned.size {
+    @best_ending_at[link.pair.spoken] = link.replaced
+    _ = @links.pop()
+  }
+}
+
+// Chooses the chain that a new link extends, and counts the join if it makes one.
+fn best_start(links: [Link], earlier: Size?, adjacent: Size?) -> (Size?, Score) {
+  apart = score_of(links, earlier)
+  at = adjacent else return (earlier, apart)
+  joined = Score { ..links[at].score, joins: links[at].score.joins + 1 }
+  if joined.beats(apart) { (adjacent, joined) } else { (earlier, apart) }
+}
+
+fn better(links: [Link], first: Size?, second: Size?) -> Size? {
+  if score_of(links, second).beats(score_of(links, first)) { second } else { first }
+}
+
+fn score_of(links: [Link], chain: Size?) -> Score {
+  if chain is some(at) { links[at].score } else { Score {} }
+}

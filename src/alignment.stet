@@ -85,7 +85,7 @@ fn Alignment.add_word(edit self, word: Word) {
       score = Score {
         matches: before.matches + 1,
         joins: before.joins,
-        delay: before.delay + timing.delay(said.time, word.time),
+        delay: before.delay + timing.delay_of(said.time, word.time),
       }
 
       if score.beats(score_of(@links, replaced)) {

@@ -7,6 +7,8 @@ pub const lead = 1s
 // which a caption with the same spelling is taken to be some other word.
 pub data Limits { allowed: Duration, grace: Duration }
 
+pub fn Limits.is_late(self, delay: Duration) -> Bool { delay > @allowed }
+
 // Whether a word that was spoken at one time is too old to be what was captioned at another.
 pub fn Limits.is_too_old(self, spoken: Duration, captioned: Duration) -> Bool {
   captioned - spoken > @allowed + @grace
@@ -16,4 +18,4 @@ pub fn Limits.is_too_old(self, spoken: Duration, captioned: Duration) -> Bool {
 pub fn is_too_new(spoken: Duration, captioned: Duration) -> Bool { spoken - captioned > lead }
 
 // A word that was captioned early has no delay.
-pub fn delay(spoken: Duration, captioned: Duration) -> Duration { max(captioned - spoken, 0s) }
+pub fn delay_of(spoken: Duration, captioned: Duration) -> Duration { max(captioned - spoken, 0s) }

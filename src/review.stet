@@ -1,0 +1,105 @@
+// Says what became of every word, given the matches and the time.
+import ./alignment { Alignment, Match }
+import ./timing { Limits }
+import ./words { Word }
+
+// A word is `waiting` if it has no caption yet, but still could have one in time.
+pub table Kind | has_spoken: Bool | has_captioned: Bool | is_error: Bool {
+  matched      | true             | true                | false
+  changed      | true             | true                | true
+  missing      | true             | false               | true
+  waiting      | true             | false               | false
+  added        | false            | true                | true
+}
+
+// A spoken word, a captioned word or one of each. `spoken` and `captioned` count the words in the
+// entries before this one, so they're also the positions of the words that it has.
+pub data Entry { kind: Kind, spoken: Size, captioned: Size }
+
+// How many words ahead to look for the one that a misspelling was meant to be.
+const lookahead = 8
+
+// Lists, in order, every word that has been spoken or captioned by `now`.
+pub fn entries(alignment: Alignment, now: Duration) -> List<Entry> {
+  var found = List<Entry>(), start = Match { spoken: 0, captioned: 0 }
+  for pair in alignment.matches() {
+    add_unmatched(edit found, alignment, start, pair, now)
+    found.push(Entry { kind: :matched, spoken: pair.spoken, captioned: pair.captioned })
+    start = Match { spoken: pair.spoken + 1, captioned: pair.captioned + 1 }
+  }
+
+  // The last match may be slightly ahead of the speech.
+  end = Match {
+    spoken: max(start.spoken, alignment.script.spoken_by(now)),
+    captioned: alignment.captioned.size,
+  }
+
+  add_unmatched(edit found, alignment, start, end, now)
+  found
+}
+
+// Adds the words that lie between two matches.
+fn add_unmatched(
+  edit found: List<Entry>,
+  alignment: Alignment,
+  start: Match,
+  end: Match,
+  now: Duration,
+) {
+  var spoken = start.spoken, captioned = start.captioned
+  while spoken < end.spoken or captioned < end.captioned {
+    said = alignment.script.words[spoken..end.spoken]
+    written = alignment.captioned[captioned..end.captioned]
+    kind: Kind = match next_step(said, written, alignment.limits) {
+      :both => :changed
+      :only_captioned => :added
+      :only_spoken if alignment.limits.is_late(now - said[0].time) => :missing
+      :only_spoken => :waiting
+    }
+
+    found.push(Entry { kind, spoken, captioned })
+    if kind.has_spoken { spoken += 1 }
+    if kind.has_captioned { captioned += 1 }
+  }
+}
+
+type Step = both | only_spoken | only_captioned
+
+// Pairs the first words of two unmatched runs, unless they're too far apart in time, or the longer
+// run has a spare word that's a likelier partner.
+fn next_step(said: [Word], written: [Word], limits: Limits) -> Step {
+  first_said = said.first() else return :only_captioned
+  first_written = written.first() else return :only_spoken
+  if limits.is_too_old(first_said.time, first_written.time) { return :only_spoken }
+  if first_said.time > first_written.time { return :only_captioned }
+  if resembles(first_said, first_written) { return :both }
+
+  if spare_words(said, written.size).any(word => resembles(word, first_written)) {
+    return :only_spoken
+  }
+
+  if spare_words(written, said.size).any(word => resembles(first_said, word)) {
+    return :only_captioned
+  }
+
+  :both
+}
+
+// The words that the first of this run could give way to, and still leave a partner for every word
+// of the other run.
+fn spare_words(run: [Word], other_size: Size) -> [Word] {
+  run[1..].first_items((run.size - other_size).clamp(0, lookahead))
+}
+
+// Whether two words share most of their letters, as typos and words that sound alike do.
+fn resembles(a: Word, b: Word) -> Bool {
+  (first, second) = (letter_set(a), letter_set(b))
+  2 * (first & second).count_ones() > (first | second).count_ones()
+}
+
+// Bytes outside ASCII share bits with others, which is close enough for a guess.
+fn letter_set(word: Word) -> u64 {
+  var set: u64 = 0
+  for byte in word.key.bytes { set |= u64(1) << (byte % 64) }
+  set
+}

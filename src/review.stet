@@ -14,24 +14,30 @@ pub table Kind | has_spoken: Bool | has_captioned: Bool | is_error: Bool {
 
 // A spoken word, a captioned word or one of each. `spoken` and `captioned` count the words in the
 // entries before this one, so they're also the positions of the words that it has.
-pub data Entry { kind: Kind, spoken: Size, captioned: Size }
+// Only a matched word has a delay.
+pub data Entry { kind: Kind, spoken: Size, captioned: Size, delay: Duration? = none }
 
 // How many words ahead to look for the one that a misspelling was meant to be.
 const lookahead = 8
 
-// Lists, in order, every word that has been spoken or captioned by `now`.
-pub fn entries(alignment: Alignment, now: Duration) -> List<Entry> {
+// Lists, in order, every word that has been spoken or captioned by `now`. A last word that's still
+// being typed is left out unless it's matched, since it isn't a mistake yet.
+pub fn entries(alignment: Alignment, now: Duration, is_typing: Bool = false) -> List<Entry> {
   var found = List<Entry>(), start = Match { spoken: 0, captioned: 0 }
   for pair in alignment.matches() {
     add_unmatched(edit found, alignment, start, pair, now)
-    found.push(Entry { kind: :matched, spoken: pair.spoken, captioned: pair.captioned })
+    delay = timing.delay_of(
+      alignment.script.words[pair.spoken].time,
+      alignment.captioned[pair.captioned].time,
+    )
+    found.push(Entry { kind: :matched, spoken: pair.spoken, captioned: pair.captioned, delay })
     start = Match { spoken: pair.spoken + 1, captioned: pair.captioned + 1 }
   }
 
   // The last match may be slightly ahead of the speech.
   end = Match {
     spoken: max(start.spoken, alignment.script.spoken_by(now)),
-    captioned: alignment.captioned.size,
+    captioned: max(start.captioned, alignment.captioned.size - if is_typing { 1 } else { 0 }),
   }
 
   add_unmatched(edit found, alignment, start, end, now)

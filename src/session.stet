@@ -1,0 +1,64 @@
+// One practice session. There are no ports here, so the caller passes in the clock.
+import ./alignment { Alignment }
+import ./captions { Captions }
+import ./review { Entry }
+import ./script { Script }
+import ./stopwatch { Stopwatch }
+import ./timing { Limits }
+import ./words { Word }
+
+// After this long with no new letter, a word is judged even though no space has followed it.
+const typing_pause = 2s
+
+pub type Session {
+  pub readonly stopwatch: Stopwatch,
+  pub readonly captions: Captions,
+  pub readonly alignment: Alignment,
+  pub readonly entries: List<Entry> = [],
+}
+
+pub fn Session.new(take script: Script, limits: Limits) -> Session {
+  Session {
+    stopwatch: Stopwatch.new(),
+    captions: Captions.new(),
+    alignment: Alignment.new(script, limits),
+  }
+}
+
+pub fn Session.tick(edit self, clock: Duration) {
+  @stopwatch.tick(clock)
+  if @stopwatch.phase is :running { @refresh() }
+}
+
+pub fn Session.toggle_pause(edit self, clock: Duration) {
+  @stopwatch.toggle(clock)
+  @refresh()
+}
+
+// Takes the captioner's characters and backspaces. Any from before the start are only a warm-up.
+pub fn Session.receive(edit self, keys: [Char], clock: Duration) {
+  @stopwatch.tick(clock)
+  if @stopwatch.phase is :ready { return }
+  @captions.receive(keys, @stopwatch.time)
+  @alignment.follow(@captions.words)
+  @refresh()
+}
+
+pub fn Session.said(self, entry: Entry) -> read Word? {
+  if entry.kind.has_spoken { @alignment.script.words[entry.spoken] } else { none }
+}
+
+pub fn Session.written(self, entry: Entry) -> read Word? {
+  if entry.kind.has_captioned { @alignment.captioned[entry.captioned] } else { none }
+}
+
+fn Session.refresh(edit self) {
+  @entries = review.entries(@alignment, @stopwatch.time, is_typing: @is_typing())
+}
+
+fn Session.is_typing(self) -> Bool {
+  last = @captions.words.last() else return false
+  @stopwatch.phase is :running
+    and @captions.ends_in_word()
+    and @stopwatch.time - last.time < typing_pause
+}

@@ -36,3 +36,15 @@ pub fn Captions.receive(edit self, keys: [Char], time: Duration) {
 pub fn Captions.ends_in_word(self) -> Bool { @spans.last()?.end == @chars.size }
 
 pub fn Captions.text(self) -> Text { words.text_of(@chars) }
+
+// Turns text into keys for `receive`. A line break is one key however it's written, DEL is a
+// backspace too, and other control characters are dropped.
+pub fn keys_of(text: Str) -> List<Char> {
+  text.replace("\r\n", "\n").char_list().filter_map(char => match char {
+    '\r' | '\n' => some('\n')
+    '\u{8}' | '\u{7f}' => some(backspace)
+    '\t' => some(char)
+    '\u{0}'..='\u{1f}' | '\u{80}'..='\u{9f}' | '\u{feff}' => none
+    else => some(char)
+  })
+}

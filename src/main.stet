@@ -6,13 +6,20 @@ import io
 import screen_io { ScreenIo }
 import terminal
 import extra/term_ui as ui
+import ./app { App }
 import ./script { Script }
+import ./session { Session }
+import ./timing { Limits }
 import ./view
 
 // Shows how late live captions are, and which words were lost.
 data Options {
-  script: cli.File,  // a time and a word on each line, such as "1:23.5 Hello,"
+  script: cli.File,    // a time and a word on each line, such as "1:23.5 Hello,"
+  allowed: Wait = 4s,  // the delay after which a word is late, or missing
+  grace: Wait = 30s,   // how much longer a missing word can still be matched
 }
+
+type Wait = Duration where it >= 0s, "can't be negative"
 
 Options is cli.Cli { script as "SCRIPT" }
 
@@ -20,10 +27,11 @@ Options is cli.Cli { script as "SCRIPT" }
 const time_to_stop = 5s
 
 // Takes over the terminal, runs the view until it ends, and then puts the terminal back.
-fn run_on_screen(edit reference: Script) -> ui.Ending {
+fn run_on_screen(edit state: App) -> ui.Ending {
   (ending, received) = terminal.full_screen(time_to_stop, screen => with ScreenIo = screen.io() {
-    ui.run(edit reference, (edit draft, edit provider) => with ui.View = edit provider {
-      view.show(draft)
+    options = ui.Options { uses_mouse: false, uses_alt: false }
+    ui.run(edit state, options, (edit draft, edit provider) => with ui.View = edit provider {
+      view.show(edit draft)
     })
   })
 
@@ -34,11 +42,13 @@ fn run_on_screen(edit reference: Script) -> ui.Ending {
 
 fn main() -> u8 {
   options = cli.read<Options>("captionmeter") catch e { return cli.report(e) }
-  var reference = Script.parse(io.read_text(options.script.path())) catch e {
+  reference = Script.parse(io.read_text(options.script.path())) catch e {
     return io.report(1, "captionmeter: can't read the script: {e}")
   }
 
-  ending = run_on_screen(edit reference) catch e {
+  limits = Limits { allowed: options.allowed, grace: options.grace }
+  var state = App { session: Session.new(reference, limits) }
+  ending = run_on_screen(edit state) catch e {
     return io.report(1, "captionmeter: can't use the terminal: {e}")
   }
 

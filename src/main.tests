@@ -25,11 +25,27 @@ fn last_screen() -> Text {
   pane.frame(0).text()
 }
 
-test "Ctrl-Q quits, and the terminal is put back" {
+test "captions are timed from Ctrl-P, Ctrl-Q quits, and the terminal is put back" {
   run_as_written()  // If the key were lost, the program would rightly keep running.
-  Stdin.after(1s, "\x11")
+  Stdin.after(10s, "\x10")
+  Stdin.after(13s, "good ")
+  Stdin.after(14s, "\x11")
   expect main() == 0 and Terminal.mode is :normal
-  expect last_screen().contains("4 words")
+  expect last_screen().contains("delay 2.0s")
+}
+
+test "the allowed delay can be chosen" {
+  run_as_written()
+  Env.arguments = ["news.txt", "--allowed", "1.5s"]
+  Stdin.after(1s, "\x10")
+  Stdin.after(5s, "\x11")
+  expect main() == 0 and last_screen().contains("2 missing")
+}
+
+test "a negative delay is refused" {
+  run_as_written()
+  Env.arguments = ["news.txt", each("--allowed=-1s", "--grace=-1s")]
+  expect main() == 2
 }
 
 test "Ctrl-C isn't a success" {

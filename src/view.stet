@@ -1,10 +1,109 @@
-// What the screen shows, and what each key does.
+// What the screen shows.
+import unicode
 import extra/term_ui as ui
-import ./script { Script }
+import extra/tui { Frame, Run, Style }
+import ./app { App }
+import ./palette
+import ./session { Session }
+import ./tally { Tally }
+import ./wording
+import ./words
 
-pub fn show(script: Script) {
-  ui.label("{script.words.size.with_noun("word", "words")} in {script.length()}")
+const tick = 100ms
+
+// This runs several times for each key or timer, so the state only changes inside a handler.
+pub fn show(edit app: App) {
+  ui.intercept_keys(event => app.handle(event, ui.elapsed()))
+  if ui.every("tick", tick) { app.session.tick(ui.elapsed()) }
+  if app.has_quit { ui.quit() }
+
+  totals = Tally.of(app.session.entries, app.session.alignment.limits)
+  ui.row(gap: 2, () => {
+    clock_line(app.session)
+    ui.spacer()
+    delay_line(app.session, totals)
+  })
+
+  count_line(totals)
   ui.spacer()
-  if ui.is_pressed(:char('q'), mods: :ctrl, help: "quit") { ui.quit() }
-  ui.key_help()
+  ui.canvas(height: :fixed(1), (edit frame) => draw_caption_line(edit frame, app.session))
+  help_line(app)
+}
+
+fn clock_line(session: Session) {
+  (now, length) = (session.stopwatch.time, session.alignment.script.length())
+  (title, color): (Str, tui.Color) = match session.stopwatch.phase {
+    :ready => ("READY", :cyan)
+    :paused => ("PAUSED", :yellow)
+    :running if session.alignment.limits.is_late(now - length) => ("ENDED", :usual)
+    :running => ("LIVE", :green)
+  }
+
+  ui.styled_text(
+    [
+      Run { text: " {title} ", style: Style { color, bold: true, reverse: true } },
+      Run { text: " {wording.clock(now)}", style: palette.strong },
+      Run { text: " / {wording.clock(length)}", style: palette.muted },
+    ],
+    wraps: false,
+  )
+}
+
+fn delay_line(session: Session, totals: Tally) {
+  limits = session.alignment.limits
+  var runs = List<Run>()
+  if totals.delays is some(delays) {
+    for (name, delay) in [
+      ("delay", delays.latest),
+      ("mean", delays.mean),
+      ("worst", delays.worst),
+    ] {
+      style = if limits.is_late(delay) { palette.late } else { palette.on_time }
+      runs.push(Run { text: "{name} ", style: palette.muted })
+      runs.push(Run { text: "{wording.seconds(delay)}  ", style: Style { ..style, bold: true } })
+    }
+  }
+
+  runs.push(Run { text: "allowed {wording.seconds(limits.allowed)} ", style: palette.muted })
+  ui.styled_text(runs, wraps: false)
+}
+
+fn count_line(totals: Tally) {
+  ui.styled_text(
+    [
+      Run { text: " {totals.matched} matched " },
+      Run { text: "({totals.late} late)  ", style: palette.late },
+      Run { text: "{totals.missing} missing  ", style: palette.missing },
+      Run { text: "{totals.changed} changed  ", style: palette.changed },
+      Run { text: "{totals.added} added  ", style: palette.added },
+    ],
+    wraps: false,
+  )
+}
+
+// The end of the captions just as they stand, with the cursor after them.
+fn draw_caption_line(edit frame: Frame, session: Session) {
+  prompt = " > "
+  recent = words.text_of(session.captions.chars.last_items(frame.columns))
+  one_line = recent.replace("\n", "↵").replace("\t", " ")
+  shown = unicode.truncate_start(one_line, frame.columns - prompt.size - 1)
+  frame.put(0, 0, prompt, palette.muted)
+  frame.put(prompt.size, 0, shown, palette.plain)
+  frame.cursor = (prompt.size + tui.display_width(shown), 0)
+}
+
+fn help_line(app: App) {
+  toggle: Str = match app.session.stopwatch.phase {
+    :ready => "start"
+    :running => "pause"
+    :paused => "resume"
+  }
+
+  var runs = List<Run>()
+  for (key, action) in [("^P", toggle), ("^Q", "quit")] {
+    runs.push(Run { text: " {key}", style: palette.strong })
+    runs.push(Run { text: " {action} ", style: palette.muted })
+  }
+
+  ui.styled_text(runs, wraps: false)
 }

@@ -1,0 +1,28 @@
+// The state of the screen, and what each key does to it.
+import extra/tui { Event }
+import ./captions
+import ./session { Session }
+
+pub data App { session: Session, has_quit: Bool = false }
+
+// Letters are the captioner's, so the trainer's keys are ones that captions never have.
+pub fn App.handle(edit self, event: Event, clock: Duration) -> Bool {
+  match event {
+    :key(:char('p'), :ctrl) => @session.toggle_pause(clock)
+    :key(:char('q'), :ctrl) => @has_quit = true
+    else => @session.receive(typed_keys(event) else return false, clock)
+  }
+
+  true
+}
+
+fn typed_keys(event: Event) -> List<Char>? {
+  match event {
+    :key(:char(char), :plain) => [char]
+    :key(:enter, _) | :key(:char('j'), :ctrl) => ['\n']
+    :key(:tab, :plain) => ['\t']
+    :key(:backspace, _) | :key(:char('h'), :ctrl) => [captions.backspace]
+    :paste(text) => captions.keys_of(text)
+    else => none
+  }
+}

@@ -1,0 +1,11 @@
+// The style of each kind of word, which the counts at the top of the screen also act as a key to.
+import extra/tui { Style }
+
+pub const plain = Style {}
+pub const muted = Style { dim: true }
+pub const strong = Style { bold: true }
+pub const on_time = Style { color: :green }
+pub const late = Style { color: :magenta }
+pub const changed = Style { color: :yellow, bold: true }
+pub const missing = Style { color: :red, bold: true }
+pub const added = Style { color: :cyan, bold: true }

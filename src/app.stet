@@ -16,6 +16,11 @@ pub fn App.handle(edit self, event: Event, clock: Duration) -> Bool {
   true
 }
 
+// The entry to keep in view, which is the last that has been judged.
+pub fn App.focus(self) -> Size {
+  @session.entries.find_last_where(entry => entry.kind is not :waiting) else 0
+}
+
 fn typed_keys(event: Event) -> List<Char>? {
   match event {
     :key(:char(char), :plain) => [char]

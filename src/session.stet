@@ -1,6 +1,7 @@
 // One practice session. There are no ports here, so the caller passes in the clock.
 import ./alignment { Alignment }
 import ./captions { Captions }
+import ./passages { Passage }
 import ./review { Entry }
 import ./script { Script }
 import ./stopwatch { Stopwatch }
@@ -15,6 +16,7 @@ pub type Session {
   pub readonly captions: Captions,
   pub readonly alignment: Alignment,
   pub readonly entries: List<Entry> = [],
+  pub readonly passages: List<Passage> = [],
 }
 
 pub fn Session.new(take script: Script, limits: Limits) -> Session {
@@ -54,6 +56,7 @@ pub fn Session.written(self, entry: Entry) -> read Word? {
 
 fn Session.refresh(edit self) {
   @entries = review.entries(@alignment, @stopwatch.time, is_typing: @is_typing())
+  @passages = passages.split(@entries, @alignment.script.words)
 }
 
 fn Session.is_typing(self) -> Bool {

@@ -6,6 +6,7 @@ import ./app { App }
 import ./palette
 import ./session { Session }
 import ./tally { Tally }
+import ./transcript
 import ./wording
 import ./words
 
@@ -25,7 +26,7 @@ pub fn show(edit app: App) {
   })
 
   count_line(totals)
-  ui.spacer()
+  transcript_panel(app)
   ui.canvas(height: :fixed(1), (edit frame) => draw_caption_line(edit frame, app.session))
   help_line(app)
 }
@@ -78,6 +79,22 @@ fn count_line(totals: Tally) {
       Run { text: "{totals.added} added  ", style: palette.added },
     ],
     wraps: false,
+  )
+}
+
+fn transcript_panel(app: App) {
+  ui.panel(
+    "Said, and > captioned",
+    height: :fill,
+    padding: (1, 0),
+    border_style: palette.muted,
+    () => {
+      if app.session.stopwatch.phase is :ready {
+        ui.text("Start the program that's being captioned, and press Ctrl-P at the same moment.")
+      } else {
+        ui.canvas((edit frame) => transcript.draw(edit frame, app.session, app.focus()))
+      }
+    },
   )
 }
 

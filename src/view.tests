@@ -52,3 +52,39 @@ test "the caption line keeps its end in view" {
   var rig = Rig.new("a", (20, 10))
   expect rig.press(1s, "one two three four five").text().contains("> …three four five")
 }
+
+// The text that's drawn in this color, below the counts.
+fn text_in(frame: Frame, color: tui.Color) -> Text {
+  runs = frame.runs()[2..].flat_map(row => row.filter(run => run.style.color == color))
+  runs.map(run => run.text).join(" ").words().list().join(" ")
+}
+
+test "captions are drawn under their words, in a color for each kind" {
+  var rig = Rig.new("so we have a big storm here now")
+  _ = rig.press(4s, "we um have ")
+  _ = rig.press(5s, "a large storm ")
+  frame = rig.press(2500ms, "")
+  expect frame.text().contains("0:01  so we ·· have a big   storm here now")
+  expect frame.text().contains("    > ·· we um have a large storm ····   ")
+  expect text_in(frame, :yellow) == "big large" and text_in(frame, :cyan) == "·· um"
+  expect text_in(frame, :red).contains("so here ·· ····")
+    and text_in(frame, :magenta).ends_with("a")
+}
+
+test "words that haven't been spoken aren't given away" {
+  var rig = Rig.new("first second")
+  screen = rig.press(1500ms, "").text()
+  expect screen.contains("first") and not screen.contains("second")
+}
+
+test "the transcript scrolls with the speech" {
+  var rig = Rig.new(List.filled_by(500, at => "w{at + 1}").join(" "))
+  screen = rig.press(400s, "").text()
+  expect screen.contains("w395") and screen.contains("w400") and not screen.contains("w100")
+}
+
+test "a screen of any size can be drawn" (columns: u8, rows: u8, keys: Text) {
+  var rig = Rig.new("so we have a big storm here now.", (Int(columns), Int(rows)))
+  _ = rig.press(7s, "we um have ")
+  expect rig.press(1s, keys).rows == rows
+}

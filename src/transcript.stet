@@ -1,0 +1,87 @@
+// Draws what was said above what was captioned, word against word. Each passage begins a new line,
+// so only those that are in view have to be laid out.
+import extra/tui { Frame, Style }
+import ./palette
+import ./passages { Passage }
+import ./review { Entry }
+import ./session { Session }
+import ./wording
+
+// The entries from `start` up to `end`, which take a pair of rows.
+type Line { passage: Passage, start: Size, end: Size }
+
+// A frame this tall has room for a blank row between lines.
+const roomy_rows = 14
+
+// Keeps the entry at `focus` in view, near the middle if there's enough after it.
+pub fn draw(edit frame: Frame, session: Session, focus: Size) {
+  margin = wording.clock(session.alignment.script.length()).size + 2
+  (pitch, count) = if frame.rows >= roomy_rows {
+    (3, (frame.rows + 1) / 3)
+  } else {
+    (2, frame.rows / 2)
+  }
+
+  for index, line in lines_around(session, focus, frame.columns - margin, count) {
+    row = index * pitch
+    if line.start == line.passage.start {
+      frame.put(0, row, wording.clock(line.passage.time).pad_start(margin - 2), palette.muted)
+    }
+
+    frame.put(margin - 2, row + 1, ">", palette.muted)
+    var column = margin
+    for entry in session.entries[line.start..line.end] {
+      draw_entry(edit frame, column, row, session, entry)
+      column += width_of(session, entry) + 1
+    }
+  }
+}
+
+// Each kind has its own shape as well as its color: dots stand where the other side has no word.
+fn draw_entry(edit frame: Frame, column: Int, row: Int, session: Session, entry: Entry) {
+  is_late = entry.delay is some(delay) and session.alignment.limits.is_late(delay)
+  (above, below): (Style, Style) = match entry.kind {
+    :matched => (palette.muted, if is_late { palette.late } else { palette.plain })
+    :waiting => (palette.muted, palette.muted)
+    :changed => (palette.changed, Style { ..palette.changed, underline: true })
+    :missing => (palette.missing, palette.missing)
+    :added => (palette.added, palette.added)
+  }
+
+  absent = if entry.kind.is_error { "·".repeat(width_of(session, entry)) } else { "" }
+  frame.put(column, row, session.said(entry)?.text else absent, above)
+  frame.put(column, row + 1, session.written(entry)?.text else absent, below)
+}
+
+fn width_of(session: Session, entry: Entry) -> Size {
+  max(
+    tui.display_width(session.said(entry)?.text else ""),
+    tui.display_width(session.written(entry)?.text else ""),
+  )
+}
+
+fn lines_around(session: Session, focus: Size, columns: Int, count: Size) -> List<Line> {
+  home = session.passages.find_where(passage => focus < passage.end) else return []
+
+  // Every passage has at least one line, so these are enough on each side.
+  nearby = session.passages[max(home - count, 0)..].first_items(2 * count + 1)
+  lines = nearby.flat_map(passage => wrap(session, passage, columns))
+  at = lines.find_where(line => focus < line.end) else panic("its passage is among those wrapped")
+  copy lines.first_items(max(at + (count + 1) / 2, count)).last_items(count)
+}
+
+fn wrap(session: Session, passage: Passage, columns: Int) -> List<Line> {
+  var lines = List<Line>(), start = passage.start, used = 0
+  for at in passage.start..passage.end {
+    width = width_of(session, session.entries[at])
+    if at > start and used + width > columns {
+      lines.push(Line { passage, start, end: at })
+      (start, used) = (at, 0)
+    }
+
+    used += width + 1
+  }
+
+  lines.push(Line { passage, start, end: passage.end })
+  lines
+}

@@ -3,12 +3,13 @@ import extra/tui { Event }
 import ./captions
 import ./session { Session }
 
-pub data App { session: Session, has_quit: Bool = false }
+pub data App { session: Session, charts_whole_program: Bool = false, has_quit: Bool = false }
 
 // Letters are the captioner's, so the trainer's keys are ones that captions never have.
 pub fn App.handle(edit self, event: Event, clock: Duration) -> Bool {
   match event {
     :key(:char('p'), :ctrl) => @session.toggle_pause(clock)
+    :key(:up | :down, _) => @charts_whole_program = not @charts_whole_program
     :key(:char('q'), :ctrl) => @has_quit = true
     else => @session.receive(typed_keys(event) else return false, clock)
   }

@@ -3,6 +3,7 @@ import unicode
 import extra/term_ui as ui
 import extra/tui { Frame, Run, Style }
 import ./app { App }
+import ./chart
 import ./palette
 import ./session { Session }
 import ./tally { Tally }
@@ -26,6 +27,7 @@ pub fn show(edit app: App) {
   })
 
   count_line(totals)
+  ui.row(height: :percent(40), () => chart_panel(app))
   transcript_panel(app)
   ui.canvas(height: :fixed(1), (edit frame) => draw_caption_line(edit frame, app.session))
   help_line(app)
@@ -82,6 +84,14 @@ fn count_line(totals: Tally) {
   )
 }
 
+fn chart_panel(app: App) {
+  focus: Duration? = if app.charts_whole_program { none } else { app.session.stopwatch.time }
+  title = if app.charts_whole_program { "Delay, whole program" } else { "Delay" }
+  ui.panel(title, width: :fill, border_style: palette.muted, () => {
+    ui.canvas((edit frame) => chart.draw(edit frame, app.session, focus))
+  })
+}
+
 fn transcript_panel(app: App) {
   ui.panel(
     "Said, and > captioned",
@@ -117,7 +127,7 @@ fn help_line(app: App) {
   }
 
   var runs = List<Run>()
-  for (key, action) in [("^P", toggle), ("^Q", "quit")] {
+  for (key, action) in [("^P", toggle), ("↑↓", "zoom"), ("^Q", "quit")] {
     runs.push(Run { text: " {key}", style: palette.strong })
     runs.push(Run { text: " {action} ", style: palette.muted })
   }

@@ -2,6 +2,7 @@
 import ./helpers { limits, script_of }
 
 const ctrl_p = "\x10"
+const up = "\x1b[A"
 
 type Rig { app: App, terminal: ui.Session }
 
@@ -66,7 +67,7 @@ test "captions are drawn under their words, in a color for each kind" {
   frame = rig.press(2500ms, "")
   expect frame.text().contains("0:01  so we ·· have a big   storm here now")
   expect frame.text().contains("    > ·· we um have a large storm ····   ")
-  expect text_in(frame, :yellow) == "big large" and text_in(frame, :cyan) == "·· um"
+  expect text_in(frame, :yellow) == "~ big large" and text_in(frame, :cyan) == "·· um"
   expect text_in(frame, :red).contains("so here ·· ····")
     and text_in(frame, :magenta).ends_with("a")
 }
@@ -81,6 +82,13 @@ test "the transcript scrolls with the speech" {
   var rig = Rig.new(List.filled_by(500, at => "w{at + 1}").join(" "))
   screen = rig.press(400s, "").text()
   expect screen.contains("w395") and screen.contains("w400") and not screen.contains("w100")
+}
+
+test "Up zooms the chart out to the whole program, and back" {
+  var rig = Rig.new(List.filled_by(500, at => "w{at + 1}").join(" "))
+  expect rig.press(400s, "").text().contains("╵6:30")
+  expect rig.press(0s, up).text().contains("╵0:00")
+  expect not rig.press(0s, up).text().contains("╵0:00")
 }
 
 test "a screen of any size can be drawn" (columns: u8, rows: u8, keys: Text) {

@@ -15,7 +15,13 @@ pub table Kind | has_spoken: Bool | has_captioned: Bool | is_error: Bool {
 // A spoken word, a captioned word or one of each. `spoken` and `captioned` count the words in the
 // entries before this one, so they're also the positions of the words that it has.
 // Only a matched word has a delay.
-pub data Entry { kind: Kind, spoken: Size, captioned: Size, delay: Duration? = none }
+pub data Entry {
+  kind: Kind,
+  spoken: Size,
+  captioned: Size,
+  delay: Duration? = none,
+  is_excused: Bool = false,
+}
 
 // How many words ahead to look for the one that a misspelling was meant to be.
 const lookahead = 8

@@ -1,6 +1,7 @@
 // One practice session. There are no ports here, so the caller passes in the clock.
 import ./alignment { Alignment }
 import ./captions { Captions }
+import ./excuses { Difference, Excuses }
 import ./passages { Passage }
 import ./review { Entry }
 import ./script { Script }
@@ -15,8 +16,11 @@ pub type Session {
   pub readonly stopwatch: Stopwatch,
   pub readonly captions: Captions,
   pub readonly alignment: Alignment,
+  excuses: Excuses,
+  // These follow from the fields above, by `refresh`.
   pub readonly entries: List<Entry> = [],
   pub readonly passages: List<Passage> = [],
+  pub readonly differences: List<Difference> = [],
 }
 
 pub fn Session.new(take script: Script, limits: Limits) -> Session {
@@ -24,6 +28,7 @@ pub fn Session.new(take script: Script, limits: Limits) -> Session {
     stopwatch: Stopwatch.new(),
     captions: Captions.new(),
     alignment: Alignment.new(script, limits),
+    excuses: Excuses.new(),
   }
 }
 
@@ -43,6 +48,13 @@ pub fn Session.receive(edit self, keys: [Char], clock: Duration) {
   if @stopwatch.phase is :ready { return }
   @captions.receive(keys, @stopwatch.time)
   @alignment.follow(@captions.words)
+  @excuses.withdraw_erased(@captions.words)
+  @refresh()
+}
+
+// Takes one of `differences`.
+pub fn Session.toggle_excuse(edit self, difference: Difference) {
+  @excuses.toggle(difference, @captions.words)
   @refresh()
 }
 
@@ -56,6 +68,8 @@ pub fn Session.written(self, entry: Entry) -> read Word? {
 
 fn Session.refresh(edit self) {
   @entries = review.entries(@alignment, @stopwatch.time, is_typing: @is_typing())
+  @excuses.mark(edit @entries)
+  @differences = excuses.differences(@entries)
   @passages = passages.split(@entries, @alignment.script.words)
 }
 

@@ -1,0 +1,87 @@
+// The differences between the speech and the captions, and those that the trainer has excused.
+import ./review { Entry }
+import ./words { Word }
+
+type Range { start: Size, end: Size }
+
+fn Range.overlaps(self, other: Range) -> Bool { max(@start, other.start) < min(@end, other.end) }
+
+// A run of errors that are all excused, or all not, which is the entries from `start` up to `end`.
+// Entries come and go, so `shares_words` is how to find it again later.
+pub type Difference {
+  pub readonly start: Size,
+  pub readonly end: Size,
+  pub readonly is_excused: Bool,
+  spoken: Range,
+  captioned: Range,
+}
+
+pub fn Difference.shares_words(self, other: Difference) -> Bool {
+  @spoken.overlaps(other.spoken) or @captioned.overlaps(other.captioned)
+}
+
+pub fn differences(entries: [Entry]) -> List<Difference> {
+  var found = List<Difference>(), start = 0
+  for run in entries.chunks_by(entry => (entry.kind.is_error, entry.is_excused)) {
+    (first, last) = (run[0], run[run.size - 1])
+    if first.kind.is_error {
+      found.push(Difference {
+        start,
+        end: start + run.size,
+        is_excused: first.is_excused,
+        spoken: Range { start: first.spoken, end: last.spoken + Int(last.kind.has_spoken) },
+        captioned: Range {
+          start: first.captioned,
+          end: last.captioned + Int(last.kind.has_captioned),
+        },
+      })
+    }
+
+    start += run.size
+  }
+
+  found
+}
+
+// `wording` has the keys of the captioned words that the trainer accepted.
+type Excuse { difference: Difference, wording: List<Text> }
+
+pub type Excuses { granted: List<Excuse> = [] }
+
+pub fn Excuses.new() -> Excuses { Excuses {} }
+
+// Excuses a difference, or takes its excuse back.
+pub fn Excuses.toggle(edit self, difference: Difference, captioned: [Word]) {
+  if difference.is_excused {
+    @granted.retain(excuse => not excuse.difference.shares_words(difference))
+  } else {
+    wording = wording_of(difference, captioned) else panic("the difference is in these captions")
+    @granted.push(Excuse { difference, wording })
+  }
+}
+
+// An excuse is for what the trainer saw, so it doesn't pass to words that are typed in its place.
+pub fn Excuses.withdraw_erased(edit self, captioned: [Word]) {
+  @granted.retain(excuse => wording_of(excuse.difference, captioned) == excuse.wording)
+}
+
+// Marks each error whose words have all been excused.
+pub fn Excuses.mark(self, edit entries: [Entry]) {
+  var spoken = Set<Int>(), captioned = Set<Int>()
+  for excuse in @granted {
+    (said, written) = (excuse.difference.spoken, excuse.difference.captioned)
+    for at in said.start..said.end { spoken.add(at) }
+    for at in written.start..written.end { captioned.add(at) }
+  }
+
+  for edit entry in entries {
+    entry.is_excused = entry.kind.is_error
+      and (not entry.kind.has_spoken or spoken.has(entry.spoken))
+      and (not entry.kind.has_captioned or captioned.has(entry.captioned))
+  }
+}
+
+fn wording_of(difference: Difference, captioned: [Word]) -> List<Text>? {
+  if difference.captioned.end > captioned.size { return none }
+  captioned[difference.captioned.start..difference.captioned.end].map(word => word.key)
+}

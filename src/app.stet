@@ -1,25 +1,77 @@
 // The state of the screen, and what each key does to it.
 import extra/tui { Event }
 import ./captions
+import ./excuses { Difference }
 import ./session { Session }
 
-pub data App { session: Session, charts_whole_program: Bool = false, has_quit: Bool = false }
+// How many differences Page Up and Page Down move by.
+const page = 10
+
+pub data App {
+  session: Session,
+  passage_count: Size,  // how many of the worst to list
+  // This is as it was when it was chosen, and `selection` finds what has become of it.
+  chosen: Difference? = none,
+  charts_whole_program: Bool = false,
+  notice: Text = "",
+  has_quit: Bool = false,
+}
 
 // Letters are the captioner's, so the trainer's keys are ones that captions never have.
 pub fn App.handle(edit self, event: Event, clock: Duration) -> Bool {
   match event {
-    :key(:char('p'), :ctrl) => @session.toggle_pause(clock)
-    :key(:up | :down, _) => @charts_whole_program = not @charts_whole_program
+    :key(:char('p'), :ctrl) => @toggle_pause(clock)
+    :key(:char('e'), :ctrl) => @toggle_excuse()
     :key(:char('q'), :ctrl) => @has_quit = true
+    :key(:left, _) => @move_selection(-1)
+    :key(:right, _) => @move_selection(1)
+    :key(:page_up, _) => @move_selection(-page)
+    :key(:page_down, _) => @move_selection(page)
+    :key(:home, _) => @chosen = @session.differences.first()
+    :key(:escape | :end, _) => @chosen = none
+    :key(:up | :down, _) => @charts_whole_program = not @charts_whole_program
     else => @session.receive(typed_keys(event) else return false, clock)
   }
 
   true
 }
 
-// The entry to keep in view, which is the last that has been judged.
+pub fn App.selection(self) -> Difference? { @session.differences[try @selected_index()] }
+
+// The entry to keep in view, which is the selected one or else the last that has been judged.
 pub fn App.focus(self) -> Size {
+  if @selection() is some(selected) { return selected.start }
   @session.entries.find_last_where(entry => entry.kind is not :waiting) else 0
+}
+
+// The time to keep in the chart.
+pub fn App.focus_time(self) -> Duration {
+  selected = @selection() else return @session.stopwatch.time
+  @session.time_of(@session.entries[selected.start])
+}
+
+fn App.selected_index(self) -> Size? {
+  chosen = try @chosen
+  @session.differences.find_where(difference => difference.shares_words(chosen))
+}
+
+// Having nothing selected is the place after the last difference.
+fn App.move_selection(edit self, steps: Int) {
+  from = @selected_index() else @session.differences.size
+  @chosen = @session.differences.get(max(from + steps, 0))
+}
+
+fn App.toggle_pause(edit self, clock: Duration) {
+  @session.toggle_pause(clock)
+  if @session.stopwatch.phase is :running { @chosen = none }
+}
+
+fn App.toggle_excuse(edit self) {
+  if @selection() is some(selected) {
+    @session.toggle_excuse(selected)
+  } else {
+    @notice = "Choose a difference with ← first."
+  }
 }
 
 fn typed_keys(event: Event) -> List<Char>? {

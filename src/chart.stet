@@ -33,7 +33,7 @@ pub fn draw(edit frame: Frame, session: Session, focus: Duration?) {
 
   for at, column in columns {
     if column.worst is some(delay) {
-      style = if limits.is_late(delay) { palette.late } else { palette.on_time }
+      style = palette.for_delay(delay, limits)
       draw_bar(edit frame, margin + at, height, bar_size(delay, top, height), style)
     }
 
@@ -63,6 +63,7 @@ fn columns_of(session: Session, axis: Axis) -> List<Column> {
     if said.time < axis.start { continue }
     edit column = columns.get((said.time - axis.start) / axis.step) else break
     if entry.delay is some(delay) { column.worst = max(column.worst else delay, delay) }
+    if entry.is_excused { continue }
     if entry.kind is :missing { column.has_missing = true }
     if entry.kind is :changed { column.has_changed = true }
   }

@@ -7,6 +7,7 @@ import screen_io { ScreenIo }
 import terminal
 import extra/term_ui as ui
 import ./app { App }
+import ./report
 import ./script { Script }
 import ./session { Session }
 import ./timing { Limits }
@@ -14,11 +15,13 @@ import ./view
 
 // Shows how late live captions are, and which words were lost.
 data Options {
-  script: cli.File,    // a time and a word on each line, such as "1:23.5 Hello,"
-  allowed: Wait = 4s,  // the delay after which a word is late, or missing
-  grace: Wait = 30s,   // how much longer a missing word can still be matched
+  script: cli.File,            // a time and a word on each line, such as "1:23.5 Hello,"
+  allowed: Wait = 4s,          // the delay after which a word is late, or missing
+  grace: Wait = 30s,           // how much longer a missing word can still be matched
+  passages: PassageCount = 5,  // how many of the worst passages to list
 }
 
+type PassageCount = Size where it >= 1
 type Wait = Duration where it >= 0s, "can't be negative"
 
 Options is cli.Cli { script as "SCRIPT" }
@@ -47,9 +50,13 @@ fn main() -> u8 {
   }
 
   limits = Limits { allowed: options.allowed, grace: options.grace }
-  var state = App { session: Session.new(reference, limits) }
+  var state = App { session: Session.new(reference, limits), passage_count: options.passages }
   ending = run_on_screen(edit state) catch e {
     return io.report(1, "captionmeter: can't use the terminal: {e}")
+  }
+
+  if state.session.stopwatch.phase is not :ready {
+    Console.print(report.summary(state.session, state.passage_count).trim_end())
   }
 
   match ending {

@@ -32,6 +32,7 @@ test "captions are timed from Ctrl-P, Ctrl-Q quits, and the terminal is put back
   Stdin.after(14s, "\x11")
   expect main() == 0 and Terminal.mode is :normal
   expect last_screen().contains("delay 2.0s")
+  expect Stdout.out.contains("1. At 0:01, 2.0s behind")
 }
 
 test "the allowed delay can be chosen" {

@@ -29,6 +29,15 @@ pub fn split(entries: [Entry], spoken: [Word]) -> List<Passage> {
   found
 }
 
+// Returns at most `count` passages, with the longest delay first. The earlier one wins a tie. A
+// passage in which nothing was matched has no delay to be ranked by.
+pub fn furthest_behind(passages: [Passage], count: Size) -> List<Passage> {
+  var ranked = passages.filter(passage => passage.worst is not none)
+  ranked.sort_by(passage => -(passage.worst else 0s))
+  ranked.truncate(count)
+  ranked
+}
+
 fn passage_of(entries: [Entry], start: Size, end: Size, spoken: [Word]) -> Passage {
   var worst: Duration? = none
   for entry in entries[start..end] {

@@ -25,3 +25,16 @@ test "captions from before any speech are in the first passage" {
   type_at(edit session, 0s, "hello ")
   expect session.passages == [Passage { start: 0, end: 1, time: 1s, worst: none }]
 }
+
+test "passages are ranked by their longest delay, and then by time" {
+  delays: List<Duration?> = [2s, none, 9s, 0s, 9s]
+  all = List.filled_by(5, at => Passage {
+    start: at,
+    end: at + 1,
+    time: 1s * at,
+    worst: delays[at],
+  })
+
+  expect furthest_behind(all, 3).map(passage => passage.start) == [2, 4, 0]
+  expect furthest_behind(all, 9).map(passage => passage.start) == [2, 4, 0, 3]
+}

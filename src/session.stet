@@ -66,6 +66,11 @@ pub fn Session.written(self, entry: Entry) -> read Word? {
   if entry.kind.has_captioned { @alignment.captioned[entry.captioned] } else { none }
 }
 
+// When the entry's word was spoken, or if it was only captioned, when that was.
+pub fn Session.time_of(self, entry: Entry) -> Duration {
+  (@said(entry) else @written(entry))?.time else panic("every entry has a word")
+}
+
 fn Session.refresh(edit self) {
   @entries = review.entries(@alignment, @stopwatch.time, is_typing: @is_typing())
   @excuses.mark(edit @entries)

@@ -1,6 +1,8 @@
 // Draws what was said above what was captioned, word against word. Each passage begins a new line,
 // so only those that are in view have to be laid out.
-import extra/tui { Frame, Style }
+import unicode
+import extra/tui { Frame, Run, Style }
+import ./excuses { Difference }
 import ./palette
 import ./passages { Passage }
 import ./review { Entry }
@@ -14,7 +16,7 @@ type Line { passage: Passage, start: Size, end: Size }
 const roomy_rows = 14
 
 // Keeps the entry at `focus` in view, near the middle if there's enough after it.
-pub fn draw(edit frame: Frame, session: Session, focus: Size) {
+pub fn draw(edit frame: Frame, session: Session, focus: Size, selection: Difference?) {
   margin = wording.clock(session.alignment.script.length()).size + 2
   (pitch, count) = if frame.rows >= roomy_rows {
     (3, (frame.rows + 1) / 3)
@@ -30,17 +32,30 @@ pub fn draw(edit frame: Frame, session: Session, focus: Size) {
 
     frame.put(margin - 2, row + 1, ">", palette.muted)
     var column = margin
-    for entry in session.entries[line.start..line.end] {
-      draw_entry(edit frame, column, row, session, entry)
-      column += width_of(session, entry) + 1
+    for at in line.start..line.end {
+      entry = session.entries[at]
+      width = width_of(session, entry)
+      for level, run in runs_for(session, entry, width) {
+        if selection is some(selected) and selected.start <= at < selected.end {
+          // Padding joins the selected words into one block.
+          padded = unicode.pad_end(run.text, if at + 1 < selected.end { width + 1 } else { width })
+          frame.put(column, row + level, padded, Style { ..run.style, reverse: true })
+        } else {
+          frame.put(column, row + level, run.text, run.style)
+        }
+      }
+
+      column += width + 1
     }
   }
 }
 
-// Each kind has its own shape as well as its color: dots stand where the other side has no word.
-fn draw_entry(edit frame: Frame, column: Int, row: Int, session: Session, entry: Entry) {
+// Returns what goes above and below. Each kind has its own shape as well as its color, since dots
+// stand where one side has no word.
+fn runs_for(session: Session, entry: Entry, width: Size) -> [Run; 2] {
   is_late = entry.delay is some(delay) and session.alignment.limits.is_late(delay)
   (above, below): (Style, Style) = match entry.kind {
+    _ if entry.is_excused => (palette.excused, palette.excused)
     :matched => (palette.muted, if is_late { palette.late } else { palette.plain })
     :waiting => (palette.muted, palette.muted)
     :changed => (palette.changed, Style { ..palette.changed, underline: true })
@@ -48,9 +63,12 @@ fn draw_entry(edit frame: Frame, column: Int, row: Int, session: Session, entry:
     :added => (palette.added, palette.added)
   }
 
-  absent = if entry.kind.is_error { "·".repeat(width_of(session, entry)) } else { "" }
-  frame.put(column, row, session.said(entry)?.text else absent, above)
-  frame.put(column, row + 1, session.written(entry)?.text else absent, below)
+  filler = if entry.is_excused { "≈" } else { "·" }
+  absent = if entry.kind.is_error { filler.repeat(width) } else { "" }
+  [
+    Run { text: session.said(entry)?.text else absent, style: above },
+    Run { text: session.written(entry)?.text else absent, style: below },
+  ]
 }
 
 fn width_of(session: Session, entry: Entry) -> Size {

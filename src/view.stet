@@ -5,6 +5,8 @@ import extra/tui { Frame, Run, Style }
 import ./app { App }
 import ./chart
 import ./palette
+import ./passages
+import ./report
 import ./session { Session }
 import ./tally { Tally }
 import ./transcript
@@ -12,6 +14,10 @@ import ./wording
 import ./words
 
 const tick = 100ms
+const notice_time = 5s
+
+// A narrower screen leaves out the list of passages.
+const wide_screen = 72
 
 // This runs several times for each key or timer, so the state only changes inside a handler.
 pub fn show(edit app: App) {
@@ -27,10 +33,14 @@ pub fn show(edit app: App) {
   })
 
   count_line(totals)
-  ui.row(height: :percent(40), () => chart_panel(app))
+  ui.with_size(height: :percent(40), (columns, _) => ui.row(height: :fill, () => {
+    chart_panel(app)
+    if columns >= wide_screen { worst_panel(app) }
+  }))
+
   transcript_panel(app)
   ui.canvas(height: :fixed(1), (edit frame) => draw_caption_line(edit frame, app.session))
-  help_line(app)
+  if app.notice.is_empty() { help_line(app) } else { notice_line(edit app) }
 }
 
 fn clock_line(session: Session) {
@@ -61,7 +71,7 @@ fn delay_line(session: Session, totals: Tally) {
       ("mean", delays.mean),
       ("worst", delays.worst),
     ] {
-      style = if limits.is_late(delay) { palette.late } else { palette.on_time }
+      style = palette.for_delay(delay, limits)
       runs.push(Run { text: "{name} ", style: palette.muted })
       runs.push(Run { text: "{wording.seconds(delay)}  ", style: Style { ..style, bold: true } })
     }
@@ -79,16 +89,39 @@ fn count_line(totals: Tally) {
       Run { text: "{totals.missing} missing  ", style: palette.missing },
       Run { text: "{totals.changed} changed  ", style: palette.changed },
       Run { text: "{totals.added} added  ", style: palette.added },
+      Run { text: "{totals.excused} excused", style: palette.excused },
     ],
     wraps: false,
   )
 }
 
 fn chart_panel(app: App) {
-  focus: Duration? = if app.charts_whole_program { none } else { app.session.stopwatch.time }
+  focus: Duration? = if app.charts_whole_program { none } else { app.focus_time() }
   title = if app.charts_whole_program { "Delay, whole program" } else { "Delay" }
   ui.panel(title, width: :fill, border_style: palette.muted, () => {
     ui.canvas((edit frame) => chart.draw(edit frame, app.session, focus))
+  })
+}
+
+fn worst_panel(app: App) {
+  session = app.session
+  ui.panel("Furthest behind", width: :percent(35), border_style: palette.muted, () => {
+    ui.with_size((_, rows) => {
+      for passage in passages.furthest_behind(session.passages, min(app.passage_count, rows)) {
+        delay = passage.worst else panic("only a passage with a delay is ranked")
+        ui.styled_text(
+          [
+            Run {
+              text: wording.seconds(delay).pad_start(5),
+              style: palette.for_delay(delay, session.alignment.limits),
+            },
+            Run { text: " {wording.clock(passage.time)} ", style: palette.muted },
+            Run { text: report.said_in(session, session.entries[passage.start..passage.end]) },
+          ],
+          wraps: false,
+        )
+      }
+    })
   })
 }
 
@@ -102,7 +135,9 @@ fn transcript_panel(app: App) {
       if app.session.stopwatch.phase is :ready {
         ui.text("Start the program that's being captioned, and press Ctrl-P at the same moment.")
       } else {
-        ui.canvas((edit frame) => transcript.draw(edit frame, app.session, app.focus()))
+        ui.canvas(
+          (edit frame) => transcript.draw(edit frame, app.session, app.focus(), app.selection())
+        )
       }
     },
   )
@@ -126,11 +161,25 @@ fn help_line(app: App) {
     :paused => "resume"
   }
 
+  var keys: List<(Str, Str)> = [("^P", toggle), ("←→", "choose")]
+  if app.selection() is some(selected) {
+    keys.push(("^E", if selected.is_excused { "unexcuse" } else { "excuse" }))
+    keys.push(("Esc", "back"))
+  }
+
+  keys.extend([("↑↓", "zoom"), ("^Q", "quit")])
   var runs = List<Run>()
-  for (key, action) in [("^P", toggle), ("↑↓", "zoom"), ("^Q", "quit")] {
+  for (key, action) in keys {
     runs.push(Run { text: " {key}", style: palette.strong })
     runs.push(Run { text: " {action} ", style: palette.muted })
   }
 
   ui.styled_text(runs, wraps: false)
+}
+
+fn notice_line(edit app: App) {
+  ui.label(" {app.notice}", style: palette.strong)
+
+  // The timer is named after the notice, so a new notice gets its full time.
+  if ui.after(app.notice, notice_time) { app.notice.clear() }
 }

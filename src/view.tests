@@ -2,14 +2,19 @@
 import ./helpers { limits, script_of }
 
 const ctrl_p = "\x10"
+const ctrl_e = "\x05"
 const up = "\x1b[A"
+const right = "\x1b[C"
+const left = "\x1b[D"
+const home = "\x1b[H"
+const escape = "\x1b"
 
 type Rig { app: App, terminal: ui.Session }
 
 // The session has just been started.
 fn Rig.new(said: Str, size: (Int, Int) = (80, 24)) -> Rig {
   var rig = Rig {
-    app: App { session: Session.new(script_of(said), limits) },
+    app: App { session: Session.new(script_of(said), limits), passage_count: 5 },
     terminal: ui.Session.new(size),
   }
 
@@ -89,6 +94,53 @@ test "Up zooms the chart out to the whole program, and back" {
   expect rig.press(400s, "").text().contains("╵6:30")
   expect rig.press(0s, up).text().contains("╵0:00")
   expect not rig.press(0s, up).text().contains("╵0:00")
+}
+
+// The words that are highlighted in the transcript. The first highlight is the phase, at the top.
+fn selected_words(frame: Frame) -> Text { ui.highlighted_text(frame).words().list()[1..].join(" ") }
+
+test "the arrows choose a difference, and Ctrl-E excuses it" {
+  var rig = Rig.new("so a very big storm")
+  _ = rig.press(6s, "a huge storm ")
+  _ = rig.press(3s, ctrl_p)
+  expect selected_words(rig.press(0s, left)) == "very big huge ···"
+  expect selected_words(rig.press(0s, left + left)) == "so ··"
+
+  frame = rig.press(0s, right + ctrl_e)
+  expect text_in(frame, :numbered(12)) == "very big huge ≈≈≈"
+  expect frame.text().contains("1 missing  0 changed  0 added  2 excused")
+  expect rig.press(0s, ctrl_e).text().contains("0 excused")
+  expect selected_words(rig.press(0s, each(right, escape, ctrl_p))) == ""
+}
+
+test "Ctrl-E says so if nothing is chosen" {
+  var rig = Rig.new("a")
+  expect rig.press(9s, ctrl_e).text().contains("Choose a difference")
+  expect rig.press(notice_time, "").text().contains("quit")
+}
+
+test "the selection stays on its words as the session goes on, until they're matched" {
+  var rig = Rig.new("a b c d e")
+  _ = rig.press(4s, "a c ")
+  expect selected_words(rig.press(3s, "")) == ""
+  expect selected_words(rig.press(0s, left)) == "b ·"
+  expect selected_words(rig.press(9s, "e ")) == "b ·"
+  expect selected_words(rig.press(0s, "\x7f".repeat(4) + "b c ")) == ""
+}
+
+test "the transcript and the chart go back to the selection" {
+  var rig = Rig.new(List.filled_by(500, at => "w{at + 1}").join(" "))
+  _ = rig.press(3s, "w1 w3 ")
+  _ = rig.press(400s, "")
+  frame = rig.press(0s, home)
+  expect selected_words(frame) == "w2 ··" and frame.text().contains("╵0:00")
+}
+
+test "the worst passages are listed beside the chart" {
+  var rig = Rig.new("One two three four. Five six seven eight.")
+  _ = rig.press(4s, "one two three four ")
+  lines = rig.press(7s, "five ").text().lines()
+  expect lines[3].contains("6.0s 0:05 Five six") and lines[4].contains("3.0s 0:01 One two")
 }
 
 test "a screen of any size can be drawn" (columns: u8, rows: u8, keys: Text) {

@@ -1,0 +1,83 @@
+// A session written out as plain text.
+import printf
+import ./excuses { Difference }
+import ./passages
+import ./review { Entry }
+import ./session { Session }
+import ./tally { Tally }
+import ./wording
+
+// The totals, and the passages where the captioner fell furthest behind.
+pub fn summary(session: Session, passage_count: Size) -> Text {
+  var text = totals(session) + "\nFurthest behind\n"
+  worst = passages.furthest_behind(session.passages, passage_count)
+  for rank, passage in worst {
+    entries = session.entries[passage.start..passage.end]
+    delay = passage.worst else panic("only a passage with a delay is ranked")
+    text.add("{rank + 1}. At {wording.clock(passage.time)}, {wording.seconds(delay)} behind\n")
+    text.add("   Said:      {said_in(session, entries)}\n")
+    text.add("   Captioned: {written_in(session, entries)}\n")
+  }
+
+  if worst.is_empty() { text.add("No word has been matched.\n") }
+  text
+}
+
+// The summary, then every difference, and then the captions.
+pub fn full(session: Session, passage_count: Size) -> Text {
+  var text = summary(session, passage_count) + "\nDifferences\n"
+  for difference in session.differences { text.add(describe(session, difference)) }
+  if session.differences.is_empty() { text.add("None.\n") }
+  text + "\nFinal captions\n{session.captions.text()}\n"
+}
+
+pub fn said_in(session: Session, entries: [Entry]) -> Text {
+  join(entries.filter_map(entry => session.said(entry)?.text))
+}
+
+fn written_in(session: Session, entries: [Entry]) -> Text {
+  join(entries.filter_map(entry => session.written(entry)?.text))
+}
+
+fn totals(session: Session) -> Text {
+  (limits, length) = (session.alignment.limits, session.alignment.script.length())
+  tally = Tally.of(session.entries, limits)
+  var text =
+    "Played {wording.clock(min(session.stopwatch.time, length))} of {wording.clock(length)}, "
+      + "with {wording.seconds(limits.allowed)} of delay allowed.\n"
+      + "Words: {tally.matched} matched ({tally.late} late), {tally.missing} missing, "
+      + "{tally.changed} changed, {tally.added} added, {tally.excused} excused, "
+      + "{tally.waiting} not yet due.\n"
+
+  if tally.delays is some(delays) {
+    text.add("Delay: {wording.seconds(delays.mean)} mean, {wording.seconds(delays.worst)} worst.\n")
+  }
+
+  text
+}
+
+fn describe(session: Session, difference: Difference) -> Text {
+  entries = session.entries[difference.start..difference.end]
+  (said, written) = (said_in(session, entries), written_in(session, entries))
+  what = if written.is_empty() {
+    "missing: {said}"
+  } else if said.is_empty() {
+    "added: {written}"
+  } else {
+    "changed: {said} -> {written}"
+  }
+
+  note = if difference.is_excused { " (excused)" } else { "" }
+  "{wording.clock(session.time_of(entries[0]))} {what}{note}\n"
+}
+
+// A report may be printed, and a script may be someone else's, so control characters are replaced.
+fn join(words: [Text]) -> Text {
+  var text = ""
+  for word in words {
+    if not text.is_empty() and not text.ends_with("-") { text.push(' ') }
+    text.add(word)
+  }
+
+  printf.replace_control_chars(text)
+}

@@ -8,6 +8,7 @@ import terminal
 import extra/term_ui as ui
 import ./app { App }
 import ./report
+import ./report_files
 import ./script { Script }
 import ./session { Session }
 import ./timing { Limits }
@@ -19,6 +20,7 @@ data Options {
   allowed: Wait = 4s,          // the delay after which a word is late, or missing
   grace: Wait = 30s,           // how much longer a missing word can still be matched
   passages: PassageCount = 5,  // how many of the worst passages to list
+  out: cli.File?,              // the folder to save reports in, if not this one
 }
 
 type PassageCount = Size where it >= 1
@@ -29,12 +31,19 @@ Options is cli.Cli { script as "SCRIPT" }
 // How long the program has to finish after a signal such as SIGTERM.
 const time_to_stop = 5s
 
+// The session goes on after a failure, so that the trainer can try again.
+fn save_report(edit state: App, folder: Path) {
+  text = report.full(state.session, state.passage_count)
+  state.notice = "Saved as {report_files.save(folder, text)}." catch e { "Not saved: {e}" }
+}
+
 // Takes over the terminal, runs the view until it ends, and then puts the terminal back.
-fn run_on_screen(edit state: App) -> ui.Ending {
+fn run_on_screen(edit state: App, report_folder: Path) -> ui.Ending {
   (ending, received) = terminal.full_screen(time_to_stop, screen => with ScreenIo = screen.io() {
     options = ui.Options { uses_mouse: false, uses_alt: false }
     ui.run(edit state, options, (edit draft, edit provider) => with ui.View = edit provider {
       view.show(edit draft)
+      if ui.is_pressed(:char('s'), mods: :ctrl) { save_report(edit draft, report_folder) }
     })
   })
 
@@ -51,7 +60,8 @@ fn main() -> u8 {
 
   limits = Limits { allowed: options.allowed, grace: options.grace }
   var state = App { session: Session.new(reference, limits), passage_count: options.passages }
-  ending = run_on_screen(edit state) catch e {
+  report_folder: Path = if options.out is some(folder) { folder.path() } else { "." }
+  ending = run_on_screen(edit state, report_folder) catch e {
     return io.report(1, "captionmeter: can't use the terminal: {e}")
   }
 

@@ -11,7 +11,7 @@ fn disk_with_script() -> FakeDisk {
 }
 
 with Env = FakeEnv { vars: Map(), arguments: ["news.txt"] },
-  Fs, Disk = disk_with_script(),
+  Fs, Disk, FileInfo, FileControl = disk_with_script(),
   Log = FakeLog.new(),
   Signals = FakeSignals.new(),
   Stdin = FakeStdin { input: [], stays_open: true },
@@ -33,6 +33,28 @@ test "captions are timed from Ctrl-P, Ctrl-Q quits, and the terminal is put back
   expect main() == 0 and Terminal.mode is :normal
   expect last_screen().contains("delay 2.0s")
   expect Stdout.out.contains("1. At 0:01, 2.0s behind")
+}
+
+test "Ctrl-S saves a new report each time" {
+  run_as_written()
+  Env.arguments = ["news.txt", "--out", "reports"]
+  Stdin.after(1s, "\x10")
+  Stdin.after(7s, "good morning \x13")
+  Stdin.after(8s, "\x7f".repeat(8) + "evening \x13")
+  Stdin.after(9s, "\x11")
+  expect main() == 0 and last_screen().contains("Saved as caption-report-2.txt.")
+  expect io.read_text("reports/caption-report-1.txt").contains("evening -> morning")
+  expect io.read_text("reports/caption-report-2.txt").ends_with("Final captions\ngood evening \n")
+}
+
+test "a save that fails is reported, and the passages are still printed at the end" {
+  run_as_written()
+  Fs.free_bytes = 0
+  Stdin.after(1s, "\x10")
+  Stdin.after(7s, "good \x13")
+  Stdin.after(8s, "\x11")
+  expect main() == 0 and last_screen().contains("Not saved: ")
+  expect Stdout.out.contains("1. At 0:01, 5.0s behind") and Fs.files.size == 1
 }
 
 test "the allowed delay can be chosen" {

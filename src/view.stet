@@ -167,7 +167,7 @@ fn help_line(app: App) {
     keys.push(("Esc", "back"))
   }
 
-  keys.extend([("↑↓", "zoom"), ("^Q", "quit")])
+  keys.extend([("↑↓", "zoom"), ("^S", "save"), ("^Q", "quit")])
   var runs = List<Run>()
   for (key, action) in keys {
     runs.push(Run { text: " {key}", style: palette.strong })

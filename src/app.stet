@@ -2,6 +2,7 @@
 import extra/tui { Event }
 import ./captions
 import ./excuses { Difference }
+import ./feed { Feed }
 import ./session { Session }
 
 // How many differences Page Up and Page Down move by.
@@ -10,6 +11,8 @@ const page = 10
 pub data App {
   session: Session,
   passage_count: Size,  // how many of the worst to list
+  // With no feed, captions are typed at this screen.
+  feed: Feed? = none,
   // This is as it was when it was chosen, and `selection` finds what has become of it.
   chosen: Difference? = none,
   charts_whole_program: Bool = false,
@@ -30,6 +33,7 @@ pub fn App.handle(edit self, event: Event, clock: Duration) -> Bool {
     :key(:home, _) => @chosen = @session.differences.first()
     :key(:escape | :end, _) => @chosen = none
     :key(:up | :down, _) => @charts_whole_program = not @charts_whole_program
+    _ if @feed is not none => return false
     else => @session.receive(typed_keys(event) else return false, clock)
   }
 

@@ -7,6 +7,7 @@ import screen_io { ScreenIo }
 import terminal
 import extra/term_ui as ui
 import ./app { App }
+import ./feed { Feed }
 import ./report
 import ./report_files
 import ./script { Script }
@@ -16,11 +17,12 @@ import ./view
 
 // Shows how late live captions are, and which words were lost.
 data Options {
-  script: cli.File,            // a time and a word on each line, such as "1:23.5 Hello,"
-  allowed: Wait = 4s,          // the delay after which a word is late, or missing
-  grace: Wait = 30s,           // how much longer a missing word can still be matched
+  script: cli.File,  // a time and a word on each line, such as "1:23.5 Hello,"
+  follow: cli.File?,  // read captions as they are added to this file, and not from the keyboard
+  allowed: Wait = 4s,  // the delay after which a word is late, or missing
+  grace: Wait = 30s,  // how much longer a missing word can still be matched
   passages: PassageCount = 5,  // how many of the worst passages to list
-  out: cli.File?,              // the folder to save reports in, if not this one
+  out: cli.File?,  // the folder to save reports in, if not this one
 }
 
 type PassageCount = Size where it >= 1
@@ -31,6 +33,20 @@ Options is cli.Cli { script as "SCRIPT" }
 // How long the program has to finish after a signal such as SIGTERM.
 const time_to_stop = 5s
 
+// A caption in a followed file can look later than it was by this much.
+const follow_interval = 50ms
+
+// After a failure, the next read picks up whatever this one missed.
+fn follow(edit state: App, path: Path) {
+  edit source = state.feed else return
+  keys = source.read(path) catch e {
+    state.notice = "Can't follow the captions: {e}"
+    return
+  }
+
+  if not keys.is_empty() { state.session.receive(keys, ui.elapsed()) }
+}
+
 // The session goes on after a failure, so that the trainer can try again.
 fn save_report(edit state: App, folder: Path) {
   text = report.full(state.session, state.passage_count)
@@ -38,11 +54,12 @@ fn save_report(edit state: App, folder: Path) {
 }
 
 // Takes over the terminal, runs the view until it ends, and then puts the terminal back.
-fn run_on_screen(edit state: App, report_folder: Path) -> ui.Ending {
+fn run_on_screen(edit state: App, followed: Path?, report_folder: Path) -> ui.Ending {
   (ending, received) = terminal.full_screen(time_to_stop, screen => with ScreenIo = screen.io() {
     options = ui.Options { uses_mouse: false, uses_alt: false }
     ui.run(edit state, options, (edit draft, edit provider) => with ui.View = edit provider {
       view.show(edit draft)
+      if followed is some(path) and ui.every("follow", follow_interval) { follow(edit draft, path) }
       if ui.is_pressed(:char('s'), mods: :ctrl) { save_report(edit draft, report_folder) }
     })
   })
@@ -60,8 +77,15 @@ fn main() -> u8 {
 
   limits = Limits { allowed: options.allowed, grace: options.grace }
   var state = App { session: Session.new(reference, limits), passage_count: options.passages }
+  followed = options.follow?.path()
+  if followed is some(path) {
+    state.feed = Feed.open(path) catch e {
+      return io.report(1, "captionmeter: can't follow the captions: {e}")
+    }
+  }
+
   report_folder: Path = if options.out is some(folder) { folder.path() } else { "." }
-  ending = run_on_screen(edit state, report_folder) catch e {
+  ending = run_on_screen(edit state, followed, report_folder) catch e {
     return io.report(1, "captionmeter: can't use the terminal: {e}")
   }
 

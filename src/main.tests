@@ -1,6 +1,7 @@
 // These tests run the real main on a fake terminal. Time is simulated, so waiting takes no time.
 import sockets { FakeSignals }
 import system { FakeDisk, FakeEnv, FakeLog, FakeStdin, FakeStdout }
+import tasks
 import unix { FakeTerminal }
 import extra/tui
 
@@ -55,6 +56,38 @@ test "a save that fails is reported, and the passages are still printed at the e
   Stdin.after(8s, "\x11")
   expect main() == 0 and last_screen().contains("Not saved: ")
   expect Stdout.out.contains("1. At 0:01, 5.0s behind") and Fs.files.size == 1
+}
+
+fn write_captions_after(wait: Duration, text: Str) {
+  _ = tasks.sleep(wait)
+  Fs.files.get_or_insert("live.txt", []).extend(text)
+}
+
+test "captions are followed in a file while another program writes it" {
+  run_as_written()
+  Env.arguments = ["news.txt", "--follow", "live.txt"]
+  Fs.files["live.txt"] = copy "good evening from yesterday ".bytes
+  Stdin.after(1s, "\x10")
+  Stdin.after(2s, "stray keys")
+  Stdin.after(20s, "\x13\x11")
+  (code, _) = tasks.all(
+    () => main(),
+    () => {
+      write_captions_after(3920ms, "Good evenign")
+      write_captions_after(5s, "\x08\x08ng\r\nwelcome")
+    },
+  )
+
+  saved = io.read_text("caption-report-1.txt")
+  expect code == 0 and saved.contains("1. At 0:01, 6.0s behind")
+  expect saved.ends_with("0:03 missing: and\n\nFinal captions\nGood evening\nwelcome\n")
+}
+
+test "the screen says so while the caption file isn't there" {
+  run_as_written()
+  Env.arguments = ["news.txt", "--follow", "live.txt"]
+  Stdin.after(1s, "\x11")
+  expect main() == 0 and last_screen().contains("Can't follow the captions")
 }
 
 test "the allowed delay can be chosen" {

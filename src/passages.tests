@@ -4,10 +4,10 @@ import ./session { Session }
 
 test "a passage is a sentence, with its longest delay" {
   var session = started(`Dr. Lee said "it works." Nobody there believed her. Then it did.`)
-  type_at(edit session, 5500ms, "Dr. Lee said it works um ")
+  type_at(edit session, 4500ms, "Dr. Lee said it works um ")
   session.tick(20s)
   expect session.passages == [
-    Passage { start: 0, end: 6, time: 1s, worst: 4500ms },
+    Passage { start: 0, end: 6, time: 1s, worst: 3500ms },
     Passage { start: 6, end: 10, time: 6s, worst: none },
     Passage { start: 10, end: 13, time: 10s, worst: none },
   ]

@@ -83,7 +83,7 @@ fn next_step(said: [Word], written: [Word], limits: Limits) -> Step {
   first_said = said.first() else return :only_captioned
   first_written = written.first() else return :only_spoken
   if limits.is_too_old(first_said.time, first_written.time) { return :only_spoken }
-  if first_said.time > first_written.time { return :only_captioned }
+  if timing.is_too_new(first_said.time, first_written.time) { return :only_captioned }
   if resembles(first_said, first_written) { return :both }
 
   if spare_words(said, written.size).any(word => resembles(word, first_written)) {

@@ -47,7 +47,8 @@ test "a misspelling goes with the word that it resembles" {
     == "over +uh +um there>their now"
 }
 
-test "a caption isn't a change of a word that was spoken after it, or long before" {
-  expect reviewed("a b", "a x", 1500ms, 20s) == "a +x -b"
+test "a caption isn't a change of a word that was spoken long after it, or long before" {
+  expect reviewed("a b", "a x", 1s, 20s) == "a b>x"
+  expect reviewed("a b", "a x", 999ms, 20s) == "a +x -b"
   expect reviewed("a b", "x", 40s, 40s) == "-a -b +x"
 }

@@ -46,9 +46,9 @@ pub fn draw(edit frame: Frame, session: Session, focus: Duration?) {
 
 fn axis_for(session: Session, columns: Size, focus: Duration?) -> Axis {
   length = session.alignment.script.length()
-  whole = Axis { start: 0s, step: length / columns + 1us, columns }
+  whole = Axis { start: 0s, step: (length / columns + 1us).round_up(close_step), columns }
   center = focus else return whole
-  if whole.step <= close_step { return whole }
+  if whole.step == close_step { return whole }
 
   // The chart moves by whole columns, so that a bar keeps its height as it goes by.
   last = min(min(session.stopwatch.time, length), center + close_step * (columns / 2))

@@ -39,8 +39,8 @@ test "the chart keeps up with the present" {
 test "the whole program fits, and a column shows the worst of its words" {
   expect drawn(long_session(), (16, 4), none) == [
     " 8.0s █",
-    " 4.0s █┄┄┄┄┄┄┄▄┄",
-    " lost ×××××××××",
+    " 4.0s █┄┄┄┄┄┄▄┄┄",
+    " lost ××××××××",
     "      ╵0:00",
   ]
 }

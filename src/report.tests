@@ -22,7 +22,7 @@ test "a report has the totals, the worst passages, the differences and the capti
     Differences
     0:03 missing: to
     0:06 changed: very big -> huge (excused)
-    0:16 added: um,
+    0:11 added: um,
 
     Final captions
     Good evening you. A huge storm came.

@@ -66,9 +66,10 @@ pub fn Session.written(self, entry: Entry) -> read Word? {
   if entry.kind.has_captioned { @alignment.captioned[entry.captioned] } else { none }
 }
 
-// When the entry's word was spoken, or if it was only captioned, when that was.
+// Where the entry is in the program. An added word goes with the speech just before it.
 pub fn Session.time_of(self, entry: Entry) -> Duration {
-  (@said(entry) else @written(entry))?.time else panic("every entry has a word")
+  at = if entry.kind.has_spoken or entry.spoken == 0 { entry.spoken } else { entry.spoken - 1 }
+  @alignment.script.words[at].time
 }
 
 fn Session.refresh(edit self) {

@@ -11,9 +11,10 @@ import ./words { Word }
 // Positions in the script and in the captions.
 pub data Match { spoken: Size, captioned: Size }
 
-// The best chain has the most matches. Of those, it has the most that follow straight on from the
-// match before, so that a stray "the" isn't found in a sentence that was dropped. If there's still
-// a tie, the captioner gets the benefit of the doubt, and it has the least delay.
+// The best chain has the most matches. Of those, it has the most joins, so that a stray "the" isn't
+// found in a sentence that was dropped. A match that's the next word after the match before it in
+// the speech is one join, or two if it's also the next in the captions. If there's still a tie, the
+// captioner gets the benefit of the doubt, and the best chain has the least delay.
 type Score { matches: Int = 0, joins: Int = 0, delay: Duration = 0s }
 
 fn Score.beats(self, other: Score) -> Bool {
@@ -21,7 +22,7 @@ fn Score.beats(self, other: Score) -> Bool {
 }
 
 // A chain is named by the position of its last link, and is none if it's empty. `replaced` is the
-// chain that was the best to end at this spoken word until this one came.
+// chain that was the best to end at this spoken word when this one came.
 type Link { pair: Match, score: Score, previous: Size?, replaced: Size? }
 
 // Where the search stood after a captioned word. No later word can match the speech before
@@ -33,8 +34,8 @@ pub type Alignment {
   pub readonly limits: Limits,
   pub readonly captioned: List<Word> = [],
   progress: List<Progress> = [],  // one for each captioned word
-  links: List<Link> = [],
-  best_ending_at: List<Size?>,  // one for each spoken word
+  links: List<Link> = [],         // in order of captioned word, and then of spoken word
+  best_ending_at: List<Size?>,    // one for each spoken word
 }
 
 pub fn Alignment.new(take script: Script, limits: Limits) -> Alignment {
@@ -81,19 +82,13 @@ fn Alignment.add_word(edit self, word: Word) {
 
     replaced = @best_ending_at[spoken]
     if said.key == word.key {
-      (previous, before) = best_start(@links, earlier, adjacent)
-      score = Score {
-        matches: before.matches + 1,
-        joins: before.joins,
-        delay: before.delay + timing.delay_of(said.time, word.time),
-      }
-
-      if score.beats(score_of(@links, replaced)) {
-        pair = Match { spoken, captioned: @captioned.size }
-        @links.push(Link { pair, score, previous, replaced })
-        @best_ending_at[spoken] = @links.size - 1
-        progress.best = better(@links, progress.best, @links.size - 1)
-      }
+      pair = Match { spoken, captioned: @captioned.size }
+      (previous, before) = best_start(@links, earlier, adjacent, link_just_before(@links, pair))
+      delay = before.delay + timing.delay_of(said.time, word.time)
+      score = Score { matches: before.matches + 1, joins: before.joins, delay }
+      @links.push(Link { pair, score, previous, replaced })
+      @best_ending_at[spoken] = better(@links, replaced, @links.size - 1)
+      progress.best = better(@links, progress.best, @links.size - 1)
     }
 
     (earlier, adjacent) = (better(@links, earlier, replaced), replaced)
@@ -124,12 +119,29 @@ fn Alignment.remove_last_word(edit self) {
   }
 }
 
-// Chooses the chain that a new link extends, and counts the join if it makes one.
-fn best_start(links: [Link], earlier: Size?, adjacent: Size?) -> (Size?, Score) {
-  apart = score_of(links, earlier)
-  at = adjacent else return (earlier, apart)
-  joined = Score { ..links[at].score, joins: links[at].score.joins + 1 }
-  if joined.beats(apart) { (adjacent, joined) } else { (earlier, apart) }
+// Finds the link between the words that come just before both words of this pair.
+fn link_just_before(links: [Link], pair: Match) -> Size? {
+  wanted = (pair.captioned - 1, pair.spoken - 1)
+  at = links.partition_point(link => (link.pair.captioned, link.pair.spoken) < wanted)
+  found = (try links.get(at)).pair
+  if (found.captioned, found.spoken) == wanted { at } else { none }
+}
+
+// Chooses the chain that a new link extends, and adds the joins that the link would make.
+fn best_start(
+  links: [Link],
+  earlier: Size?,
+  adjacent: Size?,
+  just_before: Size?,
+) -> (Size?, Score) {
+  apart = (earlier, score_of(links, earlier))
+  or_joined(links, or_joined(links, apart, adjacent, 1), just_before, 2)
+}
+
+fn or_joined(links: [Link], best: (Size?, Score), chain: Size?, joins: Int) -> (Size?, Score) {
+  score = links[chain else return best].score
+  joined = Score { ..score, joins: score.joins + joins }
+  if joined.beats(best.1) { (chain, joined) } else { best }
 }
 
 fn better(links: [Link], first: Size?, second: Size?) -> Size? {

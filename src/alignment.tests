@@ -21,6 +21,9 @@ test "a word is matched once, and swapped words aren't both matched" {
 test "a common word goes with its neighbors" {
   expect matched("feed the dog and the cat", "feed the", 7s) == [0, 1]
   expect matched("the dog barked at the cat", "the cat", 7s) == [4, 5]
+  expect matched("feed the dog and the cat", "feed um the", 7s) == [0, 1]
+  expect matched("feed the dog and the cat", "feed the pup plus a cat", 7s) == [0, 1, 5]
+  expect matched("so that that is", "so that thta is", 7s) == [0, 1, 3]
 }
 
 test "a word that could be either of two is the less late one" {
@@ -58,7 +61,10 @@ fn can_match(said: Word, written: Word) -> Bool {
 fn rank(spoken: [Word], captioned: [Word], pairs: [Match]) -> (Int, Int, Int) {
   var joins = 0, delay_ms = 0
   for at, pair in pairs {
-    if at > 0 and pairs[at - 1].spoken + 1 == pair.spoken { joins += 1 }
+    if at > 0 and pairs[at - 1].spoken + 1 == pair.spoken {
+      joins += if pairs[at - 1].captioned + 1 == pair.captioned { 2 } else { 1 }
+    }
+
     delay_ms += max((captioned[pair.captioned].time - spoken[pair.spoken].time).ms(), 0)
   }
 

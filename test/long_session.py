@@ -1,0 +1,47 @@
+#!/usr/bin/env python3
+"""Has the built program follow three hours' worth of words, which are squeezed into 20 seconds."""
+import random
+import time
+from pathlib import Path
+
+from pty_program import Program
+
+COUNT, SECONDS = 30_000, 20
+
+# As in real speech, a few words are very common.
+rng = random.Random(1)
+words = rng.choices([f"w{rank}" for rank in range(5000)], [1 / (rank + 5) for rank in range(5000)], k=COUNT)
+times = [at * SECONDS / COUNT for at in range(COUNT)]
+Path("script.txt").write_text("".join(f"{when:.6f} {word}\n" for when, word in zip(times, words)))
+
+
+def caption(at):
+    if at % 100 == 25:
+        return ""
+    if at % 100 == 50:
+        return "wrong "
+    return ("oops\b\b\b\b" if at % 10 == 0 else "") + words[at] + " "
+
+
+with open("live.txt", "w", buffering=1 << 16) as live:
+    program = Program("script.txt", "--follow", "live.txt", "--allowed", "1s", "--grace", "2s")
+    program.press("\x10")
+    program.wait_for("LIVE")
+    start = time.monotonic()
+    for at in range(COUNT):
+        while time.monotonic() - start < times[at]:
+            live.flush()
+            program.read(0.01)
+        live.write(caption(at))
+
+program.wait_for("ENDED")
+pressed = time.monotonic()
+program.press("\x13")
+program.wait_for("Saved")
+print(f"saving took {time.monotonic() - pressed:.3f}s")
+program.quit()
+
+report = Path("caption-report-1.txt").read_text()
+print(report[:200])
+assert "Words: 29400 matched" in report and "300 missing, 300 changed, 0 added" in report
+assert "oops" not in report

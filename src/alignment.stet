@@ -37,6 +37,42 @@ pub type Alignment {
   links: List<Link> = [],         // in order of captioned word, and then of spoken word
   best_ending_at: List<Size?>,    // one for each spoken word
 }
+  claim @progress.size == @captioned.size and @best_ending_at.size == @script.words.size
+  claim every at in 0..@links.size { is_sound(@links, at, @script.words, @captioned) }
+  claim every i in 0..@links.size {
+    every j in 0..i { @links[j].pair.captioned <= @links[i].pair.captioned }
+  }
+
+  claim every spoken, chain in @best_ending_at { ends_at(@links, chain, spoken) }
+  claim every at, progress in @progress {
+    progress.window_start <= @script.words.size
+      and ends_before(@links, progress.settled, progress.window_start, at + 1)
+      and ends_before(@links, progress.best, @script.words.size, at + 1)
+  }
+
+pub spec fn is_same_word(pair: Match, spoken: [Word], captioned: [Word]) -> Bool {
+  pair.spoken < spoken.size
+    and pair.captioned < captioned.size
+    and spoken[pair.spoken].key == captioned[pair.captioned].key
+}
+
+spec fn is_sound(links: [Link], at: Int, spoken: [Word], captioned: [Word]) -> Bool {
+  link = links[at]
+  is_same_word(link.pair, spoken, captioned)
+    and ends_before(links, link.previous, link.pair.spoken, link.pair.captioned)
+    and ends_at(links, link.replaced, link.pair.spoken)
+    and (link.replaced else -1) < at
+}
+
+spec fn ends_before(links: [Link], chain: Size?, spoken: Int, captioned: Int) -> Bool {
+  at = chain else return true
+  at < links.size and links[at].pair.spoken < spoken and links[at].pair.captioned < captioned
+}
+
+spec fn ends_at(links: [Link], chain: Size?, spoken: Int) -> Bool {
+  at = chain else return true
+  at < links.size and links[at].pair.spoken == spoken
+}
 
 pub fn Alignment.new(take script: Script, limits: Limits) -> Alignment {
   best_ending_at: List<Size?> = List.filled(script.words.size, none)
@@ -45,18 +81,47 @@ pub fn Alignment.new(take script: Script, limits: Limits) -> Alignment {
 
 // Brings the alignment up to date with the captions, whose times have to be in order.
 pub fn Alignment.follow(edit self, captioned: [Word]) {
+  claim @captioned == captioned
+
   var same = 0
   while same < min(captioned.size, @captioned.size) and captioned[same] == @captioned[same] {
+    invariant captioned[..same] == @captioned[..same]
+
     same += 1
   }
 
-  while @captioned.size > same { @remove_last_word() }
-  for word in captioned[same..] { @add_word(word) }
+  while @captioned.size > same {
+    invariant @captioned.size >= same and @captioned[..same] == captioned[..same]
+
+    @remove_last_word()
+  }
+
+  for at in same..captioned.size {
+    invariant @captioned == captioned[..at]
+
+    @add_word(captioned[at])
+  }
 }
 
 pub fn Alignment.matches(self) -> List<Match> {
+  claim every pair in result { is_same_word(pair, @script.words, @captioned) }
+  claim every at in 1..result.size {
+    result[at - 1].spoken < result[at].spoken and result[at - 1].captioned < result[at].captioned
+  }
+
   var found = List<Match>(), chain = @progress.last()?.best
   while chain is some(at) {
+    invariant ends_before(
+      @links,
+      chain,
+      found.last()?.spoken else @script.words.size,
+      found.last()?.captioned else @captioned.size,
+    )
+    invariant every pair in found { is_same_word(pair, @script.words, @captioned) }
+    invariant every i in 1..found.size {
+      found[i].spoken < found[i - 1].spoken and found[i].captioned < found[i - 1].captioned
+    }
+
     found.push(@links[at].pair)
     chain = @links[at].previous
   }
@@ -65,6 +130,8 @@ pub fn Alignment.matches(self) -> List<Match> {
 }
 
 fn Alignment.add_word(edit self, word: Word) {
+  claim @captioned == old @captioned + [word]
+
   var progress = @advance_window(word.time)
 
   // These are the best chains that end before `spoken`, and just before it. Neither has a link for
@@ -77,6 +144,24 @@ fn Alignment.add_word(edit self, word: Word) {
   }
 
   for spoken in progress.window_start..@script.words.size {
+    invariant @best_ending_at.size == @script.words.size
+    invariant @links.size >= (old @links).size and @links[..(old @links).size] == old @links
+    invariant every at in (old @links).size..@links.size {
+      @links[at].pair.captioned == @captioned.size
+        and is_sound(@links, at, @script.words, @captioned + [word])
+    }
+
+    invariant every at, chain in @best_ending_at { ends_at(@links, chain, at) }
+    invariant every at in spoken..@script.words.size {
+      @best_ending_at[at] == (old @best_ending_at)[at]
+    }
+
+    invariant ends_before(old @links, earlier, spoken, @captioned.size)
+    invariant ends_before(old @links, adjacent, spoken, @captioned.size)
+    invariant progress.window_start <= @script.words.size
+    invariant ends_before(old @links, progress.settled, progress.window_start, @captioned.size)
+    invariant ends_before(@links, progress.best, @script.words.size, @captioned.size + 1)
+
     said = @script.words[spoken]
     if timing.is_too_new(said.time, word.time) { break }
 
@@ -100,9 +185,15 @@ fn Alignment.add_word(edit self, word: Word) {
 
 // Moves past the speech that's too old for a word that was captioned at this time.
 fn Alignment.advance_window(self, time: Duration) -> Progress {
+  claim result.window_start <= @script.words.size
+  claim ends_before(@links, result.settled, result.window_start, @captioned.size)
+  claim ends_before(@links, result.best, @script.words.size, @captioned.size)
+
   var progress = @progress.last() else Progress {}
   while @script.words.get(progress.window_start) is some(said)
       and @limits.is_too_old(said.time, time) {
+    invariant ends_before(@links, progress.settled, progress.window_start, @captioned.size)
+
     progress.settled = better(@links, progress.settled, @best_ending_at[progress.window_start])
     progress.window_start += 1
   }
@@ -111,9 +202,20 @@ fn Alignment.advance_window(self, time: Duration) -> Progress {
 }
 
 fn Alignment.remove_last_word(edit self) {
+  require not @captioned.is_empty()
+  claim @captioned == (old @captioned)[..(old @captioned).size - 1]
+
   _ = @captioned.pop()
   _ = @progress.pop()
   while @links.last() is some(link) and link.pair.captioned == @captioned.size {
+    invariant @links.size <= (old @links).size and @links == (old @links)[..@links.size]
+    invariant every at in @links.size..(old @links).size {
+      (old @links)[at].pair.captioned == @captioned.size
+    }
+
+    invariant @best_ending_at.size == @script.words.size
+    invariant every at, chain in @best_ending_at { ends_at(@links, chain, at) }
+
     @best_ending_at[link.pair.spoken] = link.replaced
     _ = @links.pop()
   }

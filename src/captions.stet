@@ -9,24 +9,63 @@ pub type Captions {
   pub readonly words: List<Word> = [],
   spans: List<Span> = [],
 }
+  // Each word is read from its own part of the text that's left.
+  claim @spans.size == @words.size
+  claim every at, span in @spans { is_read_from(@words[at], span, @chars) }
+  claim every i in 0..@spans.size {
+    every j in 0..i { @spans[j].end <= @spans[i].start }
+  }
+
+spec fn is_read_from(word: Word, span: Span, chars: [TimedChar]) -> Bool {
+  span.start < span.end <= chars.size and word == words.read_word(chars[span.start..span.end])
+}
+
+// What's left of a text after these keys.
+pub spec fn after_keys(chars: [TimedChar], keys: [Char], time: Duration) -> [TimedChar] {
+  char = keys.last() else return chars
+  before = after_keys(chars, keys[..keys.size - 1], time)
+  if char == '\u{8}' {
+    before[..max(before.size - 1, 0)]
+  } else {
+    before + [TimedChar { char, time }]
+  }
+}
 
 pub fn Captions.new() -> Captions { Captions {} }
 
 // Takes characters and backspaces that arrived together.
 pub fn Captions.receive(edit self, keys: [Char], time: Duration) {
+  claim @chars == after_keys(old @chars, keys, time)
+
   var untouched = @chars.size
-  for char in keys {
+  for at, char in keys {
+    invariant @chars == after_keys(old @chars, keys[..at], time)
+    invariant untouched <= min(@chars.size, (old @chars).size)
+      and @chars[..untouched] == (old @chars)[..untouched]
+
     if char == backspace { _ = @chars.pop() } else { @chars.push(TimedChar { char, time }) }
     untouched = min(untouched, @chars.size)
   }
 
   // A word is only sure to be the same if the character after it is untouched too.
   while @spans.last() is some(span) and span.end >= untouched {
+    invariant @spans.size == @words.size <= (old @spans).size
+    invariant @spans == (old @spans)[..@spans.size] and @words == (old @words)[..@words.size]
+
     _ = @spans.pop()
     _ = @words.pop()
   }
 
-  for span in words.find_words(@chars, @spans.last()?.end else 0) {
+  fresh = words.find_words(@chars, @spans.last()?.end else 0)
+  for index, span in fresh {
+    invariant @spans.size == @words.size
+    invariant every at, each in @spans { is_read_from(@words[at], each, @chars) }
+    invariant every i in 0..@spans.size {
+      every j in 0..i { @spans[j].end <= @spans[i].start }
+    }
+
+    invariant index == fresh.size or every each in @spans { each.end <= fresh[index].start }
+
     @words.push(words.read_word(@chars[span.start..span.end]))
     @spans.push(span)
   }

@@ -67,6 +67,10 @@ pub fn Excuses.withdraw_erased(edit self, captioned: [Word]) {
 
 // Marks each error whose words have all been excused.
 pub fn Excuses.mark(self, edit entries: [Entry]) {
+  claim every at, entry in entries {
+    entry == Entry { ..(old entries)[at], is_excused: entry.is_excused }
+  }
+
   var spoken = Set<Int>(), captioned = Set<Int>()
   for excuse in @granted {
     (said, written) = (excuse.difference.spoken, excuse.difference.captioned)

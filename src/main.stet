@@ -15,6 +15,9 @@ import ./session { Session }
 import ./timing { Limits }
 import ./view
 
+// Files are only read or newly made, so none is ever replaced.
+claim never uses files except [files.read, io.make_folders, io.save_new]
+
 // Shows how late live captions are, and which words were lost.
 data Options {
   script: cli.File,  // a time and a word on each line, such as "1:23.5 Hello,"

@@ -14,10 +14,29 @@ const min_words = 4
 const max_words = 30
 const long_silence = 2s
 
+spec fn is_worst(worst: Duration?, entries: [Entry]) -> Bool {
+  longest = worst else return every entry in entries { entry.delay is none }
+  (any entry in entries { entry.delay == worst })
+    and every entry in entries { (entry.delay else longest) <= longest }
+}
+
+spec fn are_measured(found: [Passage], entries: [Entry]) -> Bool {
+  every at, passage in found {
+    passage.start == (if at == 0 { 0 } else { found[at - 1].end })
+      and passage.start <= passage.end <= entries.size
+      and is_worst(passage.worst, entries[passage.start..passage.end])
+  }
+}
+
 // A word that was added between two sentences goes with the first.
 pub fn split(entries: [Entry], spoken: [Word]) -> List<Passage> {
+  // Each entry is in one passage, which has the longest delay of its entries.
+  claim are_measured(result, entries) and (result.last()?.end else 0) == entries.size
+
   var found = List<Passage>(), start = 0
   for at, entry in entries {
+    invariant are_measured(found, entries) and (found.last()?.end else 0) == start <= at
+
     if entry.kind.has_spoken
         and ends_passage(spoken[entries[start].spoken..entry.spoken], spoken[entry.spoken]) {
       found.push(passage_of(entries, start, at, spoken))
@@ -32,6 +51,17 @@ pub fn split(entries: [Entry], spoken: [Word]) -> List<Passage> {
 // Returns at most `count` passages, with the longest delay first. The earlier one wins a tie. A
 // passage in which nothing was matched has no delay to be ranked by.
 pub fn furthest_behind(passages: [Passage], count: Size) -> List<Passage> {
+  claim result.size == min(count, passages.count(passage => passage.worst is not none))
+  claim every chosen in result { passages.has(chosen) and chosen.worst is not none }
+  claim every at in 1..result.size { (result[at - 1].worst else 0s) >= (result[at].worst else 0s) }
+
+  // No passage that's left out was further behind than one that's chosen.
+  claim every passage in passages {
+    if passage.worst is some(delay) and not result.has(passage) {
+      every chosen in result { (chosen.worst else 0s) >= delay }
+    }
+  }
+
   var ranked = passages.filter(passage => passage.worst is not none)
   ranked.sort_by(passage => -(passage.worst else 0s))
   ranked.truncate(count)
@@ -39,9 +69,14 @@ pub fn furthest_behind(passages: [Passage], count: Size) -> List<Passage> {
 }
 
 fn passage_of(entries: [Entry], start: Size, end: Size, spoken: [Word]) -> Passage {
+  require start <= end <= entries.size
+  claim result.start == start and result.end == end and is_worst(result.worst, entries[start..end])
+
   var worst: Duration? = none
-  for entry in entries[start..end] {
-    if entry.delay is some(delay) { worst = max(worst else delay, delay) }
+  for at in start..end {
+    invariant is_worst(worst, entries[start..at])
+
+    if entries[at].delay is some(delay) { worst = max(worst else delay, delay) }
   }
 
   Passage { start, end, time: spoken[entries[start].spoken].time, worst }

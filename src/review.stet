@@ -23,14 +23,75 @@ pub data Entry {
   is_excused: Bool = false,
 }
 
+// Each entry begins where the one before it ends, so no word is left out, repeated or out of order.
+pub spec fn is_in_sequence(found: [Entry]) -> Bool {
+  every at, entry in found { ends_at(found[..at], entry.spoken, entry.captioned) }
+}
+
+spec fn ends_at(found: [Entry], spoken: Int, captioned: Int) -> Bool {
+  spoken_count(found) == spoken and captioned_count(found) == captioned
+}
+
+pub spec fn spoken_count(found: [Entry]) -> Int {
+  last = found.last() else return 0
+  if last.kind is :added { last.spoken } else { last.spoken + 1 }
+}
+
+pub spec fn captioned_count(found: [Entry]) -> Int {
+  last = found.last() else return 0
+  if last.kind is :missing | :waiting { last.captioned } else { last.captioned + 1 }
+}
+
+// What an entry says about its words is true.
+pub spec fn is_true(
+  entry: Entry,
+  spoken: [Word],
+  captioned: [Word],
+  allowed: Duration,
+  now: Duration,
+) -> Bool {
+  (has_said, has_written) = (entry.spoken < spoken.size, entry.captioned < captioned.size)
+  (entry.delay is not none) == (entry.kind is :matched) and match entry.kind {
+    :matched => has_said
+      and has_written
+      and spoken[entry.spoken].key == captioned[entry.captioned].key
+      and entry.delay == some(max(captioned[entry.captioned].time - spoken[entry.spoken].time, 0s))
+    :changed => has_said and has_written
+    :missing => has_said and now - spoken[entry.spoken].time > allowed
+    :waiting => has_said and now - spoken[entry.spoken].time <= allowed
+    :added => has_written
+  }
+}
+
+pub spec fn are_true(found: [Entry], alignment: Alignment, now: Duration) -> Bool {
+  every entry in found {
+    is_true(entry, alignment.script.words, alignment.captioned, alignment.limits.allowed, now)
+  }
+}
+
 // How many words ahead to look for the one that a misspelling was meant to be.
 const lookahead = 8
 
 // Lists, in order, every word that has been spoken or captioned by `now`. A last word that's still
 // being typed is left out unless it's matched, since it isn't a mistake yet.
 pub fn entries(alignment: Alignment, now: Duration, is_typing: Bool = false) -> List<Entry> {
+  claim is_in_sequence(result) and are_true(result, alignment, now)
+  claim every at, word in alignment.script.words {
+    if word.time <= now { at < spoken_count(result) }
+  }
+
+  claim captioned_count(result) >= alignment.captioned.size - if is_typing { 1 } else { 0 }
+
   var found = List<Entry>(), start = Match { spoken: 0, captioned: 0 }
-  for pair in alignment.matches() {
+  matches = alignment.matches()
+  for at, pair in matches {
+    invariant is_in_sequence(found) and are_true(found, alignment, now)
+    invariant ends_at(found, start.spoken, start.captioned)
+    invariant start.spoken <= alignment.script.words.size
+      and start.captioned <= alignment.captioned.size
+    invariant at == matches.size
+      or (start.spoken <= matches[at].spoken and start.captioned <= matches[at].captioned)
+
     add_unmatched(edit found, alignment, start, pair, now)
     delay = timing.delay_of(
       alignment.script.words[pair.spoken].time,
@@ -58,8 +119,20 @@ fn add_unmatched(
   end: Match,
   now: Duration,
 ) {
+  proved require is_in_sequence(found) and are_true(found, alignment, now)
+  proved require ends_at(found, start.spoken, start.captioned)
+  require start.spoken <= end.spoken <= alignment.script.words.size
+  require start.captioned <= end.captioned <= alignment.captioned.size
+  claim is_in_sequence(found) and are_true(found, alignment, now)
+  claim ends_at(found, end.spoken, end.captioned)
+
   var spoken = start.spoken, captioned = start.captioned
   while spoken < end.spoken or captioned < end.captioned {
+    invariant is_in_sequence(found) and are_true(found, alignment, now)
+    invariant ends_at(found, spoken, captioned)
+      and spoken <= end.spoken
+      and captioned <= end.captioned
+
     said = alignment.script.words[spoken..end.spoken]
     written = alignment.captioned[captioned..end.captioned]
     kind: Kind = match next_step(said, written, alignment.limits) {

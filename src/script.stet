@@ -3,6 +3,13 @@ import ./words { Word }
 
 // The words are in the order of their times, and there's at least one.
 pub type Script { pub readonly words: List<Word> }
+  claim @words.size > 0 and is_in_order(@words)
+
+spec fn is_in_order(spoken: [Word]) -> Bool {
+  every i in 0..spoken.size {
+    every j in 0..i { spoken[j].time <= spoken[i].time }
+  }
+}
 
 pub table Problem | message: LogLine {
   bad_time        | "expected a time, such as 83.5 or 1:23.5, and then a word"
@@ -25,6 +32,8 @@ ScriptError is Shown {
 pub fn Script.parse(text: Str) -> Script {
   var spoken = List<Word>(), latest = 0s
   for index, untrimmed in text.trim_prefix("\u{feff}").lines() {
+    invariant is_in_order(spoken) and every word in spoken { word.time <= latest }
+
     line = untrimmed.trim()
     stamp = line.words().first() else continue
     if stamp.starts_with("#") { continue }
@@ -46,6 +55,8 @@ pub fn Script.length(self) -> Duration { @words[@words.size - 1].time }
 
 // How many words have been spoken by this time.
 pub fn Script.spoken_by(self, now: Duration) -> Size {
+  claim result <= @words.size and every at, word in @words { (at < result) == (word.time <= now) }
+
   @words.partition_point(word => word.time <= now)
 }
 

@@ -22,6 +22,25 @@ pub type Session {
   pub readonly passages: List<Passage> = [],
   pub readonly differences: List<Difference> = [],
 }
+  // Only the words of the captions as they now stand are ever judged.
+  claim @alignment.captioned == @captions.words
+  claim every method { @is_judged_truly() }
+
+  // No time passes in the program while it's paused, or as it's resumed.
+  claim every method {
+    if old @stopwatch.phase is not :running { @stopwatch.time == old @stopwatch.time }
+  }
+
+// Every word that has been spoken or captioned, apart from one that's being typed, has one entry,
+// and what that says is true.
+spec fn Session.is_judged_truly(self) -> Bool {
+  review.is_in_sequence(@entries)
+    and review.are_true(@entries, @alignment, @stopwatch.time)
+    and review.captioned_count(@entries) >= @captions.words.size - 1
+    and every at, word in @alignment.script.words {
+      if word.time <= @stopwatch.time { at < review.spoken_count(@entries) }
+    }
+}
 
 pub fn Session.new(take script: Script, limits: Limits) -> Session {
   Session {
@@ -34,7 +53,7 @@ pub fn Session.new(take script: Script, limits: Limits) -> Session {
 
 pub fn Session.tick(edit self, clock: Duration) {
   @stopwatch.tick(clock)
-  if @stopwatch.phase is :running { @refresh() }
+  @refresh()
 }
 
 pub fn Session.toggle_pause(edit self, clock: Duration) {
@@ -44,9 +63,12 @@ pub fn Session.toggle_pause(edit self, clock: Duration) {
 
 // Takes the captioner's characters and backspaces. Any from before the start are only a warm-up.
 pub fn Session.receive(edit self, keys: [Char], clock: Duration) {
+  claim if @stopwatch.phase is not :ready {
+    @captions.chars == captions.after_keys(old @captions.chars, keys, @stopwatch.time)
+  }
+
   @stopwatch.tick(clock)
-  if @stopwatch.phase is :ready { return }
-  @captions.receive(keys, @stopwatch.time)
+  if @stopwatch.phase is not :ready { @captions.receive(keys, @stopwatch.time) }
   @alignment.follow(@captions.words)
   @excuses.withdraw_erased(@captions.words)
   @refresh()

@@ -12,6 +12,8 @@ pub fn Stopwatch.new() -> Stopwatch { Stopwatch {} }
 
 pub fn Stopwatch.tick(edit self, clock: Duration) {
   require clock >= @last_clock
+  claim @phase == old @phase and @last_clock == clock
+  claim @time == old @time + if @phase is :running { clock - old @last_clock } else { 0s }
 
   if @phase is :running { @time += clock - @last_clock }
   @last_clock = clock

@@ -14,9 +14,15 @@ pub data Span { start: Size, end: Size }
 // "well-known" agrees with "well known". Punctuation by itself, such as >>, isn't a word.
 pub fn find_words(chars: [TimedChar], from: Size) -> List<Span> {
   require from <= chars.size
+  claim every span in result { from <= span.start < span.end <= chars.size }
+  claim every at in 1..result.size { result[at - 1].end <= result[at].start }
 
   var spans = List<Span>(), start = from, has_letter = false
   for at in from..chars.size {
+    invariant from <= start <= at and if has_letter { start < at }
+    invariant every span in spans { from <= span.start < span.end <= start }
+    invariant every i in 1..spans.size { spans[i - 1].end <= spans[i].start }
+
     char = chars[at].char
     if is_spoken(char) { has_letter = true }
     if char.is_space() or is_dash(char) {
@@ -35,6 +41,8 @@ pub fn find_words(chars: [TimedChar], from: Size) -> List<Span> {
 // Reads one of the spans from `find_words`. A word is there once its last letter is, so punctuation
 // that comes afterward doesn't make it later.
 pub fn read_word(chars: [TimedChar]) -> Word {
+  claim any each in chars { each.time == result.time }
+
   last = chars.last_where(each => is_spoken(each.char)) else panic("a word has a letter or a digit")
   text = text_of(chars)
   bare = unicode.trim_where(text, char => not is_spoken(char)).replace("’", "'")
@@ -49,6 +57,8 @@ pub fn text_of(chars: [TimedChar]) -> Text {
 
 // Returns the words of a text that has one time throughout.
 pub fn words_at(text: Str, time: Duration) -> List<Word> {
+  claim every word in result { word.time == time }
+
   chars = text.char_list().map(char => TimedChar { char, time })
   find_words(chars, 0).map(span => read_word(chars[span.start..span.end]))
 }

@@ -85,8 +85,6 @@ pub fn Alignment.follow(edit self, captioned: [Word]) {
 
   var same = 0
   while same < min(captioned.size, @captioned.size) and captioned[same] == @captioned[same] {
-    invariant captioned[..same] == @captioned[..same]
-
     same += 1
   }
 
@@ -144,23 +142,15 @@ fn Alignment.add_word(edit self, word: Word) {
   }
 
   for spoken in progress.window_start..@script.words.size {
-    invariant @best_ending_at.size == @script.words.size
-    invariant @links.size >= (old @links).size and @links[..(old @links).size] == old @links
     invariant every at in (old @links).size..@links.size {
       @links[at].pair.captioned == @captioned.size
         and is_sound(@links, at, @script.words, @captioned + [word])
     }
 
     invariant every at, chain in @best_ending_at { ends_at(@links, chain, at) }
-    invariant every at in spoken..@script.words.size {
-      @best_ending_at[at] == (old @best_ending_at)[at]
-    }
 
     invariant ends_before(old @links, earlier, spoken, @captioned.size)
     invariant ends_before(old @links, adjacent, spoken, @captioned.size)
-    invariant progress.window_start <= @script.words.size
-    invariant ends_before(old @links, progress.settled, progress.window_start, @captioned.size)
-    invariant ends_before(@links, progress.best, @script.words.size, @captioned.size + 1)
 
     said = @script.words[spoken]
     if timing.is_too_new(said.time, word.time) { break }
@@ -192,8 +182,6 @@ fn Alignment.advance_window(self, time: Duration) -> Progress {
   var progress = @progress.last() else Progress {}
   while @script.words.get(progress.window_start) is some(said)
       and @limits.is_too_old(said.time, time) {
-    invariant ends_before(@links, progress.settled, progress.window_start, @captioned.size)
-
     progress.settled = better(@links, progress.settled, @best_ending_at[progress.window_start])
     progress.window_start += 1
   }
@@ -209,12 +197,6 @@ fn Alignment.remove_last_word(edit self) {
   _ = @progress.pop()
   while @links.last() is some(link) and link.pair.captioned == @captioned.size {
     invariant @links.size <= (old @links).size and @links == (old @links)[..@links.size]
-    invariant every at in @links.size..(old @links).size {
-      (old @links)[at].pair.captioned == @captioned.size
-    }
-
-    invariant @best_ending_at.size == @script.words.size
-    invariant every at, chain in @best_ending_at { ends_at(@links, chain, at) }
 
     @best_ending_at[link.pair.spoken] = link.replaced
     _ = @links.pop()

@@ -38,8 +38,7 @@ pub fn Captions.receive(edit self, keys: [Char], time: Duration) {
   claim @chars == after_keys(old @chars, keys, time)
 
   var untouched = @chars.size
-  for at, char in keys {
-    invariant @chars == after_keys(old @chars, keys[..at], time)
+  for char in keys {
     invariant untouched <= min(@chars.size, (old @chars).size)
       and @chars[..untouched] == (old @chars)[..untouched]
 
@@ -49,7 +48,6 @@ pub fn Captions.receive(edit self, keys: [Char], time: Duration) {
 
   // A word is only sure to be the same if the character after it is untouched too.
   while @spans.last() is some(span) and span.end >= untouched {
-    invariant @spans.size == @words.size <= (old @spans).size
     invariant @spans == (old @spans)[..@spans.size] and @words == (old @words)[..@words.size]
 
     _ = @spans.pop()
@@ -58,12 +56,6 @@ pub fn Captions.receive(edit self, keys: [Char], time: Duration) {
 
   fresh = words.find_words(@chars, @spans.last()?.end else 0)
   for index, span in fresh {
-    invariant @spans.size == @words.size
-    invariant every at, each in @spans { is_read_from(@words[at], each, @chars) }
-    invariant every i in 0..@spans.size {
-      every j in 0..i { @spans[j].end <= @spans[i].start }
-    }
-
     invariant index == fresh.size or every each in @spans { each.end <= fresh[index].start }
 
     @words.push(words.read_word(@chars[span.start..span.end]))

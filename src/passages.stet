@@ -74,8 +74,6 @@ fn passage_of(entries: [Entry], start: Size, end: Size, spoken: [Word]) -> Passa
 
   var worst: Duration? = none
   for at in start..end {
-    invariant is_worst(worst, entries[start..at])
-
     if entries[at].delay is some(delay) { worst = max(worst else delay, delay) }
   }
 

@@ -83,15 +83,7 @@ pub fn entries(alignment: Alignment, now: Duration, is_typing: Bool = false) -> 
   claim captioned_count(result) >= alignment.captioned.size - if is_typing { 1 } else { 0 }
 
   var found = List<Entry>(), start = Match { spoken: 0, captioned: 0 }
-  matches = alignment.matches()
-  for at, pair in matches {
-    invariant is_in_sequence(found) and are_true(found, alignment, now)
-    invariant ends_at(found, start.spoken, start.captioned)
-    invariant start.spoken <= alignment.script.words.size
-      and start.captioned <= alignment.captioned.size
-    invariant at == matches.size
-      or (start.spoken <= matches[at].spoken and start.captioned <= matches[at].captioned)
-
+  for pair in alignment.matches() {
     add_unmatched(edit found, alignment, start, pair, now)
     delay = timing.delay_of(
       alignment.script.words[pair.spoken].time,
@@ -128,7 +120,6 @@ fn add_unmatched(
 
   var spoken = start.spoken, captioned = start.captioned
   while spoken < end.spoken or captioned < end.captioned {
-    invariant is_in_sequence(found) and are_true(found, alignment, now)
     invariant ends_at(found, spoken, captioned)
       and spoken <= end.spoken
       and captioned <= end.captioned

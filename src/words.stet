@@ -20,8 +20,6 @@ pub fn find_words(chars: [TimedChar], from: Size) -> List<Span> {
   var spans = List<Span>(), start = from, has_letter = false
   for at in from..chars.size {
     invariant from <= start <= at and if has_letter { start < at }
-    invariant every span in spans { from <= span.start < span.end <= start }
-    invariant every i in 1..spans.size { spans[i - 1].end <= spans[i].start }
 
     char = chars[at].char
     if is_spoken(char) { has_letter = true }

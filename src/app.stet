@@ -13,6 +13,7 @@ pub data App {
   passage_count: Size,  // how many of the worst to list
   // With no feed, captions are typed at this screen.
   feed: Feed? = none,
+  feed_problem: Text? = none,  // why its file can't be read just now
   // This is as it was when it was chosen, and `selection` finds what has become of it.
   chosen: Difference? = none,
   charts_whole_program: Bool = false,

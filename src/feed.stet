@@ -7,12 +7,6 @@ pub type Feed { offset: Size, pending: List<u8> = [], ends_in_return: Bool = fal
 
 pub type FileShrank {}
 
-FileShrank is Shown {
-  fn text(self) -> LogLine {
-    "the file got shorter, so only what's added from now on is read"
-  }
-}
-
 // Skips what the file already holds. It doesn't have to exist yet.
 pub fn Feed.open(path: Path) -> Feed {
   file = io.open(path) catch io.Error { reason: :missing, .. } { return Feed { offset: 0 } }

@@ -42,8 +42,14 @@ const follow_interval = 50ms
 // After a failure, the next read picks up whatever this one missed.
 fn follow(edit state: App, path: Path) {
   edit source = state.feed else return
+  state.feed_problem = none
   keys = source.read(path) catch e {
-    state.notice = "Can't follow the captions: {e}"
+    match e {
+      io.Error(error) => state.feed_problem = "Can't follow the captions: {error}"
+      feed.FileShrank(_) =>
+        state.notice = "The caption file got shorter. Following it from its new end."
+    }
+
     return
   }
 

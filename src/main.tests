@@ -88,6 +88,26 @@ test "the screen says so while the caption file isn't there" {
   Env.arguments = ["news.txt", "--follow", "live.txt"]
   Stdin.after(1s, "\x11")
   expect main() == 0 and last_screen().contains("Can't follow the captions")
+  expect last_screen().contains("^Q quit")
+}
+
+test "a caption file that's emptied doesn't take the session's words with it" {
+  run_as_written()
+  Env.arguments = ["news.txt", "--follow", "live.txt"]
+  Stdin.after(1s, "\x10")
+  Stdin.after(6s, "\x11")
+  (code, _) = tasks.all(
+    () => main(),
+    () => {
+      write_captions_after(3s, "Good ")
+      _ = tasks.sleep(1s)
+      Fs.files["live.txt"] = []
+      write_captions_after(1s, "evening")
+    },
+  )
+
+  expect code == 0 and last_screen().contains("got shorter")
+  expect last_screen().contains("2 matched") and not last_screen().contains("Can't follow")
 }
 
 test "the allowed delay can be chosen" {

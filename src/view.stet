@@ -39,7 +39,12 @@ pub fn show(edit app: App) {
   }))
 
   transcript_panel(app)
-  ui.canvas(height: :fixed(1), (edit frame) => draw_caption_line(edit frame, app.session))
+  if app.feed_problem is some(problem) {
+    ui.label(" {problem}", style: palette.missing)
+  } else {
+    ui.canvas(height: :fixed(1), (edit frame) => draw_caption_line(edit frame, app.session))
+  }
+
   if app.notice.is_empty() { help_line(app) } else { notice_line(edit app) }
 }
 

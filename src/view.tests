@@ -1,5 +1,7 @@
 // These tests run the view with no terminal.
 import ./helpers { limits, script_of }
+import ./script { Script }
+import ./timing { Limits }
 
 const ctrl_p = "\x10"
 const ctrl_e = "\x05"
@@ -147,4 +149,45 @@ test "a screen of any size can be drawn" (columns: u8, rows: u8, keys: Text) {
   var rig = Rig.new("so we have a big storm here now.", (Int(columns), Int(rows)))
   _ = rig.press(7s, "we um have ")
   expect rig.press(1s, keys).rows == rows
+}
+
+test "the longest and shortest times can be drawn" {
+  script = Script.parse(each("0 a", "0 a\n1152921504606 b"))
+  extremes = Limits { allowed: each(0s, forever), grace: each(0s, forever) }
+  var rig = Rig {
+    app: App { session: Session.new(script, extremes), passage_count: 5 },
+    terminal: ui.Session.new((80, 24)),
+  }
+
+  expect rig.press(0s, ctrl_p + "a ").text().contains("1 matched")
+  expect rig.press(1000h, "x " + up + left).text().contains("1 matched")
+}
+
+table Press | keys: Str {
+  a         | "a "
+  b         | "b"
+  stop      | ". "
+  erase     | "\x7f\x7f"
+  pause     | ctrl_p
+  excuse    | ctrl_e
+  back      | left
+  forward   | right
+  first     | home
+  page_back | "\x1b[5~"
+  zoom      | up
+}
+
+test "whatever is pressed, every word is counted once" (presses: [(Press, Bool); 30]) {
+  var rig = Rig.new("a b a c. b b a c. a b", (40, 16))
+  for (press, waits) in presses {
+    _ = rig.press(if waits { 1500ms } else { 0s }, press.keys)
+    expect rig.app.session.entries.all(entry => entry.kind.is_error or not entry.is_excused)
+  }
+
+  if rig.app.session.stopwatch.phase is :paused { _ = rig.press(0s, ctrl_p) }
+  _ = rig.press(1m, "")
+  session = rig.app.session
+  expect session.entries.count(entry => entry.kind.has_spoken) == 10
+  expect session.entries.count(entry => entry.kind.has_captioned) == session.captions.words.size
+  expect report.full(session, 5).contains("0 not yet due")
 }

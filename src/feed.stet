@@ -11,6 +11,7 @@ pub type FileShrank {}
 pub fn Feed.open(path: Path) -> Feed {
   file = io.open(path) catch io.Error { reason: :missing, .. } { return Feed { offset: 0 } }
   stat = file.stat()
+  if stat.kind is :folder { fail file.error(:is_folder) }
   if stat.kind is not :file { fail file.error(:not_file) }
   Feed { offset: stat.size }
 }

@@ -30,7 +30,7 @@ test "a file that shrinks is reported, and followed from its new end" {
 
 test "a folder can't be followed" {
   io.make_folders("folder")
-  expect Feed.open("folder") fails io.Error { .. }
+  expect Feed.open("folder") fails io.Error { reason: :is_folder, .. }
 }
 
 test "it doesn't matter where a write is split" {

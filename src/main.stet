@@ -20,15 +20,14 @@ claim never uses files except [files.read, io.make_folders, io.save_new]
 
 // Shows how late live captions are, and which words were lost.
 data Options {
-  script: cli.File,  // a time and a word on each line, such as "1:23.5 Hello,"
-  follow: cli.File?,  // read captions as they are added to this file, and not from the keyboard
+  script: cli.File,    // a time and a word on each line, such as "1:23.5 Hello,"
+  follow: cli.File?,   // read captions as they are added to this file, and not from the keyboard
   allowed: Wait = 4s,  // the delay after which a word is late, or missing
-  grace: Wait = 30s,  // how much longer a missing word can still be matched
-  passages: PassageCount = 5,  // how many of the worst passages to list
-  out: cli.File?,  // the folder to save reports in, if not this one
+  grace: Wait = 30s,   // how much longer a missing word can still be matched
+  passages: Size = 5,  // how many of the worst passages to list
+  out: cli.File?,      // the folder to save reports in, if not this one
 }
 
-type PassageCount = Size where it >= 1
 type Wait = Duration where it >= 0s, "can't be negative"
 
 Options is cli.Cli { script as "SCRIPT" }

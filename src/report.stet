@@ -19,7 +19,7 @@ pub fn summary(session: Session, passage_count: Size) -> Text {
     text.add("   Captioned: {written_in(session, entries)}\n")
   }
 
-  if worst.is_empty() { text.add("No word has been matched.\n") }
+  if worst.is_empty() { text.add("None.\n") }
   text
 }
 

@@ -33,7 +33,7 @@ test "a report has the totals, the worst passages, the differences and the capti
 
 test "a report of nothing says so" {
   text = full(started("a"), 5)
-  expect text.contains("No word has been matched.") and text.contains("Differences\nNone.")
+  expect text.contains("Furthest behind\nNone.") and text.contains("Differences\nNone.")
 }
 
 test "a script can't put control characters in a report" {

@@ -18,3 +18,29 @@
 5. Time spent paused never counts against the captioner.
 6. The passages that are saved are the ones where the captioner fell furthest behind.
 7. Saving never replaces a file.
+
+## Other rules
+- Case, and punctuation around a word, don't matter. Accents and punctuation inside it do, so "were"
+  isn't "we're", and "9" isn't "nine".
+- A dash ends a word. Marks with no letter or digit, such as >> and ♪, aren't words.
+- Several words on one line of a script share its time.
+- A captioned word arrives when the last of its letters that wasn't erased did.
+- A caption can be for a word from 1 s before that's spoken, until the allowed delay and `--grace`
+  (30 s) have both passed. One that's early has no delay.
+- As many words as possible are matched. A tie goes to matches that are neighbors, and then to the
+  least delay. So later captions can change which words were matched.
+- Between two matches, spoken and captioned words are paired as changed, those that look alike
+  first. The rest are missing or added. Only matched words have delays.
+- A half-typed word isn't an error until something follows it, 2 s pass or the trainer pauses.
+- Captions from before the first Ctrl-P are ignored, and so is what a followed file held by then.
+  While a file is followed, typed text is ignored too.
+- The clock runs on after the last word, so that the captioner can finish. It stands still
+  while the meter is suspended by Ctrl-Z.
+- A followed file is read every 50 ms, and should only be added to. If it gets shorter, the screen
+  says so, no words are erased, and it's followed from its new end.
+- An excuse covers one run of errors as it stood then, and changes no delay. It's withdrawn if the
+  captioned words that it covers are erased or respelled.
+- A passage ends with a sentence once it has 4 words, at a gap of 2 s between words, or at 30 words.
+  One in which nothing was matched has no delay, so a report has it only among the differences.
+- Delays are shown rounded up to a tenth of a second.
+- Quitting saves nothing.

@@ -23,7 +23,7 @@ def caption(at):
     return ("oops\b\b\b\b" if at % 10 == 0 else "") + words[at] + " "
 
 
-with open("live.txt", "w", buffering=1 << 16) as live:
+with open("live.txt", "w", encoding="utf-8", buffering=1 << 16) as live:
     program = Program("script.txt", "--follow", "live.txt", "--allowed", "1s", "--grace", "2s")
     program.press("\x10")
     program.wait_for("LIVE")
@@ -33,7 +33,9 @@ with open("live.txt", "w", buffering=1 << 16) as live:
             live.flush()
             program.read(0.01)
         live.write(caption(at))
+    live.write("♪")  # This isn't a word, but it shows when the whole file has been read.
 
+program.wait_for("♪")
 program.wait_for("ENDED")
 pressed = time.monotonic()
 program.press("\x13")

@@ -31,6 +31,17 @@ pub spec fn after_keys(chars: [TimedChar], keys: [Char], time: Duration) -> [Tim
   }
 }
 
+// The same text is left whether keys come together or apart.
+pub proof fn grouping_is_ignored(
+  chars: [TimedChar],
+  first: [Char],
+  second: [Char],
+  time: Duration,
+) {
+  claim after_keys(chars, first + second, time)
+    == after_keys(after_keys(chars, first, time), second, time)
+}
+
 pub fn Captions.new() -> Captions { Captions {} }
 
 // Takes characters and backspaces that arrived together.

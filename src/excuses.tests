@@ -48,3 +48,65 @@ test "an excuse doesn't spread to words that are lost later" {
   expect session.entries.map(entry => entry.is_excused) == [true, true, false, false]
   expect session.differences.map(each => each.is_excused) == [true, false]
 }
+
+// "two" has become "deux", which has been excused.
+fn with_deux_excused() -> Session {
+  var session = started("one two three four")
+  type_at(edit session, 5s, "one deux three four ")
+  session.toggle_excuse(session.differences[0])
+  expect session.tally().excused == 1
+  session
+}
+
+test "an excuse is withdrawn even if its word is put back in the same write" {
+  var session = with_deux_excused()
+  keys = each(
+    "<".repeat(16) + "deux three four ",
+    "<".repeat(13) + "x three four ",   // Only its last letter is erased.
+    "<".repeat(12) + "s< three four ",  // It's respelled for a moment.
+  )
+
+  type_at(edit session, 6s, keys)
+  expect session.captions.text() == "one deux three four "
+  expect session.tally().excused == 0 and session.tally().changed == 1
+}
+
+test "an excuse outlasts a write that erases up to its word" {
+  var session = with_deux_excused()
+  type_at(edit session, 6s, "<".repeat(12) + ",< three four ")
+  expect session.tally().excused == 1
+}
+
+table Stroke | keys: Str {
+  word       | "deux"
+  letter     | "x"
+  accent     | "\u{301}"
+  space      | " "
+  dash       | "-"
+  comma      | ","
+  erase      | "<"
+  erase_word | "<<<<"
+}
+
+test "it doesn't matter how the keys are grouped" (writes: [[Stroke; 3]; 4]) {
+  var grouped = started("one two three")
+  type_at(edit grouped, 5s, "one deux ")
+  grouped.toggle_excuse(grouped.differences[0])
+
+  var one_by_one = copy grouped, is_intact = true
+  for at, strokes in writes {
+    (clock, keys) = (6s + 1s * at, strokes.map(stroke => stroke.keys).join(""))
+    type_at(edit grouped, clock, keys)
+    for key in keys.chars {
+      type_at(edit one_by_one, clock, "{key}")
+      if one_by_one.captions.words.get(1)?.key != "deux" { is_intact = false }
+    }
+
+    expect grouped == one_by_one
+
+    // A word isn't judged while it's being typed.
+    var later = copy grouped
+    later.tick(1m)
+    expect later.entries.any(entry => entry.is_excused) == is_intact
+  }
+}

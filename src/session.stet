@@ -68,10 +68,31 @@ pub fn Session.receive(edit self, keys: [Char], clock: Duration) {
   }
 
   @stopwatch.tick(clock)
-  if @stopwatch.phase is not :ready { @captions.receive(keys, @stopwatch.time) }
+  if @stopwatch.phase is not :ready {
+    apply_keys(edit @captions, edit @excuses, keys, @stopwatch.time)
+  }
+
   @alignment.follow(@captions.words)
-  @excuses.withdraw_erased(@captions.words)
   @refresh()
+}
+
+// One write can erase an excused word and put it back, so the excuses are checked wherever the keys
+// turn from writing to erasing, or back. That finds all that a check after each key would, since a
+// word only grows or only shrinks in between, and it doesn't read a long word again for each
+// letter.
+fn apply_keys(edit written: Captions, edit excused: Excuses, keys: [Char], time: Duration) {
+  claim written.chars == captions.after_keys(old written.chars, keys, time)
+
+  runs = keys.chunks_by(key => key == captions.backspace)
+  for at, run in runs {
+    invariant written.chars
+      == captions.after_keys(old written.chars, runs[..at].flat_map(each => each), time)
+
+    spec done = runs[..at].flat_map(each => each)
+    proof captions.grouping_is_ignored(old written.chars, done, run, time)
+    written.receive(run, time)
+    excused.withdraw_erased(written.words)
+  }
 }
 
 // Takes one of `differences`.

@@ -39,7 +39,8 @@
 - A followed file is read every 50 ms, and should only be added to. If it gets shorter, the screen
   says so, no words are erased, and it's followed from its new end.
 - An excuse covers one run of errors as it stood then, and changes no delay. It's withdrawn if the
-  captioned words that it covers are erased or respelled, even if they're put back at once.
+  captioned words that it covers are erased or respelled, even if they're put back at once. One
+  for an omission covers no captioned words, so no backspace withdraws it.
 - Keys that arrive together do just what they would have done one at a time.
 - A passage ends with a sentence once it has 4 words, at a gap of 2 s between words, or at 30 words.
   One in which nothing was matched has no delay, so a report has it only among the differences.

@@ -61,8 +61,12 @@ pub fn Excuses.toggle(edit self, difference: Difference, captioned: [Word]) {
 }
 
 // An excuse is for what the trainer saw, so it doesn't pass to words that are typed in its place.
+// One for an omission has no words to lose, however far back the captions are erased.
 pub fn Excuses.withdraw_erased(edit self, captioned: [Word]) {
-  @granted.retain(excuse => wording_of(excuse.difference, captioned) == excuse.wording)
+  @granted.retain(
+    excuse => excuse.wording.is_empty()
+      or wording_of(excuse.difference, captioned) == excuse.wording
+  )
 }
 
 // Marks each error whose words have all been excused.

@@ -110,3 +110,12 @@ test "it doesn't matter how the keys are grouped" (writes: [[Stroke; 3]; 4]) {
     expect later.entries.any(entry => entry.is_excused) == is_intact
   }
 }
+
+test "an excused omission outlasts corrections to the words around it" {
+  var session = started("one two three")
+  type_at(edit session, 7s, "one three ")
+  session.toggle_excuse(session.differences[0])
+  type_at(edit session, 8s, "<".repeat(10))
+  type_at(edit session, 9s, "One three ")
+  expect session.entries.map(entry => entry.is_excused) == [false, true, false]
+}

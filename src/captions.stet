@@ -9,12 +9,16 @@ pub type Captions {
   pub readonly words: List<Word> = [],
   spans: List<Span> = [],
 }
-  // Each word is read from its own part of the text that's left.
+  // Each word is read from its own part of the text that's left, which is the whole of a word.
   claim @spans.size == @words.size
   claim every at, span in @spans { is_read_from(@words[at], span, @chars) }
+  claim every span in @spans { words.is_whole_word(@chars, span) }
   claim every i in 0..@spans.size {
     every j in 0..i { @spans[j].end <= @spans[i].start }
   }
+
+  // No word of that text is left out.
+  claim words.covers_letters(@spans, @chars, 0, @chars.size)
 
 spec fn is_read_from(word: Word, span: Span, chars: [TimedChar]) -> Bool {
   span.start < span.end <= chars.size and word == words.read_word(chars[span.start..span.end])

@@ -10,16 +10,52 @@ pub data TimedChar { char: Char, time: Duration }
 // The characters from `start` up to `end`.
 pub data Span { start: Size, end: Size }
 
-// Finds the words that begin at `from` or later. A word ends before a space or after a dash, so
-// "well-known" agrees with "well known". Punctuation by itself, such as >>, isn't a word.
+// Whether a word can't run on from the character before this position to the one at it. It ends
+// before a space or after a dash, so "well-known" agrees with "well known".
+pub spec fn is_boundary(chars: [TimedChar], at: Int) -> Bool {
+  at <= 0
+    or at >= chars.size
+    or chars[at].char.is_space()
+    or chars[at - 1].char.is_space()
+    or is_dash(chars[at - 1].char)
+}
+
+// A word is all that lies between two boundaries. Punctuation by itself, such as >>, isn't one.
+pub spec fn is_whole_word(chars: [TimedChar], span: Span) -> Bool {
+  span.start < span.end <= chars.size
+    and is_boundary(chars, span.start)
+    and is_boundary(chars, span.end)
+    and (every at in span.start + 1..span.end { not is_boundary(chars, at) })
+    and any at in span.start..span.end { is_spoken(chars[at].char) }
+}
+
+// Whether each letter and digit from `start` up to `end` is in one of the spans.
+pub spec fn covers_letters(spans: [Span], chars: [TimedChar], start: Int, end: Int) -> Bool {
+  every at, each in chars {
+    if start <= at < end and is_spoken(each.char) {
+      any span in spans { span.start <= at < span.end }
+    }
+  }
+}
+
+// Finds all of the words that begin at `from` or later.
 pub fn find_words(chars: [TimedChar], from: Size) -> List<Span> {
   require from <= chars.size
-  claim every span in result { from <= span.start < span.end <= chars.size }
+  proved require is_boundary(chars, from)
+  claim every span in result { from <= span.start and is_whole_word(chars, span) }
   claim every at in 1..result.size { result[at - 1].end <= result[at].start }
+  claim covers_letters(result, chars, from, chars.size)
 
   var spans = List<Span>(), start = from, has_letter = false
   for at in from..chars.size {
-    invariant from <= start <= at and if has_letter { start < at }
+    invariant from <= start <= at and is_boundary(chars, start)
+    invariant every i in start..at { not chars[i].char.is_space() and not is_dash(chars[i].char) }
+    invariant has_letter == any i in start..at { is_spoken(chars[i].char) }
+    invariant every span in spans {
+      from <= span.start and span.end <= start and is_whole_word(chars, span)
+    }
+
+    invariant covers_letters(spans, chars, from, start)
 
     char = chars[at].char
     if is_spoken(char) { has_letter = true }

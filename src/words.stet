@@ -75,7 +75,12 @@ pub fn find_words(chars: [TimedChar], from: Size) -> List<Span> {
 // Reads one of the spans from `find_words`. A word is there once its last letter is, so punctuation
 // that comes afterward doesn't make it later.
 pub fn read_word(chars: [TimedChar]) -> Word {
-  claim any each in chars { each.time == result.time }
+  claim spells(result.text, chars)
+  claim any at, each in chars {
+    each.time == result.time
+      and is_spoken(each.char)
+      and every later in chars[at + 1..] { not is_spoken(later.char) }
+  }
 
   last = chars.last_where(each => is_spoken(each.char)) else panic("a word has a letter or a digit")
   text = text_of(chars)
@@ -83,7 +88,13 @@ pub fn read_word(chars: [TimedChar]) -> Word {
   Word { text, key: unicode.nfc(unicode.fold_full(bare)), time: last.time }
 }
 
+spec fn spells(text: Str, chars: [TimedChar]) -> Bool {
+  utf8_chars(text) == chars.map(each => Int(each.char))
+}
+
 pub fn text_of(chars: [TimedChar]) -> Text {
+  claim spells(result, chars)
+
   var text = ""
   for each in chars { text.push_char(each.char) }
   text

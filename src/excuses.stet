@@ -75,6 +75,10 @@ pub fn Excuses.mark(self, edit entries: [Entry]) {
     entry == Entry { ..(old entries)[at], is_excused: entry.is_excused }
   }
 
+  claim review.matched_pairs(entries) == review.matched_pairs(old entries) by {
+    review.excuses_change_no_match(old entries, entries)
+  }
+
   var spoken = Set<Int>(), captioned = Set<Int>()
   for excuse in @granted {
     (said, written) = (excuse.difference.spoken, excuse.difference.captioned)

@@ -69,6 +69,26 @@ pub spec fn are_true(found: [Entry], alignment: Alignment, now: Duration) -> Boo
   }
 }
 
+// The pairs of words that are called matched, in order.
+pub spec fn matched_pairs(found: [Entry]) -> [Match] {
+  found
+    .filter(entry => entry.kind is :matched)
+    .map(entry => Match { spoken: entry.spoken, captioned: entry.captioned })
+}
+
+pub proof fn excuses_change_no_match(before: [Entry], after: [Entry]) {
+  require after.size == before.size
+  require every at, entry in after {
+    entry == Entry { ..before[at], is_excused: entry.is_excused }
+  }
+
+  claim matched_pairs(after) == matched_pairs(before)
+
+  if after.size > 0 {
+    excuses_change_no_match(before[..before.size - 1], after[..after.size - 1])
+  }
+}
+
 // How many words ahead to look for the one that a misspelling was meant to be.
 const lookahead = 8
 
@@ -76,14 +96,18 @@ const lookahead = 8
 // being typed is left out unless it's matched, since it isn't a mistake yet.
 pub fn entries(alignment: Alignment, now: Duration, is_typing: Bool = false) -> List<Entry> {
   claim is_in_sequence(result) and are_true(result, alignment, now)
+  claim matched_pairs(result) == alignment.matches()
   claim every at, word in alignment.script.words {
     if word.time <= now { at < spoken_count(result) }
   }
 
   claim captioned_count(result) >= alignment.captioned.size - if is_typing { 1 } else { 0 }
 
+  matches = alignment.matches()
   var found = List<Entry>(), start = Match { spoken: 0, captioned: 0 }
-  for pair in alignment.matches() {
+  for at, pair in matches {
+    invariant matched_pairs(found) == matches[..at]
+
     add_unmatched(edit found, alignment, start, pair, now)
     delay = timing.delay_of(
       alignment.script.words[pair.spoken].time,
@@ -117,6 +141,7 @@ fn add_unmatched(
   require start.captioned <= end.captioned <= alignment.captioned.size
   claim is_in_sequence(found) and are_true(found, alignment, now)
   claim ends_at(found, end.spoken, end.captioned)
+  claim matched_pairs(found) == matched_pairs(old found)
 
   var spoken = start.spoken, captioned = start.captioned
   while spoken < end.spoken or captioned < end.captioned {

@@ -32,10 +32,11 @@ pub type Session {
   }
 
 // Every word that has been spoken or captioned, apart from one that's being typed, has one entry,
-// and what that says is true.
+// and what that says is true. Those that are called matched are just the alignment's matches.
 spec fn Session.is_judged_truly(self) -> Bool {
   review.is_in_sequence(@entries)
     and review.are_true(@entries, @alignment, @stopwatch.time)
+    and review.matched_pairs(@entries) == @alignment.matches()
     and review.captioned_count(@entries) >= @captions.words.size - 1
     and every at, word in @alignment.script.words {
       if word.time <= @stopwatch.time { at < review.spoken_count(@entries) }

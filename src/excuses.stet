@@ -75,6 +75,10 @@ pub fn Excuses.mark(self, edit entries: [Entry]) {
     entry == Entry { ..(old entries)[at], is_excused: entry.is_excused }
   }
 
+  claim every entry in entries {
+    if entry.is_excused { entry.kind.is_error }
+  }
+
   claim review.matched_pairs(entries) == review.matched_pairs(old entries) by {
     review.excuses_change_no_match(old entries, entries)
   }

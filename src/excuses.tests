@@ -2,8 +2,6 @@ import ./helpers { limits, started, type_at }
 import ./session { Session }
 import ./tally { Tally }
 
-fn Session.tally(self) -> Tally { Tally.of(@entries, limits) }
-
 // "very big" has become "huge", and "so" is missing.
 fn paraphrased() -> Session {
   var session = started("so a very big storm")

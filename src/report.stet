@@ -4,7 +4,6 @@ import ./excuses { Difference }
 import ./passages
 import ./review { Entry }
 import ./session { Session }
-import ./tally { Tally }
 import ./wording
 
 // The totals, and the passages where the captioner fell furthest behind.
@@ -41,7 +40,7 @@ fn written_in(session: Session, entries: [Entry]) -> Text {
 
 fn totals(session: Session) -> Text {
   (limits, length) = (session.alignment.limits, session.alignment.script.length())
-  tally = Tally.of(session.entries, limits)
+  tally = session.tally()
   var text =
     "Played {wording.clock(min(session.stopwatch.time, length))} of {wording.clock(length)}, "
       + "with {wording.seconds(limits.allowed)} of delay allowed.\n"

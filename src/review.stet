@@ -71,6 +71,8 @@ pub spec fn are_true(found: [Entry], alignment: Alignment, now: Duration) -> Boo
 
 // The pairs of words that are called matched, in order.
 pub spec fn matched_pairs(found: [Entry]) -> [Match] {
+  claim result.size == found.count(entry => entry.kind is :matched)
+
   found
     .filter(entry => entry.kind is :matched)
     .map(entry => Match { spoken: entry.spoken, captioned: entry.captioned })
@@ -87,6 +89,21 @@ pub proof fn excuses_change_no_match(before: [Entry], after: [Entry]) {
   if after.size > 0 {
     excuses_change_no_match(before[..before.size - 1], after[..after.size - 1])
   }
+}
+
+// How many of these words were spoken more than the allowed delay ago.
+pub spec fn overdue_count(spoken: [Word], allowed: Duration, now: Duration) -> Int {
+  spoken.count(word => now - word.time > allowed)
+}
+
+// Each entry that's missing has an overdue word of its own.
+pub proof fn missing_are_overdue(found: [Entry], alignment: Alignment, now: Duration) {
+  require is_in_sequence(found) and are_true(found, alignment, now)
+  claim spoken_count(found) <= alignment.script.words.size
+    and found.count(entry => entry.kind is :missing)
+      <= overdue_count(alignment.script.words[..spoken_count(found)], alignment.limits.allowed, now)
+
+  if found.size > 0 { missing_are_overdue(found[..found.size - 1], alignment, now) }
 }
 
 // How many words ahead to look for the one that a misspelling was meant to be.

@@ -6,6 +6,7 @@ import ./passages { Passage }
 import ./review { Entry }
 import ./script { Script }
 import ./stopwatch { Stopwatch }
+import ./tally { Tally }
 import ./timing { Limits }
 import ./words { Word }
 
@@ -25,6 +26,13 @@ pub type Session {
   // Only the words of the captions as they now stand are ever judged.
   claim @alignment.captioned == @captions.words
   claim every method { @is_judged_truly() }
+
+  // The totals have every match, and never more missing words than have had the allowed delay.
+  claim every method { @tally().matched == @alignment.matches().size }
+  claim every method {
+    @tally().missing
+      <= review.overdue_count(@alignment.script.words, @alignment.limits.allowed, @stopwatch.time)
+  }
 
   // No time passes in the program while it's paused, or as it's resumed.
   claim every method {
@@ -102,6 +110,8 @@ pub fn Session.toggle_excuse(edit self, difference: Difference) {
   @refresh()
 }
 
+pub fn Session.tally(self) -> Tally { Tally.of(@entries, @alignment.limits) }
+
 pub fn Session.said(self, entry: Entry) -> read Word? {
   if entry.kind.has_spoken { @alignment.script.words[entry.spoken] } else { none }
 }
@@ -119,6 +129,11 @@ pub fn Session.time_of(self, entry: Entry) -> Duration {
 fn Session.refresh(edit self) {
   @entries = review.entries(@alignment, @stopwatch.time, is_typing: @is_typing())
   @excuses.mark(edit @entries)
+  proof review.missing_are_overdue(@entries, @alignment, @stopwatch.time)
+  prove @entries.count(entry => entry.kind == :matched and not entry.is_excused)
+    == @entries.count(entry => entry.kind is :matched)
+  prove @entries.count(entry => entry.kind == :missing and not entry.is_excused)
+    <= @entries.count(entry => entry.kind is :missing)
   @differences = excuses.differences(@entries)
   @passages = passages.split(@entries, @alignment.script.words)
 }

@@ -1,8 +1,6 @@
 import ./helpers { limits, script_of, started, type_at }
 import ./tally { Delays, Tally }
 
-fn Session.tally(self) -> Tally { Tally.of(@entries, limits) }
-
 test "words are counted, with their delays" {
   var session = started("so we have a big storm here now")
   type_at(edit session, 4s, "we um have ")

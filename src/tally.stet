@@ -1,5 +1,5 @@
 // A session's totals.
-import ./review { Entry }
+import ./review { Entry, Kind }
 import ./timing { Limits }
 
 pub data Delays { latest: Duration, mean: Duration, worst: Duration }
@@ -17,9 +17,30 @@ pub data Tally {
   delays: Delays? = none,
 }
 
+spec fn unexcused(entries: [Entry], kind: Kind) -> Int {
+  entries.count(entry => entry.kind == kind and not entry.is_excused)
+}
+
+// Each entry is counted once, as what it is.
+pub spec fn Tally.counts(self, entries: [Entry], allowed: Duration) -> Bool {
+  @matched == unexcused(entries, :matched)
+    and @changed == unexcused(entries, :changed)
+    and @missing == unexcused(entries, :missing)
+    and @waiting == unexcused(entries, :waiting)
+    and @added == unexcused(entries, :added)
+    and @excused == entries.count(entry => entry.is_excused)
+    and @late == entries.count(entry => entry.delay is some(delay) and delay > allowed)
+    and @matched + @changed + @missing + @waiting + @added + @excused == entries.size
+}
+
 pub fn Tally.of(entries: [Entry], limits: Limits) -> Tally {
+  claim result.counts(entries, limits.allowed)
+  claim (result.delays is not none) == (result.matched > 0)
+
   var tally = Tally {}, total = 0s, latest = 0s, worst = 0s
-  for entry in entries {
+  for at, entry in entries {
+    invariant tally.counts(entries[..at], limits.allowed) and tally.delays is none
+
     match entry.kind {
       _ if entry.is_excused => tally.excused += 1
       :matched => tally.matched += 1

@@ -25,7 +25,7 @@ pub fn show(edit app: App) {
   if ui.every("tick", tick) { app.session.tick(ui.elapsed()) }
   if app.has_quit { ui.quit() }
 
-  totals = Tally.of(app.session.entries, app.session.alignment.limits)
+  totals = app.session.tally()
   ui.row(gap: 2, () => {
     clock_line(app.session)
     ui.spacer()

@@ -25,6 +25,7 @@ pub type Session {
 }
   // Only the words of the captions as they now stand are ever judged.
   claim @alignment.captioned == @captions.words
+  claim every entry in @entries { (entry.delay else 0s) >= 0s }
   claim every method { @is_judged_truly() }
 
   // The totals have every match, and never more missing words than have had the allowed delay.

@@ -33,13 +33,32 @@ pub spec fn Tally.counts(self, entries: [Entry], allowed: Duration) -> Bool {
     and @matched + @changed + @missing + @waiting + @added + @excused == entries.size
 }
 
+spec fn delays_of(entries: [Entry]) -> [Duration] { entries.filter_map(entry => entry.delay) }
+
+// In microseconds. A Duration stops growing at 2^60 of those, which is 36,000 years.
+spec fn total_of(delays: [Duration]) -> Int { min(delays.sum(delay => delay.micros()), 1 << 60) }
+
+spec fn is_longest(worst: Duration, delays: [Duration]) -> Bool {
+  (worst == 0s or delays.has(worst)) and every delay in delays { delay <= worst }
+}
+
 pub fn Tally.of(entries: [Entry], limits: Limits) -> Tally {
+  proved require every entry in entries { (entry.delay else 0s) >= 0s }
   claim result.counts(entries, limits.allowed)
   claim (result.delays is not none) == (result.matched > 0)
+  claim if result.delays is some(delays) {
+    delays.latest == (delays_of(entries).last() else 0s)
+      and delays.mean.micros() == total_of(delays_of(entries)) / result.matched
+      and is_longest(delays.worst, delays_of(entries))
+  }
 
   var tally = Tally {}, total = 0s, latest = 0s, worst = 0s
   for at, entry in entries {
     invariant tally.counts(entries[..at], limits.allowed) and tally.delays is none
+    invariant latest == (delays_of(entries[..at]).last() else 0s)
+      and total >= 0s
+      and total.micros() == total_of(delays_of(entries[..at]))
+      and is_longest(worst, delays_of(entries[..at]))
 
     match entry.kind {
       _ if entry.is_excused => tally.excused += 1

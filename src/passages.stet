@@ -28,10 +28,32 @@ spec fn are_measured(found: [Passage], entries: [Entry]) -> Bool {
   }
 }
 
+// Each entry is in one passage, which has the longest delay of its entries.
+pub spec fn are_passages_of(found: [Passage], entries: [Entry]) -> Bool {
+  are_measured(found, entries) and (found.last()?.end else 0) == entries.size
+}
+
+// No word outside these passages was captioned later than the worst word in any one of them. There
+// are only fewer than `count` if they have every word that was matched.
+pub spec fn have_worst_words(listed: [Passage], entries: [Entry], count: Int) -> Bool {
+  every at, entry in entries {
+    if entry.delay is some(delay)
+        and not any passage in listed { passage.start <= at < passage.end } {
+      listed.size == count and every passage in listed { (passage.worst else 0s) >= delay }
+    }
+  }
+}
+
+pub proof fn is_in_a_passage(found: [Passage], entries: [Entry], at: Int) {
+  require are_measured(found, entries) and 0 <= at < (found.last()?.end else 0)
+  claim any passage in found { passage.start <= at < passage.end }
+
+  if at < found[found.size - 1].start { is_in_a_passage(found[..found.size - 1], entries, at) }
+}
+
 // A word that was added between two sentences goes with the first.
 pub fn split(entries: [Entry], spoken: [Word]) -> List<Passage> {
-  // Each entry is in one passage, which has the longest delay of its entries.
-  claim are_measured(result, entries) and (result.last()?.end else 0) == entries.size
+  claim are_passages_of(result, entries) and result.size <= entries.size
 
   var found = List<Passage>(), start = 0
   for at, entry in entries {
@@ -58,7 +80,7 @@ pub fn furthest_behind(passages: [Passage], count: Size) -> List<Passage> {
   // No passage that's left out was further behind than one that's chosen.
   claim every passage in passages {
     if passage.worst is some(delay) and not result.has(passage) {
-      every chosen in result { (chosen.worst else 0s) >= delay }
+      result.size == count and every chosen in result { (chosen.worst else 0s) >= delay }
     }
   }
 

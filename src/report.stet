@@ -1,7 +1,6 @@
 // A session written out as plain text.
 import printf
 import ./excuses { Difference }
-import ./passages
 import ./review { Entry }
 import ./session { Session }
 import ./wording
@@ -9,7 +8,7 @@ import ./wording
 // The totals, and the passages where the captioner fell furthest behind.
 pub fn summary(session: Session, passage_count: Size) -> Text {
   var text = totals(session) + "\nFurthest behind\n"
-  worst = passages.furthest_behind(session.passages, passage_count)
+  worst = session.furthest_behind(passage_count)
   for rank, passage in worst {
     entries = session.entries[passage.start..passage.end]
     delay = passage.worst else panic("only a passage with a delay is ranked")

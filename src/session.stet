@@ -28,6 +28,10 @@ pub type Session {
   claim every entry in @entries { (entry.delay else 0s) >= 0s }
   claim every method { @is_judged_truly() }
 
+  // The passages are never out of date.
+  claim @passages == passages.split(@entries, @alignment.script.words)
+  claim passages.are_passages_of(@passages, @entries)
+
   // The totals have every match, and never more missing words than have had the allowed delay.
   claim every method { @tally().matched == @alignment.matches().size }
   claim every method {
@@ -112,6 +116,20 @@ pub fn Session.toggle_excuse(edit self, difference: Difference) {
 }
 
 pub fn Session.tally(self) -> Tally { Tally.of(@entries, @alignment.limits) }
+
+// Returns at most `count` passages, with the longest delay first.
+pub fn Session.furthest_behind(self, count: Size) -> List<Passage> {
+  claim result == passages.furthest_behind(passages.split(@entries, @alignment.script.words), count)
+  claim passages.have_worst_words(result, @entries, count)
+
+  prove every at in 0..@entries.size {
+    any passage in @passages { passage.start <= at < passage.end }
+  } by {
+    passages.is_in_a_passage(@passages, @entries, at)
+  }
+
+  passages.furthest_behind(@passages, count)
+}
 
 pub fn Session.said(self, entry: Entry) -> read Word? {
   if entry.kind.has_spoken { @alignment.script.words[entry.spoken] } else { none }

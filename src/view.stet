@@ -5,7 +5,6 @@ import extra/tui { Frame, Run, Style }
 import ./app { App }
 import ./chart
 import ./palette
-import ./passages
 import ./report
 import ./session { Session }
 import ./tally { Tally }
@@ -112,7 +111,7 @@ fn worst_panel(app: App) {
   session = app.session
   ui.panel("Furthest behind", width: :percent(35), border_style: palette.muted, () => {
     ui.with_size((_, rows) => {
-      for passage in passages.furthest_behind(session.passages, min(app.passage_count, rows)) {
+      for passage in session.furthest_behind(min(app.passage_count, rows)) {
         delay = passage.worst else panic("only a passage with a delay is ranked")
         ui.styled_text(
           [

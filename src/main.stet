@@ -18,6 +18,10 @@ import ./view
 // Files are only read or newly made, so none is ever replaced.
 claim never uses files except [files.read, io.make_folders, io.save_new]
 
+// All that's saved is a report.
+claim never uses io.save_new except [report_files.save]
+claim never uses report_files.save except [save_report]
+
 // Shows how late live captions are, and which words were lost.
 data Options {
   script: cli.File,    // a time and a word on each line, such as "1:23.5 Hello,"
@@ -57,6 +61,12 @@ fn follow(edit state: App, path: Path) {
 
 // The session goes on after a failure, so that the trainer can try again.
 fn save_report(edit state: App, folder: Path) {
+  claim before report_files.save(_, saved) {
+    saved == report.full(old state.session, old state.passage_count)
+  }
+
+  claim report_files.save.calls.size == 1
+
   text = report.full(state.session, state.passage_count)
   state.notice = "Saved as {report_files.save(folder, text)}." catch e { "Not saved: {e}" }
 }

@@ -1,28 +1,36 @@
 // A session written out as plain text.
 import printf
 import ./excuses { Difference }
+import ./passages { Passage }
 import ./review { Entry }
 import ./session { Session }
 import ./wording
 
+// The passages, numbered from 1, and nothing else.
+spec fn is_listing(text: [u8], session: Session, listed: [Passage]) -> Bool {
+  if listed.is_empty() { return text == "None.\n".bytes }
+  text == range_list(0, listed.size)
+    .flat_map(at => describe_passage(session, at + 1, listed[at]).bytes)
+}
+
 // The totals, and the passages where the captioner fell furthest behind.
 pub fn summary(session: Session, passage_count: Size) -> Text {
+  spec top = totals(session) + "\nFurthest behind\n"
+  claim result.starts_with(top)
+    and is_listing(result.bytes[top.size..], session, session.furthest_behind(passage_count))
+
   var text = totals(session) + "\nFurthest behind\n"
   worst = session.furthest_behind(passage_count)
-  for rank, passage in worst {
-    entries = session.entries[passage.start..passage.end]
-    delay = passage.worst else panic("only a passage with a delay is ranked")
-    text.add("{rank + 1}. At {wording.clock(passage.time)}, {wording.seconds(delay)} behind\n")
-    text.add("   Said:      {said_in(session, entries)}\n")
-    text.add("   Captioned: {written_in(session, entries)}\n")
-  }
-
+  for at, passage in worst { text.add(describe_passage(session, at + 1, passage)) }
   if worst.is_empty() { text.add("None.\n") }
   text
 }
 
 // The summary, then every difference, and then the captions.
 pub fn full(session: Session, passage_count: Size) -> Text {
+  claim result.starts_with(summary(session, passage_count))
+  claim result.ends_with("\nFinal captions\n{session.captions.text()}\n")
+
   var text = summary(session, passage_count) + "\nDifferences\n"
   for difference in session.differences { text.add(describe(session, difference)) }
   if session.differences.is_empty() { text.add("None.\n") }
@@ -52,6 +60,14 @@ fn totals(session: Session) -> Text {
   }
 
   text
+}
+
+fn describe_passage(session: Session, rank: Int, passage: Passage) -> Text {
+  entries = session.entries[passage.start..passage.end]
+  delay = passage.worst else panic("only a passage with a delay is ranked")
+  "{rank}. At {wording.clock(passage.time)}, {wording.seconds(delay)} behind\n"
+    + "   Said:      {said_in(session, entries)}\n"
+    + "   Captioned: {written_in(session, entries)}\n"
 }
 
 fn describe(session: Session, difference: Difference) -> Text {

@@ -3,6 +3,9 @@ import io
 
 // Saves under the first number that's free, and returns the file's name.
 pub fn save(folder: Path, text: Str) -> Text {
+  claim before io.save_new(_, bytes) { bytes == text.bytes }
+  claim if succeeds { last io.save_new returned _ }
+
   io.make_folders(folder)
   var number = 0
   loop {

@@ -20,9 +20,47 @@ pub fn Difference.shares_words(self, other: Difference) -> Bool {
   @spoken.overlaps(other.spoken) or @captioned.overlaps(other.captioned)
 }
 
+// A difference has only errors, so a word that's matched or still waiting is never shown in one.
+spec fn has_only_errors(difference: Difference, entries: [Entry]) -> Bool {
+  difference.start < difference.end <= entries.size
+    and every at in difference.start..difference.end {
+      entries[at].kind.is_error and entries[at].is_excused == difference.is_excused
+    }
+}
+
+spec fn covers_errors(found: [Difference], entries: [Entry], end: Int) -> Bool {
+  every at, entry in entries {
+    if at < end and entry.kind.is_error {
+      any difference in found { difference.start <= at < difference.end }
+    }
+  }
+}
+
+pub spec fn are_differences_of(found: [Difference], entries: [Entry]) -> Bool {
+  (every difference in found { has_only_errors(difference, entries) })
+    and (every at in 1..found.size { found[at - 1].end <= found[at].start })
+    and covers_errors(found, entries, entries.size)
+}
+
 pub fn differences(entries: [Entry]) -> List<Difference> {
+  claim are_differences_of(result, entries)
+
   var found = List<Difference>(), start = 0
-  for run in entries.chunks_by(entry => (entry.kind.is_error, entry.is_excused)) {
+  runs = entries.chunks_by(entry => (entry.kind.is_error, entry.is_excused))
+  for at, run in runs {
+    invariant 0 <= start <= entries.size and entries[start..] == runs[at..].flat_map(each => each)
+    invariant every difference in found {
+      difference.end <= start and has_only_errors(difference, entries)
+    }
+
+    invariant covers_errors(found, entries, start)
+
+    prove entries[start..] == run + runs[at + 1..].flat_map(each => each)
+    prove entries[start..start + run.size] == run
+    prove every entry in run {
+      entry.kind.is_error == run[0].kind.is_error and entry.is_excused == run[0].is_excused
+    }
+
     (first, last) = (run[0], run[run.size - 1])
     if first.kind.is_error {
       found.push(Difference {

@@ -28,7 +28,8 @@ pub type Session {
   claim every entry in @entries { (entry.delay else 0s) >= 0s }
   claim every method { @is_judged_truly() }
 
-  // The passages are never out of date.
+  // The differences and the passages are never out of date.
+  claim excuses.are_differences_of(@differences, @entries)
   claim @passages == passages.split(@entries, @alignment.script.words)
   claim passages.are_passages_of(@passages, @entries)
 

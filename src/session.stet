@@ -45,6 +45,10 @@ pub type Session {
     if old @stopwatch.phase is not :running { @stopwatch.time == old @stopwatch.time }
   }
 
+  // Only the trainer pauses or resumes, and only the captioner changes the captions.
+  claim every method except [toggle_pause] { @stopwatch.phase == old @stopwatch.phase }
+  claim every method except [receive] { @captions == old @captions }
+
 // Every word that has been spoken or captioned, apart from one that's being typed, has one entry,
 // and what that says is true. Those that are called matched are just the alignment's matches.
 spec fn Session.is_judged_truly(self) -> Bool {
@@ -67,18 +71,26 @@ pub fn Session.new(take script: Script, limits: Limits) -> Session {
 }
 
 pub fn Session.tick(edit self, clock: Duration) {
+  claim @stopwatch.has_caught_up(old @stopwatch, clock)
+
   @stopwatch.tick(clock)
   @refresh()
 }
 
 pub fn Session.toggle_pause(edit self, clock: Duration) {
+  claim @stopwatch.has_caught_up(old @stopwatch, clock)
+  claim @stopwatch.phase == if old @stopwatch.phase is :running { :paused } else { :running }
+
   @stopwatch.toggle(clock)
   @refresh()
 }
 
 // Takes the captioner's characters and backspaces. Any from before the start are only a warm-up.
 pub fn Session.receive(edit self, keys: [Char], clock: Duration) {
-  claim if @stopwatch.phase is not :ready {
+  claim @stopwatch.has_caught_up(old @stopwatch, clock)
+  claim if @stopwatch.phase is :ready {
+    @captions == old @captions
+  } else {
     @captions.chars == captions.after_keys(old @captions.chars, keys, @stopwatch.time)
   }
 
@@ -112,6 +124,8 @@ fn apply_keys(edit written: Captions, edit excused: Excuses, keys: [Char], time:
 
 // Takes one of `differences`.
 pub fn Session.toggle_excuse(edit self, difference: Difference) {
+  claim @stopwatch == old @stopwatch
+
   @excuses.toggle(difference, @captions.words)
   @refresh()
 }

@@ -8,12 +8,18 @@ pub type Stopwatch {
   last_clock: Duration = 0s,
 }
 
+// The time since the last reading has been counted if it was running, and never will be if it
+// wasn't.
+pub spec fn Stopwatch.has_caught_up(self, before: Stopwatch, clock: Duration) -> Bool {
+  @last_clock == clock
+    and @time == before.time + if before.phase is :running { clock - before.last_clock } else { 0s }
+}
+
 pub fn Stopwatch.new() -> Stopwatch { Stopwatch {} }
 
 pub fn Stopwatch.tick(edit self, clock: Duration) {
   require clock >= @last_clock
-  claim @phase == old @phase and @last_clock == clock
-  claim @time == old @time + if @phase is :running { clock - old @last_clock } else { 0s }
+  claim @has_caught_up(old self, clock) and @phase == old @phase
 
   if @phase is :running { @time += clock - @last_clock }
   @last_clock = clock
@@ -21,6 +27,8 @@ pub fn Stopwatch.tick(edit self, clock: Duration) {
 
 // Starts, pauses or resumes.
 pub fn Stopwatch.toggle(edit self, clock: Duration) {
+  claim @has_caught_up(old self, clock)
+
   @tick(clock)
   @phase = if @phase is :running { :paused } else { :running }
 }

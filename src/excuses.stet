@@ -4,6 +4,8 @@ import ./words { Word }
 
 type Range { start: Size, end: Size }
 
+spec fn Range.has(self, at: Int) -> Bool { @start <= at < @end }
+
 fn Range.overlaps(self, other: Range) -> Bool { max(@start, other.start) < min(@end, other.end) }
 
 // A run of errors that are all excused, or all not, which is the entries from `start` up to `end`.
@@ -86,10 +88,36 @@ type Excuse { difference: Difference, wording: List<Text> }
 
 pub type Excuses { granted: List<Excuse> = [] }
 
+// Whether the captions still have the words that the trainer accepted, where they were.
+spec fn Excuse.stands(self, captioned: [Word]) -> Bool {
+  start = @difference.captioned.start
+  every at, key in @wording {
+    start + at < captioned.size and captioned[start + at].key == key
+  }
+}
+
+pub spec fn Excuses.all_stand(self, captioned: [Word]) -> Bool {
+  every excuse in @granted { excuse.stands(captioned) }
+}
+
+// Whether the trainer has excused each word that the entry has.
+spec fn Excuses.cover(self, entry: Entry) -> Bool {
+  (not entry.kind.has_spoken
+      or any excuse in @granted { excuse.difference.spoken.has(entry.spoken) })
+    and (not entry.kind.has_captioned
+      or any excuse in @granted { excuse.difference.captioned.has(entry.captioned) })
+}
+
+pub spec fn Excuses.are_marked(self, entries: [Entry]) -> Bool {
+  every entry in entries { entry.is_excused == (entry.kind.is_error and @cover(entry)) }
+}
+
 pub fn Excuses.new() -> Excuses { Excuses {} }
 
 // Excuses a difference, or takes its excuse back.
 pub fn Excuses.toggle(edit self, difference: Difference, captioned: [Word]) {
+  claim if (old self).all_stand(captioned) { @all_stand(captioned) }
+
   if difference.is_excused {
     @granted.retain(excuse => not excuse.difference.shares_words(difference))
   } else {
@@ -101,6 +129,8 @@ pub fn Excuses.toggle(edit self, difference: Difference, captioned: [Word]) {
 // An excuse is for what the trainer saw, so it doesn't pass to words that are typed in its place.
 // One for an omission has no words to lose, however far back the captions are erased.
 pub fn Excuses.withdraw_erased(edit self, captioned: [Word]) {
+  claim @all_stand(captioned)
+
   @granted.retain(
     excuse => excuse.wording.is_empty()
       or wording_of(excuse.difference, captioned) == excuse.wording
@@ -113,26 +143,42 @@ pub fn Excuses.mark(self, edit entries: [Entry]) {
     entry == Entry { ..(old entries)[at], is_excused: entry.is_excused }
   }
 
-  claim every entry in entries {
-    if entry.is_excused { entry.kind.is_error }
-  }
-
+  claim @are_marked(entries)
   claim review.matched_pairs(entries) == review.matched_pairs(old entries) by {
     review.excuses_change_no_match(old entries, entries)
   }
 
-  var spoken = Set<Int>(), captioned = Set<Int>()
-  for excuse in @granted {
-    (said, written) = (excuse.difference.spoken, excuse.difference.captioned)
-    for at in said.start..said.end { spoken.add(at) }
-    for at in written.start..written.end { captioned.add(at) }
-  }
-
+  spoken = positions_in(@granted.map(excuse => excuse.difference.spoken))
+  captioned = positions_in(@granted.map(excuse => excuse.difference.captioned))
   for edit entry in entries {
     entry.is_excused = entry.kind.is_error
       and (not entry.kind.has_spoken or spoken.has(entry.spoken))
       and (not entry.kind.has_captioned or captioned.has(entry.captioned))
   }
+}
+
+fn positions_in(ranges: [Range]) -> Set<Int> {
+  claim every at: Int {
+    result.has(at) == any range in ranges { range.has(at) }
+  }
+
+  var positions = Set<Int>()
+  for index, range in ranges {
+    invariant every at: Int {
+      positions.has(at) == any done in ranges[..index] { done.has(at) }
+    }
+
+    spec before = positions
+    for next in range.start..range.end {
+      invariant every at: Int {
+        positions.has(at) == (before.has(at) or range.start <= at < min(next, range.end))
+      }
+
+      positions.add(next)
+    }
+  }
+
+  positions
 }
 
 fn wording_of(difference: Difference, captioned: [Word]) -> List<Text>? {

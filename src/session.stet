@@ -40,6 +40,10 @@ pub type Session {
       <= review.overdue_count(@alignment.script.words, @alignment.limits.allowed, @stopwatch.time)
   }
 
+  // The errors that are excused are those that an excuse covers, and none has outlived its words.
+  claim every method { @excuses.are_marked(@entries) }
+  claim @excuses.all_stand(@captions.words)
+
   // No time passes in the program while it's paused, or as it's resumed.
   claim every method {
     if old @stopwatch.phase is not :running { @stopwatch.time == old @stopwatch.time }
@@ -108,6 +112,8 @@ pub fn Session.receive(edit self, keys: [Char], clock: Duration) {
 // word only grows or only shrinks in between, and it doesn't read a long word again for each
 // letter.
 fn apply_keys(edit written: Captions, edit excused: Excuses, keys: [Char], time: Duration) {
+  proved require excused.all_stand(written.words)
+  claim excused.all_stand(written.words)
   claim written.chars == captions.after_keys(old written.chars, keys, time)
 
   runs = keys.chunks_by(key => key == captions.backspace)

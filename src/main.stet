@@ -76,6 +76,12 @@ fn run_on_screen(edit state: App, followed: Path?, report_folder: Path) -> ui.En
   (ending, received) = terminal.full_screen(time_to_stop, screen => with ScreenIo = screen.io() {
     options = ui.Options { uses_mouse: false, uses_alt: false }
     ui.run(edit state, options, (edit draft, edit provider) => with ui.View = edit provider {
+      // A key comes after all that has been written, even since the last time the file was read.
+      ui.intercept_keys(_ => {
+        if followed is some(path) { follow(edit draft, path) }
+        false
+      })
+
       view.show(edit draft)
       if followed is some(path) and ui.every("follow", follow_interval) { follow(edit draft, path) }
       if ui.is_pressed(:char('s'), mods: :ctrl) { save_report(edit draft, report_folder) }

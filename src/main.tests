@@ -83,6 +83,24 @@ test "captions are followed in a file while another program writes it" {
   expect saved.ends_with("0:03 missing: and\n\nFinal captions\nGood evening\nwelcome\n")
 }
 
+test "a followed file is up to date at each key, however lately it was written" {
+  run_as_written()
+  Env.arguments = ["news.txt", "--follow", "live.txt"]
+  Stdin.after(1020ms, "\x10")
+  Stdin.after(5020ms, "\x13\x11")
+  (code, _) = tasks.all(
+    () => main(),
+    () => {
+      write_captions_after(1010ms, "testing ")
+      write_captions_after(2s, "Good morning")
+      write_captions_after(2s, "\x08".repeat(7))
+    },
+  )
+
+  expect code == 0
+  expect io.read_text("caption-report-1.txt").cut_text("Final captions\n").1 == "Good \n"
+}
+
 test "the screen says so while the caption file isn't there" {
   run_as_written()
   Env.arguments = ["news.txt", "--follow", "live.txt"]

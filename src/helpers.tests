@@ -25,3 +25,15 @@ pub fn started(said: Str) -> Session {
 pub fn type_at(edit session: Session, clock: Duration, keys: Str) {
   session.receive(keys.replace("<", "\u{8}").char_list(), clock)
 }
+
+// No two of its totals are the same, so that one can't be shown in place of another. It has 7
+// matched, of which 1 is late, and 2 changed, 3 missing, 4 added, 5 excused and no waiting.
+pub fn with_distinct_totals() -> Session {
+  var session = started("a b c d e f g h i j k l m n o p q")
+  type_at(edit session, 5500ms, "a b 1 2 3 4 c d e ")
+  type_at(edit session, 10s, "5 6 h ")
+  type_at(edit session, 16s, "l ")
+  session.tick(30s)
+  session.toggle_excuse(session.differences[3])
+  session
+}

@@ -101,6 +101,26 @@ test "a followed file is up to date at each key, however lately it was written" 
   expect io.read_text("caption-report-1.txt").cut_text("Final captions\n").1 == "Good \n"
 }
 
+test "an excuse is withdrawn when a followed file erases its word and writes it again" {
+  run_as_written()
+  Env.arguments = ["news.txt", "--follow", "live.txt"]
+  Fs.files["news.txt"] = copy "1 one\n2 two\n3 three\n4 four\n".bytes
+  Stdin.after(1s, "\x10")
+  Stdin.after(7s, "\x1b[H\x05\x13")
+  Stdin.after(9s, "\x13\x11")
+  (code, _) = tasks.all(
+    () => main(),
+    () => {
+      write_captions_after(6s, "one deux three four ")
+      write_captions_after(2s, "\x08".repeat(16) + "deux three four ")
+    },
+  )
+
+  expect code == 0
+  expect io.read_text("caption-report-1.txt").contains("two -> deux (excused)\n")
+  expect io.read_text("caption-report-2.txt").contains("two -> deux\n")
+}
+
 test "the screen says so while the caption file isn't there" {
   run_as_written()
   Env.arguments = ["news.txt", "--follow", "live.txt"]
@@ -136,6 +156,30 @@ test "the allowed delay can be chosen" {
   expect main() == 0 and last_screen().contains("2 missing")
 }
 
+test "the grace can be chosen" {
+  run_as_written()
+  Env.arguments = ["news.txt", "--grace", "1.5s"]
+  Stdin.after(1s, "\x10")
+  Stdin.after(8s, "good evening ")
+  Stdin.after(10s, "\x11")
+  expect main() == 0 and last_screen().contains("1 matched (1 late)  3 missing  0 changed  1 added")
+}
+
+test "the number of passages can be chosen, and the worst are the ones that are kept" {
+  run_as_written()
+  Env.arguments = ["news.txt", "--passages", "2"]
+  Fs.files["news.txt"] = copy "1 One\n5 Two\n9 Three\n".bytes
+  Stdin.after(1s, "\x10")
+  Stdin.after(4s, "one ")
+  Stdin.after(7s, "two ")
+  Stdin.after(13s, "three \x13\x11")
+  expect main() == 0
+  for text in [io.read_text("caption-report-1.txt"), Stdout.out.utf8_lossy()] {
+    expect text.contains("1. At 0:09, 3.0s behind") and text.contains("2. At 0:01, 2.0s behind")
+    expect not text.contains("3. At")
+  }
+}
+
 test "a negative delay is refused" {
   run_as_written()
   Env.arguments = ["news.txt", each("--allowed=-1s", "--grace=-1s")]
@@ -159,6 +203,13 @@ test "it says what's wrong with a script" {
   run_as_written()
   Fs.files["news.txt"] = copy "2 Good\n1 evening\n".bytes
   expect main() == 1 and Log.lines.any(line => line.contains("line 2: the time is earlier"))
+}
+
+test "it says so if the captions can't be followed" {
+  run_as_written()
+  io.make_folders("live")
+  Env.arguments = ["news.txt", "--follow", "live"]
+  expect main() == 1 and Log.lines.any(line => line.contains("can't follow the captions"))
 }
 
 test "it says so if there's no terminal" {

@@ -1,4 +1,4 @@
-import ./helpers { started, type_at }
+import ./helpers { started, type_at, with_distinct_totals }
 
 test "a report has the totals, the worst passages, the differences and the captions" {
   var session = started("Good evening to you. A very big storm came. It was well-known here.")
@@ -29,6 +29,11 @@ test "a report has the totals, the worst passages, the differences and the capti
     It was, um, well-known
 
     """
+}
+
+test "each total is under its own name" {
+  expect summary(with_distinct_totals(), 0).lines()[1]
+    == "Words: 7 matched (1 late), 3 missing, 2 changed, 4 added, 5 excused, 0 not yet due."
 }
 
 test "a report of nothing says so" {

@@ -1,5 +1,5 @@
 // These tests run the view with no terminal.
-import ./helpers { limits, script_of }
+import ./helpers { limits, script_of, with_distinct_totals }
 import ./script { Script }
 import ./timing { Limits }
 
@@ -39,6 +39,23 @@ test "the top lines have the time, the delays and the counts" {
   expect lines[0] == "LIVE 0:10 / 0:06 delay 4.0s mean 3.3s worst 6.0s allowed 4.0s"
   expect lines[1].starts_with("4 matched (1 late) 1 missing 1 changed 1 added")
   expect rig.press(1s, "").text().contains("ENDED")
+}
+
+test "each total is under its own name" {
+  var rig = Rig {
+    app: App { session: with_distinct_totals(), passage_count: 5 },
+    terminal: ui.Session.new((80, 24)),
+  }
+
+  expect rig.press(0s, "").text().lines()[1].trim()
+    == "7 matched (1 late)  3 missing  2 changed  4 added  5 excused"
+}
+
+test "nothing is red until the allowed delay has passed" {
+  var rig = Rig.new("first second third")
+  _ = rig.press(3s, "second ")
+  expect text_in(rig.press(2s, ""), :red) == ""
+  expect text_in(rig.press(100ms, ""), :red) == "× first ·····"
 }
 
 test "Ctrl-P stops the clock, and starts it again" {
@@ -175,6 +192,18 @@ table Press | keys: Str {
   first     | home
   page_back | "\x1b[5~"
   zoom      | up
+}
+
+test "it makes no difference how long a pause is" (presses: [(Press, Bool); 20]) {
+  var brief = Rig.new("a b a c. b b a c. a b", (40, 16))
+  var long = Rig.new("a b a c. b b a c. a b", (40, 16))
+  for (press, waits) in presses {
+    wait = if waits { 1500ms } else { 0s }
+    is_paused = long.app.session.stopwatch.phase is :paused
+    _ = brief.press(if is_paused { 0s } else { wait }, press.keys)
+    _ = long.press(if is_paused { 1h } else { wait }, press.keys)
+    expect report.full(long.app.session, 5) == report.full(brief.app.session, 5)
+  }
 }
 
 test "whatever is pressed, every word is counted once" (presses: [(Press, Bool); 30]) {

@@ -29,3 +29,19 @@ test "any text is either refused or read in order" (lines: List<(u16, Text)>, re
   script = Script.parse(text) catch _ { return }
   expect script.words.size > 0 and script.words.map(word => word.time).is_sorted()
 }
+
+type Said = one | two | three
+
+test "a script has all of its words, each at the time of its line" (
+  lines: List<(u16, Said, List<Said>)>,
+) {
+  var text = "0 first\n", expected: List<(Text, Duration)> = [("first", 0s)], ms = 0
+  for (gap, first, rest) in lines {
+    ms += gap
+    names = ([first] + rest).map(said => "{said.name}")
+    text.add("{ms / 60_000}:{ms / 1000 % 60}.{(ms % 1000).zero_pad(3)} {names.join(" ")}\n")
+    expected.append(names.map(name => (name, 1ms * ms)))
+  }
+
+  expect Script.parse(text).words.map(word => (word.text, word.time)) == expected
+}

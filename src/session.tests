@@ -63,3 +63,95 @@ test "a word is matched without waiting for a space" {
   type_at(edit session, 2s, "weather")
   expect session.entries.map(entry => entry.kind) == [:matched]
 }
+
+// The rest of this file compares whole sessions with a plain model, which starts again from the
+// text that's left after every action.
+
+table Sound | said: Str | typed: Str {
+  a         | "A"       | "a "
+  b         | "b."      | "B, "
+  ab        | "ab"      | "ab "
+  half      | "a"       | "a"  // This runs into whatever is typed next.
+}
+
+type Seconds = Int where 0 <= it <= 2
+type Erased = Int where 1 <= it <= 6
+type Action = write(Sound, Sound) | erase(Erased) | pause
+
+// A word, or a character, and its time in seconds.
+type Timed { text: Text, time: Int }
+
+const short_limits = Limits { allowed: 2s, grace: 3s }
+
+const punctuation = ascii_set(",.")
+
+fn key_of(text: Str) -> Text { text.trim_chars(punctuation).lower_ascii() }
+
+fn words_in(chars: [Timed]) -> List<Timed> {
+  chars.split_where(each => each.text == " ").filter_map(run => {
+    last = try run.last_where(each => each.text != ",")
+    some(Timed { text: key_of(run.map(each => each.text).join("")), time: last.time })
+  })
+}
+
+// The textbook longest common subsequence, one row at a time.
+fn most_matches(spoken: [Timed], written: [Timed]) -> Int {
+  var row = List.filled(written.size + 1, 0)
+  for said in spoken {
+    var next: List<Int> = [0]
+    for at, word in written {
+      can_match = word.text == said.text and -1 <= word.time - said.time <= 5
+      next.push(max(max(next[at], row[at + 1]), row[at] + Int(can_match)))
+    }
+
+    row = next
+  }
+
+  row[written.size]
+}
+
+test "a session has the words and the matches of a plain model" (
+  speech: [(Sound, Seconds); 30],
+  actions: [(Seconds, Action); 30],
+) {
+  var lines = "", spoken = List<Timed>()
+  for (sound, gap) in speech {
+    time = (spoken.last()?.time else 0) + gap
+    lines.add("{time} {sound.said}\n")
+    spoken.push(Timed { text: key_of(sound.said), time })
+  }
+
+  var session = Session.new(Script.parse(lines), short_limits), chars = List<Timed>()
+  var clock = 0s, now = 0, is_running = true
+  session.toggle_pause(clock)
+  for (wait, action) in actions {
+    clock += 1s * wait
+    if is_running { now += wait }
+    match action {
+      :write(first, second) => {
+        keys = first.typed + second.typed
+        type_at(edit session, clock, keys)
+        for char in keys.chars { chars.push(Timed { text: "{char}", time: now }) }
+      }
+      :erase(count) => {
+        type_at(edit session, clock, "<".repeat(count))
+        chars.truncate(max(chars.size - count, 0))
+      }
+      :pause => {
+        session.toggle_pause(clock)
+        is_running = not is_running
+      }
+    }
+
+    written = words_in(chars)
+    expect session.captions.words.map(word => Timed { text: word.key, time: word.time.seconds() })
+      == written
+    expect session.tally().matched == most_matches(spoken, written)
+
+    // The captioner is never marked wrong for the right word.
+    expect session.entries.all(
+      entry => entry.kind is not :changed
+        or spoken[entry.spoken].text != written[entry.captioned].text
+    )
+  }
+}

@@ -11,10 +11,11 @@ import time
 
 
 class Program:
-    def __init__(self, *arguments):
+    def __init__(self, *arguments, launcher=()):
         self.keyboard, terminal = pty.openpty()
         fcntl.ioctl(terminal, termios.TIOCSWINSZ, struct.pack("4H", 24, 80, 0, 0))
-        self.process = subprocess.Popen([os.environ["PROGRAM"], *arguments], stdin=terminal, stdout=terminal)
+        command = [*launcher, os.environ["PROGRAM"], *arguments]
+        self.process = subprocess.Popen(command, stdin=terminal, stdout=terminal)
         atexit.register(self.process.kill)
         os.close(terminal)
         self.output = b""

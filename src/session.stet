@@ -59,10 +59,20 @@ spec fn Session.is_judged_truly(self) -> Bool {
   review.is_in_sequence(@entries)
     and review.are_true(@entries, @alignment, @stopwatch.time)
     and review.matched_pairs(@entries) == @alignment.matches()
-    and review.captioned_count(@entries) >= @captions.words.size - 1
+    and review.captioned_count(@entries)
+      >= @captions.words.size - if @may_be_typing() { 1 } else { 0 }
     and every at, word in @alignment.script.words {
       if word.time <= @stopwatch.time { at < review.spoken_count(@entries) }
     }
+}
+
+// No word goes unjudged once a space has followed it, 2 s have passed or the trainer has paused.
+spec fn Session.may_be_typing(self) -> Bool {
+  @stopwatch.phase is :running
+    and @captions.chars.last() is some(key)
+    and not key.char.is_space()
+    and @captions.words.last() is some(word)
+    and @stopwatch.time - word.time < 2s
 }
 
 pub fn Session.new(take script: Script, limits: Limits) -> Session {
@@ -179,6 +189,8 @@ fn Session.refresh(edit self) {
 }
 
 fn Session.is_typing(self) -> Bool {
+  claim if result { @may_be_typing() }
+
   last = @captions.words.last() else return false
   @stopwatch.phase is :running
     and @captions.ends_in_word()

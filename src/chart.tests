@@ -44,3 +44,9 @@ test "the whole program fits, and a column shows the worst of its words" {
     "      ╵0:00",
   ]
 }
+
+test "an excused word isn't marked as lost" {
+  var session = long_session()
+  session.toggle_excuse(session.differences[0])
+  expect drawn(session, (13, 6), 0s)[4] == " lost      ××"
+}

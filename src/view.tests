@@ -9,6 +9,8 @@ const up = "\x1b[A"
 const right = "\x1b[C"
 const left = "\x1b[D"
 const home = "\x1b[H"
+const page_up = "\x1b[5~"
+const page_down = "\x1b[6~"
 const escape = "\x1b"
 
 type Rig { app: App, terminal: ui.Session }
@@ -73,6 +75,11 @@ test "every letter, line break, backspace and paste goes to the captions" {
   expect screen.contains("> pq es↵é one↵two")
 }
 
+test "a tab parts two words, whether it's typed or pasted" {
+  var rig = Rig.new("a b c")
+  expect rig.press(3s, "a\t\x1b[200~b\tc\x1b[201~").text().contains("3 matched")
+}
+
 test "the caption line keeps its end in view" {
   var rig = Rig.new("a", (20, 10))
   expect rig.press(1s, "one two three four five").text().contains("> …three four five")
@@ -130,6 +137,14 @@ test "the arrows choose a difference, and Ctrl-E excuses it" {
   expect frame.text().contains("1 missing  0 changed  0 added  2 excused")
   expect rig.press(0s, ctrl_e).text().contains("0 excused")
   expect selected_words(rig.press(0s, each(right, escape, ctrl_p))) == ""
+}
+
+test "Page Up and Page Down move by ten differences" {
+  var rig = Rig.new(List.filled_by(30, at => "w{at + 1}").join(" "))
+  _ = rig.press(30s, List.filled_by(15, at => "w{2 * at + 2} ").join(""))
+  _ = rig.press(10s, home)
+  expect selected_words(rig.press(0s, page_down)) == "w21 ···"
+  expect selected_words(rig.press(0s, right + page_up)) == "w3 ··"
 }
 
 test "Ctrl-E says so if nothing is chosen" {
@@ -190,7 +205,7 @@ table Press | keys: Str {
   back      | left
   forward   | right
   first     | home
-  page_back | "\x1b[5~"
+  page_back | page_up
   zoom      | up
 }
 

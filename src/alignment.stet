@@ -142,12 +142,11 @@ fn Alignment.add_word(edit self, word: Word) {
   }
 
   for spoken in progress.window_start..@script.words.size {
+    // The new links are all for this word, which isn't among the captioned words until the end.
     invariant every at in (old @links).size..@links.size {
       @links[at].pair.captioned == @captioned.size
         and is_sound(@links, at, @script.words, @captioned + [word])
     }
-
-    invariant every at, chain in @best_ending_at { ends_at(@links, chain, at) }
 
     invariant ends_before(old @links, earlier, spoken, @captioned.size)
     invariant ends_before(old @links, adjacent, spoken, @captioned.size)

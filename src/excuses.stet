@@ -58,7 +58,6 @@ pub fn differences(entries: [Entry]) -> List<Difference> {
     invariant covers_errors(found, entries, start)
 
     prove entries[start..] == run + runs[at + 1..].flat_map(each => each)
-    prove entries[start..start + run.size] == run
     prove every entry in run {
       entry.kind.is_error == run[0].kind.is_error and entry.is_excused == run[0].is_excused
     }
@@ -163,11 +162,7 @@ fn positions_in(ranges: [Range]) -> Set<Int> {
   }
 
   var positions = Set<Int>()
-  for index, range in ranges {
-    invariant every at: Int {
-      positions.has(at) == any done in ranges[..index] { done.has(at) }
-    }
-
+  for range in ranges {
     spec before = positions
     for next in range.start..range.end {
       invariant every at: Int {

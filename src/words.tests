@@ -24,3 +24,10 @@ test "an accent matters, but not how it's encoded" {
 test "every word of any text has a key" (text: Text) {
   expect keys(text).all(key => not key.is_empty())
 }
+
+type Letter = u8 where 'a' <= it <= 'z'
+
+test "every letter of a word counts, however long it is" (first: Letter, rest: List<Letter>) {
+  word = concat([[first], rest]).utf8_lossy()
+  expect keys("({word.upper_ascii()}),") == [word]
+}

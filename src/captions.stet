@@ -81,7 +81,11 @@ pub fn Captions.receive(edit self, keys: [Char], time: Duration) {
 // Whether nothing has come after the last word yet, so that more of it may be on its way.
 pub fn Captions.ends_in_word(self) -> Bool { @spans.last()?.end == @chars.size }
 
-pub fn Captions.text(self) -> Text { words.text_of(@chars) }
+pub fn Captions.text(self) -> Text {
+  claim words.spells(result, @chars)
+
+  words.text_of(@chars)
+}
 
 // Turns text into keys for `receive`. A line break is one key however it's written, DEL is a
 // backspace too, and other control characters are dropped.

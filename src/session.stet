@@ -49,6 +49,12 @@ pub type Session {
     if old @stopwatch.phase is not :running { @stopwatch.time == old @stopwatch.time }
   }
 
+  // The script and the allowed delay stay as they were given.
+  claim every method {
+    @alignment.script.words == old @alignment.script.words
+      and @alignment.limits == old @alignment.limits
+  }
+
   // Only the trainer pauses or resumes, and only the captioner changes the captions.
   claim every method except [toggle_pause] { @stopwatch.phase == old @stopwatch.phase }
   claim every method except [receive] { @captions == old @captions }
@@ -76,6 +82,8 @@ spec fn Session.may_be_typing(self) -> Bool {
 }
 
 pub fn Session.new(take script: Script, limits: Limits) -> Session {
+  claim result.alignment.script.words == (old script).words and result.alignment.limits == limits
+
   Session {
     stopwatch: Stopwatch.new(),
     captions: Captions.new(),

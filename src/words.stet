@@ -88,7 +88,7 @@ pub fn read_word(chars: [TimedChar]) -> Word {
   Word { text, key: unicode.nfc(unicode.fold_full(bare)), time: last.time }
 }
 
-spec fn spells(text: Str, chars: [TimedChar]) -> Bool {
+pub spec fn spells(text: Str, chars: [TimedChar]) -> Bool {
   utf8_chars(text) == chars.map(each => Int(each.char))
 }
 

@@ -54,32 +54,53 @@ or `0:01:23.5`, and a line that begins with `#` is a comment. `--help` lists the
 
 ## What's proved
 These hold after every key and every tick of the clock:
-- Matched words keep their order, and each spoken or captioned word is counted at most once.
-- A word is only called matched if the caption has the same spelling, and its delay is the time
-  between the two, or zero if the caption came first.
-- No word is called missing until the allowed delay has passed, and none is still left waiting
-  after that.
-- A backspace removes the last character, and every captioned word that's judged is read from its
-  own part of the text that's left. So erased text never counts.
-- The program's time stands still during a pause.
-
-When words are divided into passages, each passage gets the longest delay of its words. When
-passages are ranked, none that's left out was further behind than one that's listed. Getting that
-list onto the screen and into a report is only tested.
+- **Words.** A backspace removes the last character. The captioned words are all the words of the
+  text that's left, each of them whole, with its own characters and the time of its last letter. So
+  erased text never counts, and no word is lost or cut short.
+- **Matches.** Matched words keep their order, and each word that has been spoken or captioned is
+  judged once. Only the last captioned word can be put off, for under 2 s, and not once a space has
+  followed it or the trainer has paused. The words that are called matched are just those that the
+  alignment paired. Each pair has the same spelling, and its delay is the time between the two, or
+  zero if the caption came first.
+- **Missing words.** No word is called missing until the allowed delay has passed, and none is still
+  left waiting after that. The differences have every error once, and no word that's matched or
+  waiting.
+- **Totals.** They count each judgment once, as what it is. So they have every match, and never more
+  missing words than have had the allowed delay. The count of late words, and the latest, mean and
+  worst delay, are those of the matched words.
+- **Excuses.** An error is excused just when the trainer's excuses cover its words, and no excuse is
+  left whose captioned words are now gone or different.
+- **Pauses.** Pausing stops the program's time, and resuming doesn't make up for the pause.
+  Otherwise it keeps pace with the clock.
+- **Passages.** They're those of the words as they now stand, and each has the longest delay of its
+  words. The worst are listed worst first, and no word outside them was later than the delay of one
+  that's listed. The list is only short if no other passage has a matched word.
+- **Reports.** A report lists just those passages, in that order, and ends with the text that's
+  left. A save writes that report, and only succeeds once its file has been written.
 
 The compiler checks that the program only reads files and makes new ones, so a save never replaces
 one.
 
+The proofs are about calls that return. They start from the script's words, the keys and the clock's
+readings, and end at the values that the screen draws and at the report's list of passages.
+
 ## What's only tested
 - That the matches are the best ones, and that any are found at all. They're compared with a search
-  through every alignment of small random sessions.
-- Where words and passages begin and end, which spellings count as the same, and which unmatched
-  words are paired as changed.
-- Excuses, the totals, reading scripts and followed files, the keys, the screen and the report.
-- Size: the built program follows 30,000 words, which is about three hours of speech.
+  through every alignment of small random sessions, and their number with a plain model of longer
+  ones.
+- Which characters are letters or dashes, which spellings count as the same, where passages begin
+  and end, and which unmatched words are paired as changed.
+- That Ctrl-E grants an excuse and takes it back, and that one is withdrawn when its words are
+  erased and put back, but not while they're left alone. Random keys are given in groups and one at
+  a time, and have to leave the same session.
+- How the screen and the report word and draw what's proved, including the label beside each total
+  and the text of each passage.
+- Reading scripts, options and followed files, and what each key does.
+- On the built program: that the clock stands still under Ctrl-Z, and that it follows 30,000 words,
+  which is about three hours of speech.
 
-Indexes, and that the clock never goes back, are checked at run time. If a check fails, that one
-key or tick is undone, and the screen says so.
+Indexes, that a word has a letter, and that the clock never goes back are checked at run time. If a
+check fails, that one key or tick is undone, and the screen says so.
 
 ## Where things are
 | In src/ | What it has |

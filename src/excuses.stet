@@ -58,6 +58,8 @@ pub fn differences(entries: [Entry]) -> List<Difference> {
     invariant covers_errors(found, entries, start)
 
     prove entries[start..] == run + runs[at + 1..].flat_map(each => each)
+
+    // So the first entry of a run can speak for all of it.
     prove every entry in run {
       entry.kind.is_error == run[0].kind.is_error and entry.is_excused == run[0].is_excused
     }

@@ -148,6 +148,25 @@ test "a caption file that's emptied doesn't take the session's words with it" {
   expect last_screen().contains("2 matched") and not last_screen().contains("Can't follow")
 }
 
+test "a caption file that's rewritten isn't taken for one that was added to" {
+  run_as_written()
+  Env.arguments = ["news.txt", "--follow", "live.txt"]
+  Fs.files["live.txt"] = copy "testing ".bytes
+  Stdin.after(1s, "\x10")
+  Stdin.after(6s, "\x11")
+  (code, _) = tasks.all(
+    () => main(),
+    () => {
+      _ = tasks.sleep(4s)
+      Fs.files["live.txt"] = copy "Good evening ".bytes
+      write_captions_after(1s, "and welcome ")
+    },
+  )
+
+  expect code == 0 and Stdout.out.contains("Captioned: and welcome\n")
+  expect last_screen().contains("was rewritten")
+}
+
 test "the allowed delay can be chosen" {
   run_as_written()
   Env.arguments = ["news.txt", "--allowed", "1.5s"]

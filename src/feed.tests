@@ -42,3 +42,33 @@ test "it doesn't matter where a write is split" {
     feed.decode(bytes[..first]) + feed.decode(bytes[first..second]) + feed.decode(bytes[second..])
   expect keys == "é\n♪😀\n\n\n\x08\u{fffd}\u{fffd}x".char_list()
 }
+
+table Piece | text: Str {
+  a         | "a"
+  b         | "b"
+  long      | "a".repeat(5000)
+}
+
+// Before a read, the file can lose its last pieces, gain others, and have an early one corrected.
+type Write { removed: Few, added: List<Piece>, corrected: (Few, Piece)? }
+type Few = Int where 0 <= it <= 2
+
+fn text_of(pieces: [Piece]) -> Text { pieces.map(piece => piece.text).join("") }
+
+test "a read gives just what was added, or else says that more than that has changed" (
+  writes: [Write; 6],
+) {
+  var feed = Feed.open("live.txt"), pieces = List<Piece>()
+  for write in writes {
+    before = text_of(pieces)
+    pieces.truncate(max(pieces.size - write.removed, 0))
+    if write.corrected is some((at, piece)) and at < pieces.size { pieces[at] = piece }
+    pieces.extend(write.added)
+    Fs.files["live.txt"] = text_of(pieces).into_bytes()
+    if text_of(pieces).strip_prefix(before) is some(added) {
+      expect feed.read("live.txt") == added.char_list()
+    } else {
+      expect feed.read("live.txt") fails FileShrank {}
+    }
+  }
+}

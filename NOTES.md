@@ -37,7 +37,8 @@
 - The clock runs on after the last word, so that the captioner can finish. It stands still
   while the meter is suspended by Ctrl-Z.
 - A followed file is read every 50 ms and before each key, and should only be added to. If it gets
-  shorter, the screen says so, no words are erased, and it's followed from its new end.
+  shorter or is rewritten, the screen says so, no words are erased, and it's followed from its new
+  end. Of what it held when the meter was opened, only the last 4 KB is watched for that.
 - An excuse covers one run of errors as it stood then, and changes no delay. It's withdrawn if the
   captioned words that it covers are erased or respelled, even if they're put back at once. One
   for an omission covers no captioned words, so no backspace withdraws it.

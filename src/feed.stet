@@ -2,32 +2,53 @@
 import io
 import ./captions
 
-// `pending` is the start of a character whose other bytes haven't been written yet.
-pub type Feed { offset: Size, pending: List<u8> = [], ends_in_return: Bool = false }
+// `seen` is what the file held from `start` on, when it was last read. `pending` is the start of a
+// character whose other bytes haven't been written yet.
+pub type Feed {
+  start: Size = 0,
+  seen: List<u8> = [],
+  pending: List<u8> = [],
+  ends_in_return: Bool = false,
+}
 
-pub type FileShrank {}
+// The file has been changed in some other way than by adding to it.
+pub type FileRewritten {}
+
+// A file may hold years of old captions, so only this much of their end is watched for changes.
+const watched_bytes = 4096
 
 // Skips what the file already holds. It doesn't have to exist yet.
 pub fn Feed.open(path: Path) -> Feed {
-  file = io.open(path) catch io.Error { reason: :missing, .. } { return Feed { offset: 0 } }
+  file = io.open(path) catch io.Error { reason: :missing, .. } { return Feed {} }
   stat = file.stat()
   if stat.kind is :folder { fail file.error(:is_folder) }
   if stat.kind is not :file { fail file.error(:not_file) }
-  Feed { offset: stat.size }
+  Feed.at_end_of(file, watched_from: stat.size)
 }
 
-// Returns the keys that have been added since the last call.
+// Returns the keys that have been added since the last call. If the file has been rewritten, this
+// fails, and the next call goes on from its new end.
 pub fn Feed.read(edit self, path: Path) -> List<Char> {
   file = io.open(path)
-  size = file.size()
-  if size < @offset {
-    self = Feed { offset: size }
-    fail FileShrank {}
+  held = bytes_from(file, @start)
+  added = held.strip_prefix(@seen) else {
+    self = Feed.at_end_of(file, watched_from: @start)
+    fail FileRewritten {}
   }
 
-  added = file.read_exact(@offset, size - @offset) else fail file.error(:changed)
-  @offset = size
+  @seen.extend(added)
   @decode(added)
+}
+
+// Skips all of the file, but watches at least its end, and all that comes from `watched_from` on.
+fn Feed.at_end_of(file: io.File, watched_from: Size) -> Feed {
+  start = (file.size() - watched_bytes).clamp(0, watched_from)
+  Feed { start, seen: bytes_from(file, start) }
+}
+
+// There are none if the file ends before `start`.
+fn bytes_from(file: io.File, start: Size) -> List<u8> {
+  file.read_exact(start, max(file.size() - start, 0)) else fail file.error(:changed)
 }
 
 // A read can end inside a character, or between the CR and the LF of one line break.

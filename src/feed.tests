@@ -23,9 +23,28 @@ test "a file that shrinks is reported, and followed from its new end" {
   append("abc")
   var feed = Feed.open("live.txt")
   Fs.files["live.txt"] = ['a']
-  expect feed.read("live.txt") fails FileShrank {}
+  expect feed.read("live.txt") fails FileRewritten {}
   append("z")
   expect feed.read("live.txt") == ['z']
+}
+
+test "a long file that's rewritten before anything is added to it is reported too" {
+  append("yesterday ".repeat(1000))
+  var feed = Feed.open("live.txt")
+  Fs.files["live.txt"] = "today ".repeat(each(0, 1000, 2000)).into_bytes()
+  expect feed.read("live.txt") fails FileRewritten {}
+  append("z")
+  expect feed.read("live.txt") == ['z']
+}
+
+test "every correction is reported, however far back it is" {
+  var feed = Feed.open("live.txt")
+  append("a".repeat(10_000))
+  _ = feed.read("live.txt")
+  for at in 0..2 {
+    Fs.files["live.txt"][at] = 'b'
+    expect feed.read("live.txt") fails FileRewritten {}
+  }
 }
 
 test "a folder can't be followed" {
@@ -37,7 +56,7 @@ test "it doesn't matter where a write is split" {
   bytes = concat(["é\r\n♪😀\r\r\n\n\x08", [0xff, 0xe2], "x"])
   first = each(0..bytes.size)
   second = each(first..bytes.size)
-  var feed = Feed { offset: 0 }
+  var feed = Feed {}
   keys =
     feed.decode(bytes[..first]) + feed.decode(bytes[first..second]) + feed.decode(bytes[second..])
   expect keys == "é\n♪😀\n\n\n\x08\u{fffd}\u{fffd}x".char_list()
@@ -68,7 +87,7 @@ test "a read gives just what was added, or else says that more than that has cha
     if text_of(pieces).strip_prefix(before) is some(added) {
       expect feed.read("live.txt") == added.char_list()
     } else {
-      expect feed.read("live.txt") fails FileShrank {}
+      expect feed.read("live.txt") fails FileRewritten {}
     }
   }
 }

@@ -49,8 +49,8 @@ fn follow(edit state: App, path: Path) {
   keys = source.read(path) catch e {
     match e {
       io.Error(error) => state.feed_problem = "Can't follow the captions: {error}"
-      feed.FileShrank(_) =>
-        state.notice = "The caption file got shorter. Following it from its new end."
+      feed.FileRewritten(_) => state.notice =
+        "The caption file got shorter or was rewritten. Following it from its new end."
     }
 
     return

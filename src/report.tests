@@ -31,6 +31,17 @@ test "a report has the totals, the worst passages, the differences and the capti
     """
 }
 
+test "a wrong amount is a difference, and is quoted with its signs" {
+  var session = started("Lows of -5 tonight, $50 fines, .5 inches and 9% more.")
+  type_at(edit session, 10s, "Lows of 5 tonight, £50 fines, 5 inches and 9 more. ")
+  expect session.differences.map(difference => describe(session, difference)) == [
+    "0:03 changed: -5 -> 5\n",
+    "0:05 changed: $50 -> £50\n",
+    "0:07 changed: .5 -> 5\n",
+    "0:10 changed: 9% -> 9\n",
+  ]
+}
+
 test "each total is under its own name" {
   expect summary(with_distinct_totals(), 0).lines()[1]
     == "Words: 7 matched (1 late), 3 missing, 2 changed, 4 added, 5 excused, 0 not yet due."

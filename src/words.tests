@@ -31,3 +31,51 @@ test "every letter of a word counts, however long it is" (first: Letter, rest: L
   word = concat([[first], rest]).utf8_lossy()
   expect keys("({word.upper_ascii()}),") == [word]
 }
+
+table Currency | sign: Str {
+  plain        | ""
+  dollars      | "$"
+  pounds       | "£"
+}
+
+table Unit | sign: Str {
+  plain    | ""
+  percent  | "%"
+  euros    | "€"
+}
+
+table Minus | sign: Str {
+  hyphen    | "-"
+  en_dash   | "–"
+  proper    | "−"
+}
+
+type Amount { is_negative: Bool, currency: Currency, has_point: Bool, unit: Unit }
+
+// What can stand around an amount without changing it.
+table Setting | before: Str | after: Str {
+  alone       | ""          | ""
+  ending      | "so "       | "."
+  bracketed   | "("         | "),"
+  quoted      | "\""        | "\""
+  curly       | "“"         | "!”"
+  trailing    | "... "      | "..."
+  interrupted | "so-- "     | "--"
+}
+
+fn Amount.key(self, minus: Minus, setting: Setting) -> Text? {
+  sign = if @is_negative { minus.sign } else { "" }
+  point = if @has_point { "." } else { "" }
+  keys("{setting.before}{sign}{@currency.sign}{point}5{@unit.sign}{setting.after}").last()
+}
+
+test "two amounts agree just when they're the same, whatever is around them" (
+  said: Amount,
+  written: Amount,
+  minus: Minus,
+  setting: Setting,
+) {
+  key = said.key(:hyphen, :alone)
+  expect said.key(minus, setting) == key
+  expect (written.key(minus, setting) == key) == (written == said)
+}

@@ -22,7 +22,10 @@
 ## Other rules
 - Case, and punctuation around a word, don't matter. Accents and punctuation inside it do, so "were"
   isn't "we're", and "9" isn't "nine".
-- A dash ends a word. Marks with no letter or digit, such as >> and ♪, aren't words.
+- A currency sign or % that touches a word is part of it, and so is a minus sign or a decimal point
+  that begins a number. So "-5", ".5", "$5" and "5%" aren't "5".
+- A dash ends a word, unless it's a minus sign. Marks with no letter or digit, such as >> and ♪,
+  aren't words.
 - Several words on one line of a script share its time.
 - A captioned word arrives when the last of its letters that wasn't erased did.
 - A caption can be for a word from 1 s before that's spoken, until the allowed delay and `--grace`

@@ -69,6 +69,10 @@ pub fn Captions.receive(edit self, keys: [Char], time: Duration) {
     _ = @words.pop()
   }
 
+  prove every span in @spans { words.is_whole_word(@chars, span) } by {
+    words.stays_whole(old @chars, @chars, span)
+  }
+
   fresh = words.find_words(@chars, @spans.last()?.end else 0)
   for index, span in fresh {
     invariant index == fresh.size or every each in @spans { each.end <= fresh[index].start }

@@ -38,6 +38,8 @@ table Key | char: Char {
   space   | ' '
   dash    | '-'
   period  | '.'
+  digit   | '5'
+  quote   | '"'
   erase   | '\u{8}'
 }
 

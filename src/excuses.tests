@@ -82,6 +82,7 @@ table Stroke | keys: Str {
   space      | " "
   dash       | "-"
   comma      | ","
+  percent    | "%"
   erase      | "<"
   erase_word | "<<<<"
 }

@@ -17,7 +17,7 @@ pub spec fn is_boundary(chars: [TimedChar], at: Int) -> Bool {
     or at >= chars.size
     or chars[at].char.is_space()
     or chars[at - 1].char.is_space()
-    or is_dash(chars[at - 1].char)
+    or is_dash(chars, at - 1)
 }
 
 // A word is all that lies between two boundaries. Punctuation by itself, such as >>, isn't one.
@@ -27,6 +27,15 @@ pub spec fn is_whole_word(chars: [TimedChar], span: Span) -> Bool {
     and is_boundary(chars, span.end)
     and (every at in span.start + 1..span.end { not is_boundary(chars, at) })
     and any at in span.start..span.end { is_spoken(chars[at].char) }
+}
+
+// A word stays whole whatever happens beyond the character that follows it.
+pub proof fn stays_whole(before: [TimedChar], after: [TimedChar], span: Span) {
+  require is_whole_word(before, span) and span.end < min(before.size, after.size)
+  require every at in 0..=span.end { after[at] == before[at] }
+  claim is_whole_word(after, span)
+
+  prove every at in 0..span.end { is_dash(after, at) == is_dash(before, at) }
 }
 
 // Whether each letter and digit from `start` up to `end` is in one of the spans.
@@ -49,7 +58,7 @@ pub fn find_words(chars: [TimedChar], from: Size) -> List<Span> {
   var spans = List<Span>(), start = from, has_letter = false
   for at in from..chars.size {
     invariant from <= start <= at and is_boundary(chars, start)
-    invariant every i in start..at { not chars[i].char.is_space() and not is_dash(chars[i].char) }
+    invariant every i in start..at { not chars[i].char.is_space() and not is_dash(chars, i) }
     invariant has_letter == any i in start..at { is_spoken(chars[i].char) }
     invariant every span in spans {
       from <= span.start and span.end <= start and is_whole_word(chars, span)
@@ -59,7 +68,7 @@ pub fn find_words(chars: [TimedChar], from: Size) -> List<Span> {
 
     char = chars[at].char
     if is_spoken(char) { has_letter = true }
-    if char.is_space() or is_dash(char) {
+    if char.is_space() or is_dash(chars, at) {
       if has_letter {
         spans.push(Span { start, end: if char.is_space() { at } else { at + 1 } })
       }
@@ -84,8 +93,30 @@ pub fn read_word(chars: [TimedChar]) -> Word {
 
   last = chars.last_where(each => is_spoken(each.char)) else panic("a word has a letter or a digit")
   text = text_of(chars)
-  bare = unicode.trim_where(text, char => not is_spoken(char)).replace("’", "'")
-  Word { text, key: unicode.nfc(unicode.fold_full(bare)), time: last.time }
+  Word { text, key: key_of(text), time: last.time }
+}
+
+// Drops case, and the punctuation around a word, but not the signs that make it another amount.
+fn key_of(text: Str) -> Text {
+  (before, rest) = unicode.split_prefix_where(text, char => not is_spoken(char))
+  (bare, after) = unicode.split_suffix_where(rest, char => not is_spoken(char))
+  var key = ""
+  if bare.chars.first() is some(first) and unicode.is_digit(first) {
+    if before.chars.any(char => is_like_minus(char)) { key.push('-') }
+    if before.ends_with(".") and not before.ends_with("..") { key.push('.') }
+  }
+
+  key.add(units_in(before) + bare.replace("’", "'") + units_in(after))
+  unicode.nfc(unicode.fold_full(key))
+}
+
+fn units_in(marks: Str) -> Text {
+  var units = ""
+  for char in marks.chars {
+    if is_currency(char) or char == '%' { units.push_char(char) }
+  }
+
+  units
 }
 
 pub spec fn spells(text: Str, chars: [TimedChar]) -> Bool {
@@ -114,4 +145,24 @@ fn is_spoken(char: Char) -> Bool {
   unicode.category(char).label[0] is 'L' | 'N' | 'M' and not unicode.is_default_ignorable(char)
 }
 
-fn is_dash(char: Char) -> Bool { unicode.category(char) is :dash_punctuation }
+fn is_dash(chars: [TimedChar], at: Int) -> Bool {
+  unicode.category(chars[at].char) is :dash_punctuation and not is_minus(chars, at)
+}
+
+// It's a minus sign in "-5" and "(-$5)", but a dash in "3-5" and "-Yes".
+fn is_minus(chars: [TimedChar], at: Int) -> Bool {
+  next = chars.get(at + 1)?.char else return false
+  is_like_minus(chars[at].char)
+    and (at == 0 or can_precede_word(chars[at - 1].char))
+    and (unicode.is_digit(next) or is_currency(next) or next == '.')
+}
+
+fn is_like_minus(char: Char) -> Bool { char is '-' | '–' | '−' }
+
+fn is_currency(char: Char) -> Bool { unicode.category(char) is :currency_symbol }
+
+fn can_precede_word(char: Char) -> Bool {
+  char.is_space()
+    or char is '"' | '\''
+    or unicode.category(char) is :open_punctuation | :initial_punctuation
+}

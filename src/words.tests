@@ -12,6 +12,11 @@ test "punctuation inside a word does" {
 
 test "a dash ends a word" { expect keys("well-known—yes") == ["well", "known", "yes"] }
 
+test "a dash or dots beside a number aren't always part of it" {
+  expect keys("3-5 5%-10% so--5 - 5 -Yes") == ["3", "5", "5%", "10%", "so", "5", "5", "yes"]
+  expect keys("...5 .yes -...and") == ["5", "yes", "and"]
+}
+
 test "marks that nobody says aren't words" {
   expect keys(">> -- ♪ ♪\u{fe0f} ...\n\t").is_empty()
   expect keys("").is_empty()

@@ -27,6 +27,12 @@ test "backspaces can erase lines, whole characters and more than there is" {
   expect after_typing(["a\nné", "<<<<<<", "b"]).timed_keys() == [("b", 2s)]
 }
 
+test "a page break parts two words" {
+  var captions = Captions.new()
+  captions.receive(keys_of("Good\u{c}evening"), 1s)
+  expect captions.timed_keys() == [("good", 1s), ("evening", 1s)]
+}
+
 test "the last word is open until something follows it" {
   expect after_typing(["so fa"]).ends_in_word()
   expect not after_typing([each("", "so ", ">>")]).ends_in_word()

@@ -5,6 +5,11 @@ test "a script has a time and a word on each line" {
   expect script.length() == 62250ms
 }
 
+test "a line can end with a carriage return alone" {
+  script = Script.parse("1 Good\r2 evening\r")
+  expect script.words.map(word => (word.text, word.time)) == [("Good", 1s), ("evening", 2s)]
+}
+
 test "a word has been spoken once its time has come" {
   script = Script.parse("1 a\n2 b\n2 c")
   expect [999ms, 1s, 2s, 1h].map(now => script.spoken_by(now)) == [0, 1, 3, 3]

@@ -33,6 +33,15 @@ test "a page break parts two words" {
   expect captions.timed_keys() == [("good", 1s), ("evening", 1s)]
 }
 
+test "every kind of space in a file or a paste is one key, which is a space" {
+  for code in 0..=0x10ffff {
+    char = Char.of(u32(code)) else continue
+    if char.is_space() {
+      expect keys_of("{char}").map(key => key.is_space()) == [true]
+    }
+  }
+}
+
 test "the last word is open until something follows it" {
   expect after_typing(["so fa"]).ends_in_word()
   expect not after_typing([each("", "so ", ">>")]).ends_in_word()

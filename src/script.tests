@@ -29,6 +29,10 @@ test "a mistake is reported with its line" {
   expect Script.parse(each("", "# nothing", "1 ♪")) fails :empty
 }
 
+test "lines are counted the same however they end" (ending: Ending) {
+  expect Script.parse("1 a\n\nb 2".replace("\n", ending.text)) fails :bad_line(3, :bad_time)
+}
+
 test "any text is either refused or read in order" (lines: List<(u16, Text)>, rest: Text) {
   text = lines.map(((seconds, said)) => "{seconds} {said}\n").join("") + rest
   script = Script.parse(text) catch _ { return }
@@ -37,14 +41,21 @@ test "any text is either refused or read in order" (lines: List<(u16, Text)>, re
 
 type Said = one | two | three
 
+table Ending | text: Str {
+  lf         | "\n"
+  cr_lf      | "\r\n"
+  cr         | "\r"
+}
+
 test "a script has all of its words, each at the time of its line" (
-  lines: List<(u16, Said, List<Said>)>,
+  lines: List<(u16, Said, List<Said>, Ending)>,
 ) {
   var text = "0 first\n", expected: List<(Text, Duration)> = [("first", 0s)], ms = 0
-  for (gap, first, rest) in lines {
+  for (gap, first, rest, ending) in lines {
     ms += gap
     names = ([first] + rest).map(said => "{said.name}")
-    text.add("{ms / 60_000}:{ms / 1000 % 60}.{(ms % 1000).zero_pad(3)} {names.join(" ")}\n")
+    text.add("{ms / 60_000}:{ms / 1000 % 60}.{(ms % 1000).zero_pad(3)} {names.join(" ")}")
+    text.add(ending.text)
     expected.append(names.map(name => (name, 1ms * ms)))
   }
 

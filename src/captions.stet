@@ -91,11 +91,11 @@ pub fn Captions.text(self) -> Text {
   words.text_of(@chars)
 }
 
-// Turns text into keys for `receive`. A line break is one key however it's written, DEL is a
-// backspace too, and other control characters are dropped.
+// Turns text into keys for `receive`. A line or page break is one key however it's written, DEL is
+// a backspace too, and other control characters are dropped.
 pub fn keys_of(text: Str) -> List<Char> {
   text.replace("\r\n", "\n").char_list().filter_map(char => match char {
-    '\r' | '\n' => some('\n')
+    '\r' | '\n' | '\u{b}' | '\u{c}' | '\u{85}' => some('\n')
     '\u{8}' | '\u{7f}' => some(backspace)
     '\t' => some(char)
     '\u{0}'..='\u{1f}' | '\u{80}'..='\u{9f}' | '\u{feff}' => none

@@ -30,8 +30,9 @@ ScriptError is Shown {
 
 // Reads lines such as "1:23.5 Hello,". Blank lines and those that begin with # are skipped.
 pub fn Script.parse(text: Str) -> Script {
+  plain = text.trim_prefix("\u{feff}").replace("\r\n", "\n").replace("\r", "\n")
   var spoken = List<Word>(), latest = 0s
-  for index, untrimmed in text.trim_prefix("\u{feff}").lines() {
+  for index, untrimmed in plain.lines() {
     invariant is_in_order(spoken) and every word in spoken { word.time <= latest }
 
     line = untrimmed.trim()

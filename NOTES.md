@@ -9,6 +9,24 @@
   comes, and is then matched, with its real delay.
 - **Can an omission or an addition be excused, as well as a rewording?** Yes, since a paraphrase
   that keeps a few of the speaker's words leaves some of each around them.
+- **Should one word by itself be enough to rank a passage?** It is. So if "The mayor spoke" is
+  dropped, and a later "A storm" is captioned "The storm", the dropped sentence gets that "The" and
+  a long delay, and can head the list. No excuse removes it. A match that's both late and alone
+  could be refused instead, which would lose some true ones.
+- **Should a passage be listed if it's too late to be matched?** It isn't. Past the allowed delay
+  and the grace, 34 s by default, its words have no delay, so rule 6 leaves out the very worst. It
+  shows as a difference, which can have the same words on both sides.
+- **Should a followed file that's rewritten count as a correction?** It doesn't. What it erased
+  stays in the captions, and what it put there is skipped. The screen says so for 5 s, and the
+  report doesn't. It could be read as backspaces and new text, but then emptying the file would
+  erase the session.
+- **Should Ctrl-P start while a followed file can't be read?** It does, since the file may not have
+  been made yet. The screen shows the error, but unread text that the file held by then counts once
+  it can be read.
+- **Is "$50" a match for "50 dollars"?** No, it's a change that the trainer can excuse, since a false
+  match such as "£50" for "$50" couldn't be seen at all.
+- **Should anything but spaces and dashes part words?** Nothing does. "well...maybe" is one word,
+  and so is a sentence of Chinese or Japanese with no spaces.
 
 ## Rules that must always hold
 1. Matched words keep their order, and each is matched at most once.
@@ -26,7 +44,7 @@
   that begins a number. So "-5", ".5", "$5" and "5%" aren't "5".
 - A dash ends a word, unless it's a minus sign. Marks with no letter or digit, such as >> and ♪,
   aren't words.
-- Several words on one line of a script share its time.
+- Several words on one line of a script share its time. A second time on the line is read as a word.
 - A captioned word arrives when the last of its letters that wasn't erased did.
 - A caption can be for a word from 1 s before that's spoken, until the allowed delay and `--grace`
   (30 s) have both passed. One that's early has no delay.
@@ -35,8 +53,8 @@
 - Between two matches, spoken and captioned words are paired as changed, those that look alike
   first. The rest are missing or added. Only matched words have delays.
 - A half-typed word isn't an error until something follows it, 2 s pass or the trainer pauses.
-- Captions from before the first Ctrl-P are ignored, and so is what a followed file held by then.
-  While a file is followed, typed text is ignored too.
+- Captions from before the first Ctrl-P are ignored, and so is what a followed file held by then,
+  if it could be read. While a file is followed, typed text is ignored too.
 - The clock runs on after the last word, so that the captioner can finish. It stands still
   while the meter is suspended by Ctrl-Z.
 - A followed file is read every 50 ms and before each key, and should only be added to. If it gets
@@ -45,6 +63,8 @@
 - An excuse covers one run of errors as it stood then, and changes no delay. It's withdrawn if the
   captioned words that it covers are erased or respelled, even if they're put back at once. One
   for an omission covers no captioned words, so no backspace withdraws it.
+- Excused errors that are next to each other are one difference, so Ctrl-E takes back all of their
+  excuses.
 - Keys that arrive together do just what they would have done one at a time.
 - A passage ends with a sentence once it has 4 words, at a gap of 2 s between words, or at 30 words.
   One in which nothing was matched has no delay, so a report has it only among the differences.

@@ -35,7 +35,7 @@ Press Ctrl-P as the program that's being captioned starts, and type the captions
 sound, but each word appears as it's spoken, so you can try it by typing along.
 
 To take captions from other software, follow a file that it adds to. A backspace or DEL byte in the
-file erases one character.
+file erases one character. Cutting or rewriting the file erases nothing, and the screen warns of it.
 
     tmp/main examples/forecast.txt --follow live.txt --allowed 3s --out reports
     printf 'Good evenign\b\bng ' >> live.txt      # in another terminal, after Ctrl-P
@@ -73,8 +73,9 @@ These hold after every key and every tick of the clock:
 - **Pauses.** Pausing stops the program's time, and resuming doesn't make up for the pause.
   Otherwise it keeps pace with the clock.
 - **Passages.** They're those of the words as they now stand, and each has the longest delay of its
-  words. The worst are listed worst first, and no word outside them was later than the delay of one
-  that's listed. The list is only short if no other passage has a matched word.
+  matched words. The worst are listed worst first, and no matched word outside them was later than
+  the delay of one that's listed. The list is only short if no other passage has a matched word.
+  Words that were reworded, dropped or too late to be matched have no delay, and don't count here.
 - **Reports.** A report lists just those passages, in that order, and ends with the text that's
   left. A save writes that report, and only succeeds once its file has been written.
 
@@ -85,11 +86,11 @@ The proofs are about calls that return. They start from the script's words, the 
 readings, and end at the values that the screen draws and at the report's list of passages.
 
 ## What's only tested
-- That the matches are the best ones, and that any are found at all. They're compared with a search
-  through every alignment of small random sessions, and their number with a plain model of longer
-  ones.
-- Which characters are letters or dashes, which spellings count as the same, where passages begin
-  and end, and which unmatched words are paired as changed.
+- That the matches are the best ones, that their words are near enough in time, and that any are
+  found at all. They're compared with a search through every alignment of small random sessions, and
+  their number with a plain model of longer ones.
+- Which characters are letters, dashes or a number's signs, which spellings count as the same, where
+  passages begin and end, and which unmatched words are paired as changed.
 - That Ctrl-E grants an excuse and takes it back, and that one is withdrawn when its words are
   erased and put back, but not while they're left alone. Random keys are given in groups and one at
   a time, and have to leave the same session.
@@ -98,6 +99,9 @@ readings, and end at the values that the screen draws and at the report's list o
 - Reading scripts, options and followed files, and what each key does.
 - On the built program: that the clock stands still under Ctrl-Z, and that it follows 30,000 words,
   which is about three hours of speech.
+
+Each key takes longer as a session grows, and that time counts in the delay. It was measured at 4 ms
+after 10,000 words and 26 ms after 30,000, when a burst of ten keys looks a quarter of a second late.
 
 Indexes, that a word has a letter, and that the clock never goes back are checked at run time. If a
 check fails, that one key or tick is undone, and the screen says so.

@@ -1,4 +1,4 @@
-import ./helpers { started, type_at, with_distinct_totals }
+import ./helpers { bulletin, greeted, greeting, started, type_at, with_distinct_totals }
 
 test "a report has the totals, the worst passages, the differences and the captions" {
   var session = started("Good evening to you. A very big storm came. It was well-known here.")
@@ -56,4 +56,47 @@ test "a script can't put control characters in a report" {
   var session = started("a\x1b[2Jb c")
   type_at(edit session, 3s, "c")
   expect not full(session, 5).contains("\x1b")
+}
+
+// The headings under "Furthest behind".
+fn ranking(session: Session) -> List<Text> {
+  summary(session, 5)
+    .lines()
+    .filter(line => line.ends_with(" behind") and line.contains(". At "))
+    .map(line => copy line)
+}
+
+fn matched_and_late(session: Session) -> (Int, Int) {
+  (session.tally().matched, session.tally().late)
+}
+
+test "a stray word doesn't put a dropped sentence among the furthest behind" {
+  var session = greeted(bulletin)
+  type_at(edit session, 7s, "The storm is coming. ")
+  session.tick(9s)
+  text = summary(session, 5)
+  expect text.contains("8 matched (0 late), 4 missing") and text.contains("0.8s mean, 0.9s worst")
+  expect ranking(session) == ["1. At 0:06, 0.9s behind", "2. At 0:00, 0.8s behind"]
+}
+
+test "a late word has its delay just while a neighbor is matched" {
+  var session = greeted(bulletin)
+  type_at(edit session, 7s, "The ")
+  expect matched_and_late(session) == (5, 0) and ranking(session) == ["1. At 0:00, 0.8s behind"]
+  type_at(edit session, 7500ms, "mayor ")
+  expect matched_and_late(session) == (6, 2) and ranking(session)[0] == "1. At 0:01, 6.4s behind"
+  type_at(edit session, 8s, "<<<<<<spoke ")
+  expect matched_and_late(session) == (6, 0) and ranking(session) == ["1. At 0:00, 0.8s behind"]
+}
+
+test "a word that's alone keeps its delay if it isn't late" {
+  var session = greeted(bulletin)
+  type_at(edit session, 3s, "The ")
+  expect matched_and_late(session) == (5, 0) and ranking(session)[0] == "1. At 0:01, 2.0s behind"
+}
+
+test "a word that's a passage by itself isn't alone" {
+  var session = greeted(greeting + "3.0 Yes.\n")
+  type_at(edit session, 8s, "Yes. ")
+  expect matched_and_late(session) == (5, 1) and ranking(session)[0] == "1. At 0:03, 5.0s behind"
 }

@@ -40,8 +40,8 @@ pub fn with_distinct_totals() -> Session {
 
 pub const greeting = "0.2 Good\n0.3 evening\n0.4 to\n0.5 you.\n"
 
-pub const bulletin = greeting
-  + "1.0 The\n1.1 mayor\n1.2 spoke\n1.3 today.\n6.0 A\n6.1 storm\n6.2 is\n6.3 coming.\n"
+pub const bulletin =
+  greeting + "1.0 The\n1.1 mayor\n1.2 spoke\n1.3 today.\n6.0 A\n6.1 storm\n6.2 is\n6.3 coming.\n"
 
 // A session on a script that begins with the greeting, which has been captioned at 1s.
 pub fn greeted(lines: Str, allowed: Duration = 2s, grace: Duration = 30s) -> Session {

@@ -1,18 +1,11 @@
 // Divides a session into passages, which are roughly the speaker's sentences.
-import unicode
 import ./review { Entry }
+import ./script { Script }
 import ./words { Word }
 
 // The entries from `start` up to `end`. `time` is when the first word was spoken, and `worst` is
 // the longest delay, if any word was matched.
 pub data Passage { start: Size, end: Size, time: Duration, worst: Duration? }
-
-// A very short sentence joins the next, which also keeps "Dr." with its name at the start of one.
-const min_words = 4
-
-// These divide a script that has no punctuation.
-const max_words = 30
-const long_silence = 2s
 
 spec fn is_worst(worst: Duration?, entries: [Entry]) -> Bool {
   longest = worst else return every entry in entries { entry.delay is none }
@@ -52,21 +45,23 @@ pub proof fn is_in_a_passage(found: [Passage], entries: [Entry], at: Int) {
 }
 
 // A word that was added between two sentences goes with the first.
-pub fn split(entries: [Entry], spoken: [Word]) -> List<Passage> {
+pub fn split(entries: [Entry], script: Script) -> List<Passage> {
   claim are_passages_of(result, entries) and result.size <= entries.size
 
   var found = List<Passage>(), start = 0
   for at, entry in entries {
     invariant are_measured(found, entries) and (found.last()?.end else 0) == start <= at
 
-    if entry.kind.has_spoken
-        and ends_passage(spoken[entries[start].spoken..entry.spoken], spoken[entry.spoken]) {
-      found.push(passage_of(entries, start, at, spoken))
+    if entry.kind.has_spoken and script.breaks_before[entry.spoken] {
+      found.push(passage_of(entries, start, at, script.words))
       start = at
     }
   }
 
-  if start < entries.size { found.push(passage_of(entries, start, entries.size, spoken)) }
+  if start < entries.size {
+    found.push(passage_of(entries, start, entries.size, script.words))
+  }
+
   found
 }
 
@@ -100,16 +95,4 @@ fn passage_of(entries: [Entry], start: Size, end: Size, spoken: [Word]) -> Passa
   }
 
   Passage { start, end, time: spoken[entries[start].spoken].time, worst }
-}
-
-fn ends_passage(so_far: [Word], next: Word) -> Bool {
-  last = so_far.last() else return false
-  so_far.size >= max_words
-    or next.time - last.time >= long_silence
-    or (so_far.size >= min_words and ends_sentence(last.text))
-}
-
-fn ends_sentence(text: Str) -> Bool {
-  bare = unicode.trim_where(text, char => char is '"' | '\'' | '”' | '’' | ')' | ']')
-  bare.ends_with(".") or bare.ends_with("?") or bare.ends_with("!")
 }

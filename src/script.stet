@@ -1,9 +1,14 @@
 // The reference script: every word that's spoken, and when.
+import unicode
 import ./words { Word }
 
 // The words are in the order of their times, and there's at least one.
-pub type Script { pub readonly words: List<Word> }
+pub type Script {
+  pub readonly words: List<Word>,
+  pub readonly breaks_before: List<Bool>,  // for each word, whether a passage ends just before it
+}
   claim @words.size > 0 and is_in_order(@words)
+  claim @breaks_before.size == @words.size
 
 spec fn is_in_order(spoken: [Word]) -> Bool {
   every i in 0..spoken.size {
@@ -48,7 +53,8 @@ pub fn Script.parse(text: Str) -> Script {
   }
 
   if spoken.is_empty() { fail ScriptError.empty }
-  Script { words: spoken }
+  breaks_before = find_breaks(spoken)
+  Script { words: spoken, breaks_before }
 }
 
 // The time of the last word.
@@ -78,4 +84,36 @@ fn parse_time(stamp: Str) -> Duration? {
   if digits.is_empty() or not digits.bytes.all(byte => byte.is_digit()) { return none }
   micros = try digits.first_bytes(6).pad_end(6, '0').to_int()
   Duration.checked_from_micros(try (try seconds.checked_mul(1_000_000)).checked_add(micros))
+}
+
+// A very short sentence joins the next, which also keeps "Dr." with its name at the start of one.
+const min_words = 4
+
+// These divide a script that has no punctuation.
+const max_words = 30
+const long_silence = 2s
+
+fn find_breaks(spoken: [Word]) -> List<Bool> {
+  claim result.size == spoken.size
+
+  var breaks = List<Bool>(), start = 0
+  for at, word in spoken {
+    is_break = ends_passage(spoken[start..at], word)
+    breaks.push(is_break)
+    if is_break { start = at }
+  }
+
+  breaks
+}
+
+fn ends_passage(so_far: [Word], next: Word) -> Bool {
+  last = so_far.last() else return false
+  so_far.size >= max_words
+    or next.time - last.time >= long_silence
+    or (so_far.size >= min_words and ends_sentence(last.text))
+}
+
+fn ends_sentence(text: Str) -> Bool {
+  bare = unicode.trim_where(text, char => char is '"' | '\'' | '”' | '’' | ')' | ']')
+  bare.ends_with(".") or bare.ends_with("?") or bare.ends_with("!")
 }

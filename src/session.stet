@@ -30,7 +30,7 @@ pub type Session {
 
   // The differences and the passages are never out of date.
   claim excuses.are_differences_of(@differences, @entries)
-  claim @passages == passages.split(@entries, @alignment.script.words)
+  claim @passages == passages.split(@entries, @alignment.script)
   claim passages.are_passages_of(@passages, @entries)
 
   // The totals have every match, and never more missing words than have had the allowed delay.
@@ -51,8 +51,7 @@ pub type Session {
 
   // The script and the allowed delay stay as they were given.
   claim every method {
-    @alignment.script.words == old @alignment.script.words
-      and @alignment.limits == old @alignment.limits
+    @alignment.script == old @alignment.script and @alignment.limits == old @alignment.limits
   }
 
   // Only the trainer pauses or resumes, and only the captioner changes the captions.
@@ -82,7 +81,7 @@ spec fn Session.may_be_typing(self) -> Bool {
 }
 
 pub fn Session.new(take script: Script, limits: Limits) -> Session {
-  claim result.alignment.script.words == (old script).words and result.alignment.limits == limits
+  claim result.alignment.script == old script and result.alignment.limits == limits
 
   Session {
     stopwatch: Stopwatch.new(),
@@ -158,7 +157,7 @@ pub fn Session.tally(self) -> Tally { Tally.of(@entries, @alignment.limits) }
 
 // Returns at most `count` passages, with the longest delay first.
 pub fn Session.furthest_behind(self, count: Size) -> List<Passage> {
-  claim result == passages.furthest_behind(passages.split(@entries, @alignment.script.words), count)
+  claim result == passages.furthest_behind(passages.split(@entries, @alignment.script), count)
   claim passages.have_worst_words(result, @entries, count)
 
   prove every at in 0..@entries.size {
@@ -193,7 +192,7 @@ fn Session.refresh(edit self) {
   prove @entries.count(entry => entry.kind == :missing and not entry.is_excused)
     <= @entries.count(entry => entry.kind is :missing)
   @differences = excuses.differences(@entries)
-  @passages = passages.split(@entries, @alignment.script.words)
+  @passages = passages.split(@entries, @alignment.script)
 }
 
 fn Session.is_typing(self) -> Bool {

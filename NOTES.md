@@ -9,10 +9,6 @@
   comes, and is then matched, with its real delay.
 - **Can an omission or an addition be excused, as well as a rewording?** Yes, since a paraphrase
   that keeps a few of the speaker's words leaves some of each around them.
-- **Should one word by itself be enough to rank a passage?** It is. So if "The mayor spoke" is
-  dropped, and a later "A storm" is captioned "The storm", the dropped sentence gets that "The" and
-  a long delay, and can head the list. No excuse removes it. A match that's both late and alone
-  could be refused instead, which would lose some true ones.
 - **Should a passage be listed if it's too late to be matched?** It isn't. Past the allowed delay
   and the grace, 34 s by default, its words have no delay, so rule 6 leaves out the very worst. It
   shows as a difference, which can have the same words on both sides.
@@ -36,6 +32,8 @@
 5. Time spent paused never counts against the captioner.
 6. The passages that are saved are the ones where the captioner fell furthest behind.
 7. Saving never replaces a file.
+8. A late word that's alone never raises any delay that's shown or saved, and every other matched
+   word has its real delay.
 
 ## Other rules
 - Case, and punctuation around a word, don't matter. Accents and punctuation inside it do, so "were"
@@ -67,6 +65,8 @@
   excuses.
 - Keys that arrive together do just what they would have done one at a time.
 - A passage ends with a sentence once it has 4 words, at a gap of 2 s between words, or at 30 words.
-  One in which nothing was matched has no delay, so a report has it only among the differences.
+  One in which no word has a delay isn't ranked, so a report has it only among the differences.
+- A passage only has the words that have been spoken so far, so its first word isn't alone until the
+  second is spoken. An added word between two matched neighbors doesn't make them alone.
 - Delays are shown rounded up to a tenth of a second.
 - Quitting saves nothing.

@@ -52,6 +52,14 @@ file erases one character. Cutting or rewriting the file erases nothing, and the
 A script has a time and a word on each line, in order of time. A time is written as `83.5`, `1:23.5`
 or `0:01:23.5`, and a line that begins with `#` is a comment. `--help` lists the options.
 
+## How words are scored
+A matched word is *alone* if its passage has other spoken words, and neither of those next to it in
+the passage is matched. It may have been meant for some other word, as when "The mayor spoke" is
+dropped and "A storm" is captioned "The storm". So if it would be late, it's still matched but has
+no delay, and plays no part in the late count, the delays, the chart or "Furthest behind". This is
+only a guess. A word that really was late goes uncounted if both its neighbors were lost, and two
+stray words side by side, or one that isn't late, still give a dropped sentence a delay.
+
 ## What's proved
 These hold after every key and every tick of the clock:
 - **Words.** A backspace removes the last character. The captioned words are all the words of the
@@ -61,21 +69,21 @@ These hold after every key and every tick of the clock:
   judged once. Only the last captioned word can be put off, for under 2 s, and not once a space has
   followed it or the trainer has paused. The words that are called matched are just those that the
   alignment paired. Each pair has the same spelling, and its delay is the time between the two, or
-  zero if the caption came first.
+  zero if the caption came first. It has no delay just when it's both late and alone.
 - **Missing words.** No word is called missing until the allowed delay has passed, and none is still
   left waiting after that. The differences have every error once, and no word that's matched or
   waiting.
 - **Totals.** They count each judgment once, as what it is. So they have every match, and never more
   missing words than have had the allowed delay. The count of late words, and the latest, mean and
-  worst delay, are those of the matched words.
+  worst delay, are those of the words that have a delay.
 - **Excuses.** An error is excused just when the trainer's excuses cover its words, and no excuse is
   left whose captioned words are now gone or different.
 - **Pauses.** Pausing stops the program's time, and resuming doesn't make up for the pause.
   Otherwise it keeps pace with the clock.
 - **Passages.** They're those of the words as they now stand, and each has the longest delay of its
-  matched words. The worst are listed worst first, and no matched word outside them was later than
-  the delay of one that's listed. The list is only short if no other passage has a matched word.
-  Words that were reworded, dropped or too late to be matched have no delay, and don't count here.
+  words. The worst are listed worst first, and no word outside them has a longer delay than a
+  passage that's listed. The list is only short if no other passage has a delay. Words that were
+  reworded, dropped, too late to be matched, or late and alone have no delay, and don't count here.
 - **Reports.** A report lists just those passages, in that order, and ends with the text that's
   left. A save writes that report, and only succeeds once its file has been written.
 

@@ -52,7 +52,7 @@ test "a save that fails is reported, and the passages are still printed at the e
   run_as_written()
   Fs.free_bytes = 0
   Stdin.after(1s, "\x10")
-  Stdin.after(7s, "good \x13")
+  Stdin.after(7s, "good evening \x13")
   Stdin.after(8s, "\x11")
   expect main() == 0 and last_screen().contains("Not saved: ")
   expect Stdout.out.contains("1. At 0:01, 5.0s behind") and Fs.files.size == 1
@@ -181,7 +181,7 @@ test "the grace can be chosen" {
   Stdin.after(1s, "\x10")
   Stdin.after(8s, "good evening ")
   Stdin.after(10s, "\x11")
-  expect main() == 0 and last_screen().contains("1 matched (1 late)  3 missing  0 changed  1 added")
+  expect main() == 0 and last_screen().contains("1 matched (0 late)  3 missing  0 changed  1 added")
 }
 
 test "the number of passages can be chosen, and the worst are the ones that are kept" {

@@ -4,7 +4,7 @@ import ./script { Script }
 import ./words { Word }
 
 // The entries from `start` up to `end`. `time` is when the first word was spoken, and `worst` is
-// the longest delay, if any word was matched.
+// the longest delay, if any word has one.
 pub data Passage { start: Size, end: Size, time: Duration, worst: Duration? }
 
 spec fn is_worst(worst: Duration?, entries: [Entry]) -> Bool {
@@ -27,7 +27,7 @@ pub spec fn are_passages_of(found: [Passage], entries: [Entry]) -> Bool {
 }
 
 // No word outside these passages was captioned later than the worst word in any one of them. There
-// are only fewer than `count` if they have every word that was matched.
+// are only fewer than `count` if they have every word that has a delay.
 pub spec fn have_worst_words(listed: [Passage], entries: [Entry], count: Int) -> Bool {
   every at, entry in entries {
     if entry.delay is some(delay)
@@ -52,7 +52,7 @@ pub fn split(entries: [Entry], script: Script) -> List<Passage> {
   for at, entry in entries {
     invariant are_measured(found, entries) and (found.last()?.end else 0) == start <= at
 
-    if entry.kind.has_spoken and script.breaks_before[entry.spoken] {
+    if at > start and entry.kind.has_spoken and script.breaks_before[entry.spoken] {
       found.push(passage_of(entries, start, at, script.words))
       start = at
     }
@@ -66,7 +66,7 @@ pub fn split(entries: [Entry], script: Script) -> List<Passage> {
 }
 
 // Returns at most `count` passages, with the longest delay first. The earlier one wins a tie. A
-// passage in which nothing was matched has no delay to be ranked by.
+// passage in which no word has a delay has nothing to be ranked by.
 pub fn furthest_behind(passages: [Passage], count: Size) -> List<Passage> {
   claim result.size == min(count, passages.count(passage => passage.worst is not none))
   claim every chosen in result { passages.has(chosen) and chosen.worst is not none }

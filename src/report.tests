@@ -8,16 +8,16 @@ test "a report has the totals, the worst passages, the differences and the capti
   session.toggle_excuse(session.differences[1])
   expect full(session, 2) == """
     Played 0:13 of 0:13, with 4.0s of delay allowed.
-    Words: 10 matched (4 late), 1 missing, 0 changed, 1 added, 2 excused, 1 not yet due.
-    Delay: 4.4s mean, 8.0s worst.
+    Words: 10 matched (3 late), 1 missing, 0 changed, 1 added, 2 excused, 1 not yet due.
+    Delay: 4.0s mean, 6.0s worst.
 
     Furthest behind
-    1. At 0:05, 8.0s behind
-       Said:      A very big storm came.
-       Captioned: A huge storm came.
-    2. At 0:10, 6.0s behind
+    1. At 0:10, 6.0s behind
        Said:      It was well-known here.
        Captioned: It was, um, well-known
+    2. At 0:05, 5.0s behind
+       Said:      A very big storm came.
+       Captioned: A huge storm came.
 
     Differences
     0:03 missing: to

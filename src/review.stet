@@ -1,5 +1,6 @@
 // Says what became of every word, given the matches and the time.
 import ./alignment { Alignment, Match }
+import ./script { Script }
 import ./timing { Limits }
 import ./words { Word }
 
@@ -14,7 +15,7 @@ pub table Kind | has_spoken: Bool | has_captioned: Bool | is_error: Bool {
 
 // A spoken word, a captioned word or one of each. `spoken` and `captioned` count the words in the
 // entries before this one, so they're also the positions of the words that it has.
-// Only a matched word has a delay.
+// Only a matched word has a delay, and one that's both late and alone has none.
 pub data Entry {
   kind: Kind,
   spoken: Size,
@@ -51,15 +52,47 @@ pub spec fn is_true(
   now: Duration,
 ) -> Bool {
   (has_said, has_written) = (entry.spoken < spoken.size, entry.captioned < captioned.size)
-  (entry.delay is not none) == (entry.kind is :matched) and match entry.kind {
+  (entry.delay is none or entry.kind is :matched) and match entry.kind {
     :matched => has_said
       and has_written
       and spoken[entry.spoken].key == captioned[entry.captioned].key
-      and entry.delay == some(max(captioned[entry.captioned].time - spoken[entry.spoken].time, 0s))
+      and (entry.delay is none or entry.delay == some(real_delay(entry, spoken, captioned)))
     :changed => has_said and has_written
     :missing => has_said and now - spoken[entry.spoken].time > allowed
     :waiting => has_said and now - spoken[entry.spoken].time <= allowed
     :added => has_written
+  }
+}
+
+spec fn real_delay(entry: Entry, spoken: [Word], captioned: [Word]) -> Duration {
+  said = spoken.get(entry.spoken) else return 0s
+  written = captioned.get(entry.captioned) else return 0s
+  max(written.time - said.time, 0s)
+}
+
+// Whether two spoken words are next to each other in one passage.
+spec fn are_neighbors(first: Int, second: Int, script: Script) -> Bool {
+  (first == second + 1 or second == first + 1)
+    and min(first, second) >= 0
+    and script.breaks_before.get(max(first, second)) == false
+}
+
+// Of the first `count` spoken words, this one's passage has others, and no neighbor is matched.
+spec fn stands_alone(spoken: Int, matches: [Match], script: Script, count: Int) -> Bool {
+  (are_neighbors(spoken, spoken - 1, script)
+      or (spoken + 1 < count and are_neighbors(spoken, spoken + 1, script)))
+    and every pair in matches { not are_neighbors(spoken, pair.spoken, script) }
+}
+
+// A matched word goes without its delay just when it's both late and alone.
+pub spec fn lack_only_lone_delays(found: [Entry], alignment: Alignment, count: Int) -> Bool {
+  every entry in found {
+    if entry.kind is :matched {
+      (entry.delay is none)
+        == (real_delay(entry, alignment.script.words, alignment.captioned)
+            > alignment.limits.allowed
+          and stands_alone(entry.spoken, alignment.matches(), alignment.script, count))
+    }
   }
 }
 
@@ -114,6 +147,7 @@ const lookahead = 8
 pub fn entries(alignment: Alignment, now: Duration, is_typing: Bool = false) -> List<Entry> {
   claim is_in_sequence(result) and are_true(result, alignment, now)
   claim matched_pairs(result) == alignment.matches()
+  claim lack_only_lone_delays(result, alignment, spoken_count(result))
   claim every at, word in alignment.script.words {
     if word.time <= now { at < spoken_count(result) }
   }
@@ -121,27 +155,50 @@ pub fn entries(alignment: Alignment, now: Duration, is_typing: Bool = false) -> 
   claim captioned_count(result) >= alignment.captioned.size - if is_typing { 1 } else { 0 }
 
   matches = alignment.matches()
+
+  // The last match may be slightly ahead of the speech.
+  spoken_end = max((matches.last()?.spoken else -1) + 1, alignment.script.spoken_by(now))
   var found = List<Entry>(), start = Match { spoken: 0, captioned: 0 }
   for at, pair in matches {
     invariant matched_pairs(found) == matches[..at]
+    invariant lack_only_lone_delays(found, alignment, spoken_end)
 
     add_unmatched(edit found, alignment, start, pair, now)
-    delay = timing.delay_of(
+    measured = timing.delay_of(
       alignment.script.words[pair.spoken].time,
       alignment.captioned[pair.captioned].time,
     )
+    is_stray =
+      alignment.limits.is_late(measured) and is_alone(matches, at, alignment.script, spoken_end)
+    delay: Duration? = if is_stray { none } else { measured }
     found.push(Entry { kind: :matched, spoken: pair.spoken, captioned: pair.captioned, delay })
     start = Match { spoken: pair.spoken + 1, captioned: pair.captioned + 1 }
   }
 
-  // The last match may be slightly ahead of the speech.
   end = Match {
-    spoken: max(start.spoken, alignment.script.spoken_by(now)),
+    spoken: spoken_end,
     captioned: max(start.captioned, alignment.captioned.size - if is_typing { 1 } else { 0 }),
   }
 
   add_unmatched(edit found, alignment, start, end, now)
   found
+}
+
+// Whether a match has a word beside it in its passage, but none that's matched. It may then have
+// been meant for some other word, so it's too little to show that the captioner was late.
+fn is_alone(matches: [Match], at: Size, script: Script, spoken_end: Size) -> Bool {
+  proved require every i in 0..matches.size {
+    matches[i].spoken < spoken_end and every j in 0..i { matches[j].spoken < matches[i].spoken }
+  }
+
+  claim result == stands_alone(matches[at].spoken, matches, script, spoken_end)
+
+  spoken = matches[at].spoken
+  has_previous = spoken > 0 and not script.breaks_before[spoken]
+  has_next = spoken + 1 < spoken_end and not script.breaks_before[spoken + 1]
+  (has_previous or has_next)
+    and not (has_previous and matches.get(at - 1)?.spoken == spoken - 1)
+    and not (has_next and matches.get(at + 1)?.spoken == spoken + 1)
 }
 
 // Adds the words that lie between two matches.
@@ -159,6 +216,7 @@ fn add_unmatched(
   claim is_in_sequence(found) and are_true(found, alignment, now)
   claim ends_at(found, end.spoken, end.captioned)
   claim matched_pairs(found) == matched_pairs(old found)
+  claim every entry in found { entry.kind is not :matched or (old found).has(entry) }
 
   var spoken = start.spoken, captioned = start.captioned
   while spoken < end.spoken or captioned < end.captioned {

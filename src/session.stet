@@ -64,6 +64,7 @@ spec fn Session.is_judged_truly(self) -> Bool {
   review.is_in_sequence(@entries)
     and review.are_true(@entries, @alignment, @stopwatch.time)
     and review.matched_pairs(@entries) == @alignment.matches()
+    and review.lack_only_lone_delays(@entries, @alignment, review.spoken_count(@entries))
     and review.captioned_count(@entries)
       >= @captions.words.size - if @may_be_typing() { 1 } else { 0 }
     and every at, word in @alignment.script.words {

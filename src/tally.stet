@@ -5,7 +5,7 @@ import ./timing { Limits }
 pub data Delays { latest: Duration, mean: Duration, worst: Duration }
 
 // `late` counts some of the words in `matched`, and an error that's excused counts only as that.
-// There are no delays until a word is matched.
+// There are no delays until a word has one.
 pub data Tally {
   matched: Int = 0,
   late: Int = 0,
@@ -45,17 +45,18 @@ spec fn is_longest(worst: Duration, delays: [Duration]) -> Bool {
 pub fn Tally.of(entries: [Entry], limits: Limits) -> Tally {
   proved require every entry in entries { (entry.delay else 0s) >= 0s }
   claim result.counts(entries, limits.allowed)
-  claim (result.delays is not none) == (result.matched > 0)
+  claim (result.delays is not none) == (delays_of(entries).size > 0)
   claim if result.delays is some(delays) {
     delays.latest == (delays_of(entries).last() else 0s)
-      and delays.mean.micros() == total_of(delays_of(entries)) / result.matched
+      and delays.mean.micros() == total_of(delays_of(entries)) / delays_of(entries).size
       and is_longest(delays.worst, delays_of(entries))
   }
 
-  var tally = Tally {}, total = 0s, latest = 0s, worst = 0s
+  var tally = Tally {}, measured = 0, total = 0s, latest = 0s, worst = 0s
   for at, entry in entries {
     invariant tally.counts(entries[..at], limits.allowed) and tally.delays is none
     invariant latest == (delays_of(entries[..at]).last() else 0s)
+      and measured == delays_of(entries[..at]).size
       and total >= 0s
       and total.micros() == total_of(delays_of(entries[..at]))
       and is_longest(worst, delays_of(entries[..at]))
@@ -71,11 +72,12 @@ pub fn Tally.of(entries: [Entry], limits: Limits) -> Tally {
 
     delay = entry.delay else continue
     if limits.is_late(delay) { tally.late += 1 }
+    measured += 1
     (total, latest, worst) = (total + delay, delay, max(worst, delay))
   }
 
-  if tally.matched > 0 {
-    tally.delays = Delays { latest, mean: total / tally.matched, worst }
+  if measured > 0 {
+    tally.delays = Delays { latest, mean: total / measured, worst }
   }
 
   tally

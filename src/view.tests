@@ -103,6 +103,14 @@ test "captions are drawn under their words, in a color for each kind" {
     and text_in(frame, :magenta).ends_with("a")
 }
 
+test "a late word that's alone isn't colored or charted, until a neighbor is matched" {
+  var rig = Rig.new("one two three")
+  frame = rig.press(7s, "one ")
+  expect text_in(frame, :magenta) == "" and not frame.text().contains("█")
+  expect frame.text().contains("1 matched (0 late)") and not frame.text().contains("worst")
+  expect text_in(rig.press(0s, "two "), :magenta).ends_with("one two")
+}
+
 test "words that haven't been spoken aren't given away" {
   var rig = Rig.new("first second")
   screen = rig.press(1500ms, "").text()
@@ -173,7 +181,7 @@ test "the transcript and the chart go back to the selection" {
 test "the worst passages are listed beside the chart" {
   var rig = Rig.new("One two three four. Five six seven eight.")
   _ = rig.press(4s, "one two three four ")
-  lines = rig.press(7s, "five ").text().lines()
+  lines = rig.press(7s, "five six ").text().lines()
   expect lines[3].contains("6.0s 0:05 Five six") and lines[4].contains("3.0s 0:01 One two")
 }
 

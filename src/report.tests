@@ -1,4 +1,6 @@
 import ./helpers { bulletin, greeted, greeting, started, type_at, with_distinct_totals }
+import ./script { Script }
+import ./timing { Limits }
 
 test "a report has the totals, the worst passages, the differences and the captions" {
   var session = started("Good evening to you. A very big storm came. It was well-known here.")
@@ -99,4 +101,14 @@ test "a word that's a passage by itself isn't alone" {
   var session = greeted(greeting + "3.0 Yes.\n")
   type_at(edit session, 8s, "Yes. ")
   expect matched_and_late(session) == (5, 1) and ranking(session)[0] == "1. At 0:03, 5.0s behind"
+}
+
+test "a script with end times is scored by its start times" {
+  script = Script.parse("0.2 0.5 Good\n0.5 0.9 evening\n0.9 1.2 all.\n")
+  var session = Session.new(script, Limits { allowed: 2s, grace: 30s })
+  session.toggle_pause(0s)
+  type_at(edit session, 1300ms, "Good evening all. ")
+  session.tick(9s)
+  expect matched_and_late(session) == (3, 0) and session.differences.is_empty()
+  expect summary(session, 5).contains("1.1s worst")
 }

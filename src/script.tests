@@ -61,3 +61,16 @@ test "a script has all of its words, each at the time of its line" (
 
   expect Script.parse(text).words.map(word => (word.text, word.time)) == expected
 }
+
+fn timed_words(text: Str) -> List<(Text, Duration)> {
+  Script.parse(text).words.map(word => (word.text, word.time))
+}
+
+test "the end times that a forced aligner writes aren't words" {
+  text = "0.2 0.5 Good\n0.5 0.9 evening\n0.9 1.2 all.\n".replace(" ", each(" ", "\t"))
+  expect timed_words(text) == [("Good", 200ms), ("evening", 500ms), ("all.", 900ms)]
+}
+
+test "a number is a word unless every line has an end time" {
+  expect timed_words("0.2 9 lives\n0.5 left") == [("9", 200ms), ("lives", 200ms), ("left", 500ms)]
+}

@@ -74,3 +74,29 @@ test "the end times that a forced aligner writes aren't words" {
 test "a number is a word unless every line has an end time" {
   expect timed_words("0.2 9 lives\n0.5 left") == [("9", 200ms), ("lives", 200ms), ("left", 500ms)]
 }
+
+// What follows a time of 1:00, and the words that it has if the script is read with end times.
+table Rest    | text: Str    | after_end: Str? {
+  later       | "61.5 a b"   | "a b"
+  same_time   | "0:01:00\ta" | "a"
+  then_number | "1:01  70"   | "70"
+  then_mark   | "61 ♪"       | "♪"
+  earlier     | "59.999 a"   | none
+  only_number | "61 "        | none
+  not_a_time  | "61s a"      | none
+  word_first  | "a 61 b"     | none
+}
+
+test "second times are ignored just when every line has one that's no earlier, and more text" {
+  var rests: List<Rest> = [each(Rest.all), each(Rest.all)]
+  rests.insert(each(0..3), :later)
+  text = rests.map(rest => "1:00 {rest.text}").join(each("\n", "\r\n\r\n # 1 note\r\n"))
+  has_end_times = rests.all(rest => rest.after_end is not none)
+  said = rests.map(rest => if has_end_times { rest.after_end else "" } else { rest.text })
+  expect Script.parse(text).words == words.words_at(said.join(" "), 1m)
+}
+
+test "only start times have to be in order" {
+  expect timed_words("1 9 a\n2 3 b") == [("a", 1s), ("b", 2s)]
+  expect Script.parse("2 3 a\n1 4 b") fails :bad_line(2, :out_of_order)
+}

@@ -42,7 +42,7 @@
   that begins a number. So "-5", ".5", "$5" and "5%" aren't "5".
 - A dash ends a word, unless it's a minus sign. Marks with no letter or digit, such as >> and ♪,
   aren't words.
-- Several words on one line of a script share its time. A second time on the line is read as a word.
+- Several words on one line of a script share its time.
 - A captioned word arrives when the last of its letters that wasn't erased did.
 - A caption can be for a word from 1 s before that's spoken, until the allowed delay and `--grace`
   (30 s) have both passed. One that's early has no delay.

@@ -52,6 +52,11 @@ file erases one character. Cutting or rewriting the file erases nothing, and the
 A script has a time and a word on each line, in order of time. A time is written as `83.5`, `1:23.5`
 or `0:01:23.5`, and a line that begins with `#` is a comment. `--help` lists the options.
 
+Forced aligners write an end time too, as in `0.2 0.5 Good`. If every line has a time, a second time
+that's no earlier, and then more text, the second times are ignored. So one line without an end time
+makes all the others count as words. And if the speech on every line begins with a number that could
+be such a time, as in a script of just `0.2 9 lives`, those numbers are lost.
+
 ## How words are scored
 A matched word is *alone* if its passage has other spoken words, and neither of those next to it in
 the passage is matched. It may have been meant for some other word, as when "The mayor spoke" is

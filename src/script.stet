@@ -33,19 +33,20 @@ ScriptError is Shown {
   }
 }
 
-// Reads lines such as "1:23.5 Hello,". Blank lines and those that begin with # are skipped.
+// Reads lines such as "1:23.5 Hello,". Blank lines and those that begin with # are skipped. If all
+// of the rest have an end time too, as in "83.5 83.9 Hello,", those times are ignored.
 pub fn Script.parse(text: Str) -> Script {
   plain = text.trim_prefix("\u{feff}").replace("\r\n", "\n").replace("\r", "\n")
+  lines = plain.lines()
+  has_end_times = lines.all(line => is_skipped(line) or has_end_time(line))
   var spoken = List<Word>(), latest = 0s
-  for index, untrimmed in plain.lines() {
+  for index, line in lines {
     invariant is_in_order(spoken) and every word in spoken { word.time <= latest }
 
-    line = untrimmed.trim()
-    stamp = line.words().first() else continue
-    if stamp.starts_with("#") { continue }
-
+    if is_skipped(line) { continue }
+    (stamp, rest) = cut_field(line)
     time = parse_time(stamp) else fail ScriptError.bad_line(index + 1, :bad_time)
-    said = line.trim_prefix(stamp)
+    said = if has_end_times { cut_field(rest).1 } else { rest }
     if said.is_empty() { fail ScriptError.bad_line(index + 1, :no_word) }
     if time < latest { fail ScriptError.bad_line(index + 1, :out_of_order) }
     latest = time
@@ -65,6 +66,25 @@ pub fn Script.spoken_by(self, now: Duration) -> Size {
   claim result <= @words.size and every at, word in @words { (at < result) == (word.time <= now) }
 
   @words.partition_point(word => word.time <= now)
+}
+
+fn is_skipped(line: Str) -> Bool { line.trim().is_empty() or line.trim().starts_with("#") }
+
+// Whether a line has a time, a second that's no earlier, and then more text.
+fn has_end_time(line: Str) -> Bool {
+  (first, rest) = cut_field(line)
+  (second, said) = cut_field(rest)
+  parse_time(first) is some(start)
+    and parse_time(second) is some(end)
+    and start <= end
+    and not said.is_empty()
+}
+
+// Returns what comes before the first space or tab in a line, and the rest of it.
+fn cut_field(line: Str) -> (Str, Str) {
+  trimmed = line.trim()
+  field = trimmed.words().first() else ""
+  (field, trimmed.trim_prefix(field))
 }
 
 // Reads [[HOURS:]MINUTES:]SECONDS[.FRACTION], to the microsecond.

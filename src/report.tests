@@ -112,3 +112,14 @@ test "a script with end times is scored by its start times" {
   expect matched_and_late(session) == (3, 0) and session.differences.is_empty()
   expect summary(session, 5).contains("1.1s worst")
 }
+
+test "an ellipsis doesn't join two words, and the captions are still as they were typed" {
+  script = Script.parse("0.2 Well,\n0.3 maybe\n0.4 not\n0.5 today.\n")
+  var session = Session.new(script, Limits { allowed: 2s, grace: 30s })
+  session.toggle_pause(0s)
+  type_at(edit session, 1s, "Well...maybe not…today. ")
+  session.tick(9s)
+  expect matched_and_late(session) == (4, 0)
+  expect full(session, 5)
+    .ends_with("Differences\nNone.\n\nFinal captions\nWell...maybe not…today. \n")
+}

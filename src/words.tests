@@ -12,6 +12,12 @@ test "punctuation inside a word does" {
 
 test "a dash ends a word" { expect keys("well-known—yes") == ["well", "known", "yes"] }
 
+test "an ellipsis ends a word, and one full stop doesn't" {
+  expect keys("Well...maybe not…today..so") == ["well", "maybe", "not", "today", "so"]
+  expect keys("U.S. 3.5") == ["u.s", "3.5"]
+  expect keys("wait...5") == keys("wait 5") and keys("wait...5") != keys("wait .5")
+}
+
 test "a dash or dots beside a number aren't always part of it" {
   expect keys("3-5 5%-10% so--5 - 5 -Yes") == ["3", "5", "5%", "10%", "so", "5", "5", "yes"]
   expect keys("...5 .yes -...and") == ["5", "yes", "and"]

@@ -53,6 +53,7 @@ table Key | char: Char {
   space   | ' '
   dash    | '-'
   period  | '.'
+  dots    | '…'
   digit   | '5'
   quote   | '"'
   erase   | '\u{8}'

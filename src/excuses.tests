@@ -82,6 +82,8 @@ table Stroke | keys: Str {
   space      | " "
   dash       | "-"
   comma      | ","
+  stop       | "."
+  dots       | "…"
   percent    | "%"
   erase      | "<"
   erase_word | "<<<<"

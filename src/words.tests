@@ -90,3 +90,16 @@ test "two amounts agree just when they're the same, whatever is around them" (
   expect said.key(minus, setting) == key
   expect (written.key(minus, setting) == key) == (written == said)
 }
+
+test "an ellipsis parts any two words as a space after it would, and keeps its closing marks" {
+  first = each("so", "3.5", "9%", "(U.S")
+    + each("…", "..", "...", "....", "……")
+    + each("", "?", "!”", "\")", ",")
+  second = each("yes", "5", "-5", "$5", "−.5", "(yes)", "“5%")
+  expect words_at(first + second, 0s) == words_at("{first} {second}", 0s)
+  expect words_at(first + second, 0s).map(word => word.text) == [first, second]
+}
+
+test "a full stop after an ellipsis closes it, unless it's a decimal point" {
+  expect words_at("so….yes so….5", 0s).map(word => word.text) == ["so….", "yes", "so…", ".5"]
+}

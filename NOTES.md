@@ -21,8 +21,6 @@
   it can be read.
 - **Is "$50" a match for "50 dollars"?** No, it's a change that the trainer can excuse, since a false
   match such as "£50" for "$50" couldn't be seen at all.
-- **Should anything but spaces and dashes part words?** Nothing does. "well...maybe" is one word,
-  and so is a sentence of Chinese or Japanese with no spaces.
 
 ## Rules that must always hold
 1. Matched words keep their order, and each is matched at most once.
@@ -42,6 +40,8 @@
   that begins a number. So "-5", ".5", "$5" and "5%" aren't "5".
 - A dash ends a word, unless it's a minus sign. Marks with no letter or digit, such as >> and ♪,
   aren't words.
+- Closing marks after an ellipsis, as in "really…?", stay with its word, and the next word is read
+  as if a space came before it. So "to...-5" has minus five.
 - Several words on one line of a script share its time.
 - A captioned word arrives when the last of its letters that wasn't erased did.
 - A caption can be for a word from 1 s before that's spoken, until the allowed delay and `--grace`

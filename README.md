@@ -58,6 +58,9 @@ makes all the others count as words. And if the speech on every line begins with
 be such a time, as in a script of just `0.2 9 lives`, those numbers are lost.
 
 ## How words are scored
+Words are parted by spaces, dashes and ellipses, which are "…" or two or more full stops. So Chinese
+or Japanese needs spaces between its words, in the script and in the captions.
+
 A matched word is *alone* if its passage has other spoken words, and neither of those next to it in
 the passage is matched. It may have been meant for some other word, as when "The mayor spoke" is
 dropped and "A storm" is captioned "The storm". So if it would be late, it's still matched but has
@@ -102,8 +105,8 @@ readings, and end at the values that the screen draws and at the report's list o
 - That the matches are the best ones, that their words are near enough in time, and that any are
   found at all. They're compared with a search through every alignment of small random sessions, and
   their number with a plain model of longer ones.
-- Which characters are letters, dashes or a number's signs, which spellings count as the same, where
-  passages begin and end, and which unmatched words are paired as changed.
+- Which characters are letters, dashes, ellipses or a number's signs, which spellings count as the
+  same, where passages begin and end, and which unmatched words are paired as changed.
 - That Ctrl-E grants an excuse and takes it back, and that one is withdrawn when its words are
   erased and put back, but not while they're left alone. Random keys are given in groups and one at
   a time, and have to leave the same session.

@@ -61,8 +61,8 @@ pub fn Captions.receive(edit self, keys: [Char], time: Duration) {
     untouched = min(untouched, @chars.size)
   }
 
-  // A word is only sure to be the same if the character after it is untouched too.
-  while @spans.last() is some(span) and span.end >= untouched {
+  // A word is only sure to be the same if the two characters after it are untouched too.
+  while @spans.last() is some(span) and span.end + 1 >= untouched {
     invariant @spans == (old @spans)[..@spans.size] and @words == (old @words)[..@words.size]
 
     _ = @spans.pop()

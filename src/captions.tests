@@ -23,6 +23,11 @@ test "erasing a space joins two words" {
   expect after_typing(["any ", "<", "one"]).timed_keys() == [("anyone", 2s)]
 }
 
+test "a full stop after an ellipsis goes to the next word once a digit follows it" {
+  expect after_typing(["so…", ".", "5"]).timed_keys() == [("so", 0s), (".5", 2s)]
+  expect after_typing(["so….5", "<", "a"]).words.map(word => word.text) == ["so….", "a"]
+}
+
 test "backspaces can erase lines, whole characters and more than there is" {
   expect after_typing(["a\nné", "<<<<<<", "b"]).timed_keys() == [("b", 2s)]
 }

@@ -11,13 +11,13 @@ pub data TimedChar { char: Char, time: Duration }
 pub data Span { start: Size, end: Size }
 
 // Whether a word can't run on from the character before this position to the one at it. It ends
-// before a space or after a dash, so "well-known" agrees with "well known".
+// before a space or after a dash or an ellipsis, so "well-known" agrees with "well known".
 pub spec fn is_boundary(chars: [TimedChar], at: Int) -> Bool {
   at <= 0
     or at >= chars.size
     or chars[at].char.is_space()
     or chars[at - 1].char.is_space()
-    or is_dash(chars, at - 1)
+    or ends_word(chars, at - 1)
 }
 
 // A word is all that lies between two boundaries. Punctuation by itself, such as >>, isn't one.
@@ -29,13 +29,13 @@ pub spec fn is_whole_word(chars: [TimedChar], span: Span) -> Bool {
     and any at in span.start..span.end { is_spoken(chars[at].char) }
 }
 
-// A word stays whole whatever happens beyond the character that follows it.
+// A word stays whole whatever happens beyond the two characters that follow it.
 pub proof fn stays_whole(before: [TimedChar], after: [TimedChar], span: Span) {
-  require is_whole_word(before, span) and span.end < min(before.size, after.size)
-  require every at in 0..=span.end { after[at] == before[at] }
+  require is_whole_word(before, span) and span.end + 1 < min(before.size, after.size)
+  require every at in 0..=span.end + 1 { after[at] == before[at] }
   claim is_whole_word(after, span)
 
-  prove every at in 0..span.end { is_dash(after, at) == is_dash(before, at) }
+  prove every at in 0..span.end { ends_word(after, at) == ends_word(before, at) }
 }
 
 // Whether each letter and digit from `start` up to `end` is in one of the spans.
@@ -58,7 +58,7 @@ pub fn find_words(chars: [TimedChar], from: Size) -> List<Span> {
   var spans = List<Span>(), start = from, has_letter = false
   for at in from..chars.size {
     invariant from <= start <= at and is_boundary(chars, start)
-    invariant every i in start..at { not chars[i].char.is_space() and not is_dash(chars, i) }
+    invariant every i in start..at { not chars[i].char.is_space() and not ends_word(chars, i) }
     invariant has_letter == any i in start..at { is_spoken(chars[i].char) }
     invariant every span in spans {
       from <= span.start and span.end <= start and is_whole_word(chars, span)
@@ -68,7 +68,7 @@ pub fn find_words(chars: [TimedChar], from: Size) -> List<Span> {
 
     char = chars[at].char
     if is_spoken(char) { has_letter = true }
-    if char.is_space() or is_dash(chars, at) {
+    if char.is_space() or ends_word(chars, at) {
       if has_letter {
         spans.push(Span { start, end: if char.is_space() { at } else { at + 1 } })
       }
@@ -103,7 +103,7 @@ fn key_of(text: Str) -> Text {
   var key = ""
   if bare.chars.first() is some(first) and unicode.is_digit(first) {
     if before.chars.any(char => is_like_minus(char)) { key.push('-') }
-    if before.ends_with(".") and not before.ends_with("..") { key.push('.') }
+    if before.ends_with(".") { key.push('.') }
   }
 
   key.add(units_in(before) + bare.replace("’", "'") + units_in(after))
@@ -145,6 +145,30 @@ fn is_spoken(char: Char) -> Bool {
   unicode.category(char).label[0] is 'L' | 'N' | 'M' and not unicode.is_default_ignorable(char)
 }
 
+fn ends_word(chars: [TimedChar], at: Int) -> Bool { is_dash(chars, at) or ends_ellipsis(chars, at) }
+
+// An ellipsis takes in the marks that close it, so that "really…?" is still the end of a sentence.
+fn ends_ellipsis(chars: [TimedChar], at: Int) -> Bool {
+  is_closing(chars, at) and not is_closing(chars, at + 1) and trails_off(chars[..at + 1])
+}
+
+// Whether there's an ellipsis among the closing marks that a text ends with.
+fn trails_off(chars: [TimedChar]) -> Bool {
+  start = (chars.find_last_where(each => not can_close(each.char)) else -1) + 1
+  marks = text_of(chars[start..])
+  marks.contains("…") or marks.contains("..")
+}
+
+fn is_closing(chars: [TimedChar], at: Int) -> Bool {
+  chars.get(at) is some(each) and can_close(each.char) and not is_decimal_point(chars, at)
+}
+
+// It's a decimal point in "so….5", but part of the ellipsis in "so...5".
+fn is_decimal_point(chars: [TimedChar], at: Int) -> Bool {
+  next = chars.get(at + 1)?.char else return false
+  chars[at].char == '.' and chars.get(at - 1)?.char != '.' and unicode.is_digit(next)
+}
+
 fn is_dash(chars: [TimedChar], at: Int) -> Bool {
   unicode.category(chars[at].char) is :dash_punctuation and not is_minus(chars, at)
 }
@@ -153,7 +177,7 @@ fn is_dash(chars: [TimedChar], at: Int) -> Bool {
 fn is_minus(chars: [TimedChar], at: Int) -> Bool {
   next = chars.get(at + 1)?.char else return false
   is_like_minus(chars[at].char)
-    and (at == 0 or can_precede_word(chars[at - 1].char))
+    and (at == 0 or can_precede_word(chars[at - 1].char) or ends_ellipsis(chars, at - 1))
     and (unicode.is_digit(next) or is_currency(next) or next == '.')
 }
 
@@ -165,4 +189,9 @@ fn can_precede_word(char: Char) -> Bool {
   char.is_space()
     or char is '"' | '\''
     or unicode.category(char) is :open_punctuation | :initial_punctuation
+}
+
+fn can_close(char: Char) -> Bool {
+  char is '.' | '…' | '?' | '!' | ',' | ';' | ':' | '"' | '\''
+    or unicode.category(char) is :close_punctuation | :final_punctuation
 }

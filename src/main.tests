@@ -4,6 +4,7 @@ import system { FakeDisk, FakeEnv, FakeLog, FakeStdin, FakeStdout }
 import tasks
 import unix { FakeTerminal }
 import extra/tui
+import ./helpers { greeting }
 
 fn disk_with_script() -> FakeDisk {
   var disk = FakeDisk.new()
@@ -165,6 +166,51 @@ test "a caption file that's rewritten isn't taken for one that was added to" {
 
   expect code == 0 and Stdout.out.contains("Captioned: and welcome\n")
   expect last_screen().contains("was rewritten")
+}
+
+fn rewrite_captions_after(wait: Duration, text: Str) {
+  _ = tasks.sleep(wait)
+  Fs.files["live.txt"] = copy text.bytes
+}
+
+fn follow_greeting() {
+  Env.arguments = ["news.txt", "--follow", "live.txt", "--allowed", "2s"]
+  Fs.files["news.txt"] = copy greeting.bytes
+}
+
+// What was printed after the program left its screen.
+fn printed() -> Text { (Stdout.out.cut_bytes("\x1b[?1049l").1 else []).utf8_lossy() }
+
+test "the report and the summary say when the caption file was first rewritten" {
+  run_as_written()
+  follow_greeting()
+  Stdin.after(1s, "\x10")
+  Stdin.after(5s, "\x13\x11")
+  (code, _) = tasks.all(
+    () => main(),
+    () => {
+      write_captions_after(1600ms, "Good evening too ")
+      rewrite_captions_after(900ms, "Good evening to you. ")
+      rewrite_captions_after(1s, "Hello ")
+    },
+  )
+
+  saved = io.read_text("caption-report-1.txt")
+  expect code == 0 and saved.ends_with("Final captions\nGood evening too \n")
+  for text in [saved, printed()] {
+    expect text.count("Warning") == 1 and text.lines()[2].starts_with("Delay:")
+    expect text.lines()[3] == "Warning: the caption file was cut or rewritten, first at 0:01."
+  }
+}
+
+test "a caption file that's only rewritten before the start gets no warning" {
+  run_as_written()
+  follow_greeting()
+  Fs.files["live.txt"] = copy "testing ".bytes
+  Stdin.after(1020ms, "\x10")
+  Stdin.after(5s, "\x13\x11")
+  (code, _) = tasks.all(() => main(), () => rewrite_captions_after(each(500ms, 1010ms), "Hello "))
+  expect code == 0 and not (io.read_text("caption-report-1.txt") + printed()).contains("Warning")
 }
 
 test "the allowed delay can be chosen" {

@@ -47,6 +47,20 @@ test "every correction is reported, however far back it is" {
   }
 }
 
+test "once a rewrite has been read it's reported, whichever call to the disk fails" {
+  append("before")
+  var feed = Feed.open("live.txt")
+  Fs.files["live.txt"] = copy "and after".bytes
+  reads = Disk.read_at.calls.size
+  Fs.failing_calls = [each(0..20)]
+  _ = feed.read("live.txt") catch e {
+    expect (e is FileRewritten(_)) == Disk.read_at.calls[reads..].any(call => call.result is :ok(_))
+    return
+  }
+
+  expect false
+}
+
 test "a folder can't be followed" {
   io.make_folders("folder")
   expect Feed.open("folder") fails io.Error { reason: :is_folder, .. }

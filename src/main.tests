@@ -5,6 +5,7 @@ import tasks
 import unix { FakeTerminal }
 import extra/tui
 import ./helpers { greeting }
+import ./wording
 
 fn disk_with_script() -> FakeDisk {
   var disk = FakeDisk.new()
@@ -211,6 +212,66 @@ test "a caption file that's only rewritten before the start gets no warning" {
   Stdin.after(5s, "\x13\x11")
   (code, _) = tasks.all(() => main(), () => rewrite_captions_after(each(500ms, 1010ms), "Hello "))
   expect code == 0 and not (io.read_text("caption-report-1.txt") + printed()).contains("Warning")
+}
+
+type Happening = pause | save | add | cut | rewrite
+
+// One thing happens each second. A key is pressed on the second, and a file is changed just after.
+test "every report from a session's first rewrite on has the warning, and no other does" (
+  happenings: [Happening; 8],
+) {
+  run_as_written()
+  follow_greeting()
+  Fs.files["live.txt"] = copy "testing testing ".bytes
+  var is_started = false, is_running = false, time = 0s
+  var warnings = List<Text>(), in_reports = List<List<Text>>()
+  for at, happening in happenings {
+    if is_running { time += 1s }
+    match happening {
+      :pause => {
+        Stdin.after(1s * (at + 1), "\x10")
+        (is_started, is_running) = (true, not is_running)
+      }
+      :save => {
+        Stdin.after(1s * (at + 1), "\x13")
+        in_reports.push(warnings)
+      }
+      :cut | :rewrite if is_started and warnings.is_empty() => warnings.push(
+        "Warning: the caption file was cut or rewritten, first at {wording.clock(time)}."
+      )
+      else => {}
+    }
+  }
+
+  Stdin.after(10s, "\x11")
+  (code, _) = tasks.all(
+    () => main(),
+    () => {
+      _ = tasks.sleep(200ms)
+      for at, happening in happenings {
+        _ = tasks.sleep(1s)
+        match happening {
+          :add => Fs.files["live.txt"].extend("Good evening ")
+          :cut => _ = Fs.files["live.txt"].pop()
+          :rewrite => Fs.files["live.txt"].insert(0, u8('0' + at))
+          :pause | :save => {}
+        }
+      }
+    },
+  )
+
+  expect code == 0 and after_totals(printed()) == warnings
+  for at, expected in in_reports {
+    expect after_totals(io.read_text("caption-report-{at + 1}.txt")) == expected
+  }
+}
+
+// The lines between the totals and the first blank one.
+fn after_totals(text: Str) -> List<Text> {
+  text.cut_text("\n\n").0
+    .lines()
+    .filter(line => not ["Played", "Words:", "Delay:"].any(label => line.starts_with(label)))
+    .map(line => copy line)
 }
 
 test "the allowed delay can be chosen" {

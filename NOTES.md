@@ -12,10 +12,6 @@
 - **Should a passage be listed if it's too late to be matched?** It isn't. Past the allowed delay
   and the grace, 34 s by default, its words have no delay, so rule 6 leaves out the very worst. It
   shows as a difference, which can have the same words on both sides.
-- **Should a followed file that's rewritten count as a correction?** It doesn't. What it erased
-  stays in the captions, and what it put there is skipped. The screen says so for 5 s, and the
-  report doesn't. It could be read as backspaces and new text, but then emptying the file would
-  erase the session.
 - **Should Ctrl-P start while a followed file can't be read?** It does, since the file may not have
   been made yet. The screen shows the error, but unread text that the file held by then counts once
   it can be read.
@@ -32,6 +28,7 @@
 7. Saving never replaces a file.
 8. A late word that's alone never raises any delay that's shown or saved, and every other matched
    word has its real delay.
+9. A report never hides that the meter saw its caption file rewritten during the session.
 
 ## Other rules
 - Case, and punctuation around a word, don't matter. Accents and punctuation inside it do, so "were"
@@ -57,7 +54,8 @@
   while the meter is suspended by Ctrl-Z.
 - A followed file is read every 50 ms and before each key, and should only be added to. If it gets
   shorter or is rewritten, the screen says so, no words are erased, and it's followed from its new
-  end. Of what it held when the meter was opened, only the last 4 KB is watched for that.
+  end, so what the rewrite put there is skipped. Of what it held when the meter was opened, only the
+  last 4 KB is watched for that.
 - An excuse covers one run of errors as it stood then, and changes no delay. It's withdrawn if the
   captioned words that it covers are erased or respelled, even if they're put back at once. One
   for an omission covers no captioned words, so no backspace withdraws it.

@@ -36,6 +36,8 @@ sound, but each word appears as it's spoken, so you can try it by typing along.
 
 To take captions from other software, follow a file that it adds to. A backspace or DEL byte in the
 file erases one character. Cutting or rewriting the file erases nothing, and the screen warns of it.
+If that happens after the first Ctrl-P, reports and the summary at quitting have a warning just after
+the totals, with the program's time when it was first noticed.
 
     tmp/main examples/forecast.txt --follow live.txt --allowed 3s --out reports
     printf 'Good evenign\b\bng ' >> live.txt      # in another terminal, after Ctrl-P
@@ -94,6 +96,9 @@ These hold after every key and every tick of the clock:
   reworded, dropped, too late to be matched, or late and alone have no delay, and don't count here.
 - **Reports.** A report lists just those passages, in that order, and ends with the text that's
   left. A save writes that report, and only succeeds once its file has been written.
+- **Rewrites.** Once a read after the start says that the followed file was rewritten, the session
+  keeps the first such time, and the totals of every report and summary end with the warning.
+  Noticing a rewrite is only tested.
 
 The compiler checks that the program only reads files and makes new ones, so a save never replaces
 one.

@@ -29,26 +29,24 @@ pub fn Feed.open(path: Path) -> Feed {
 // Returns the keys that have been added since the last call. If the file has been rewritten, this
 // fails, and the next call goes on from its new end.
 pub fn Feed.read(edit self, path: Path) -> List<Char> {
-  file = io.open(path)
-  held = bytes_from(file, @start)
-  added = held.strip_prefix(@seen) else {
-    self = Feed.at_end_of(file, watched_from: @start)
+  // The file is read just once, so that no later failure can hide a rewrite that has been seen.
+  latest = Feed.at_end_of(io.open(path), watched_from: @start)
+  if latest.start != @start or not latest.seen.starts_with(@seen) {
+    self = latest
     fail FileRewritten {}
   }
 
+  added = latest.seen[@seen.size..]
   @seen.extend(added)
   @decode(added)
 }
 
 // Skips all of the file, but watches at least its end, and all that comes from `watched_from` on.
 fn Feed.at_end_of(file: io.File, watched_from: Size) -> Feed {
-  start = (file.size() - watched_bytes).clamp(0, watched_from)
-  Feed { start, seen: bytes_from(file, start) }
-}
-
-// There are none if the file ends before `start`.
-fn bytes_from(file: io.File, start: Size) -> List<u8> {
-  file.read_exact(start, max(file.size() - start, 0)) else fail file.error(:changed)
+  size = file.size()
+  start = (size - watched_bytes).clamp(0, watched_from)
+  seen = file.read_exact(start, size - start) else fail file.error(:changed)
+  Feed { start, seen }
 }
 
 // A read can end inside a character, or between the CR and the LF of one line break.

@@ -44,13 +44,20 @@ const follow_interval = 50ms
 
 // After a failure, the next read picks up whatever this one missed.
 fn follow(edit state: App, path: Path) {
+  claim if Feed.read failed feed.FileRewritten and state.session.stopwatch.phase is not :ready {
+    state.session.rewritten_at is not none
+  }
+
   edit source = state.feed else return
   state.feed_problem = none
   keys = source.read(path) catch e {
     match e {
       io.Error(error) => state.feed_problem = "Can't follow the captions: {error}"
-      feed.FileRewritten(_) => state.notice =
-        "The caption file got shorter or was rewritten. Following it from its new end."
+      feed.FileRewritten(_) => {
+        state.session.note_rewrite(ui.elapsed())
+        state.notice =
+          "The caption file got shorter or was rewritten. Following it from its new end."
+      }
     }
 
     return

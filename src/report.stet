@@ -46,6 +46,12 @@ fn written_in(session: Session, entries: [Entry]) -> Text {
 }
 
 fn totals(session: Session) -> Text {
+  claim if session.rewritten_at is some(time) {
+    result.ends_with(
+      "Warning: the caption file was cut or rewritten, first at {wording.clock(time)}.\n"
+    )
+  }
+
   (limits, length) = (session.alignment.limits, session.alignment.script.length())
   tally = session.tally()
   var text =
@@ -57,6 +63,10 @@ fn totals(session: Session) -> Text {
 
   if tally.delays is some(delays) {
     text.add("Delay: {wording.seconds(delays.mean)} mean, {wording.seconds(delays.worst)} worst.\n")
+  }
+
+  if session.rewritten_at is some(time) {
+    text.add("Warning: the caption file was cut or rewritten, first at {wording.clock(time)}.\n")
   }
 
   text

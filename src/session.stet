@@ -18,6 +18,8 @@ pub type Session {
   pub readonly captions: Captions,
   pub readonly alignment: Alignment,
   excuses: Excuses,
+  // The program's time when a followed file was first found to have been cut or rewritten.
+  pub readonly rewritten_at: Duration? = none,
   // These follow from the fields above, by `refresh`.
   pub readonly entries: List<Entry> = [],
   pub readonly passages: List<Passage> = [],
@@ -57,6 +59,9 @@ pub type Session {
   // Only the trainer pauses or resumes, and only the captioner changes the captions.
   claim every method except [toggle_pause] { @stopwatch.phase == old @stopwatch.phase }
   claim every method except [receive] { @captions == old @captions }
+
+  // Nothing else records a rewrite, or forgets one.
+  claim every method except [note_rewrite] { @rewritten_at == old @rewritten_at }
 
 // Every word that has been spoken or captioned, apart from one that's being typed, has one entry,
 // and what that says is true. Those that are called matched are just the alignment's matches.
@@ -144,6 +149,20 @@ fn apply_keys(edit written: Captions, edit excused: Excuses, keys: [Char], time:
     written.receive(run, time)
     excused.withdraw_erased(written.words)
   }
+}
+
+// Records that the captions' file has been cut or rewritten. Before the start, that does no harm.
+pub fn Session.note_rewrite(edit self, clock: Duration) {
+  claim @stopwatch.has_caught_up(old @stopwatch, clock)
+  claim @rewritten_at
+    == if @stopwatch.phase is :ready {
+      old @rewritten_at
+    } else {
+      some((old @rewritten_at) else @stopwatch.time)
+    }
+
+  @tick(clock)
+  if @stopwatch.phase is not :ready and @rewritten_at is none { @rewritten_at = @stopwatch.time }
 }
 
 // Takes one of `differences`.

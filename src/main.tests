@@ -274,6 +274,29 @@ fn after_totals(text: Str) -> List<Text> {
     .map(line => copy line)
 }
 
+test "the clock doesn't start while the caption file can't be read, so no warm-up is scored" {
+  run_as_written()
+  follow_greeting()
+  Stdin.after(2s, "\x10")
+  Stdin.after(4s, "\x10")
+  Stdin.after(6s, "\x11")
+  (code, _) = tasks.all(
+    () => main(),
+    () => {
+      write_captions_after(1s, "warm up ")
+      Fs.denied = ["live.txt"]
+      _ = tasks.sleep(2s)
+      expect last_screen().contains("READY") and last_screen().contains("Not started")
+      expect last_screen().contains(`"live.txt": access is denied`)
+      Fs.denied = []
+      write_captions_after(2s, "Good evening to you. ")
+    },
+  )
+
+  expect code == 0 and printed().contains("4 matched (0 late), 0 missing, 0 changed, 0 added")
+  expect last_screen().contains("LIVE  0:02") and not last_screen().contains("Not started")
+}
+
 test "the allowed delay can be chosen" {
   run_as_written()
   Env.arguments = ["news.txt", "--allowed", "1.5s"]

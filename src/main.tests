@@ -1,4 +1,5 @@
 // These tests run the real main on a fake terminal. Time is simulated, so waiting takes no time.
+import file_details
 import sockets { FakeSignals }
 import system { FakeDisk, FakeEnv, FakeLog, FakeStdin, FakeStdout }
 import tasks
@@ -295,6 +296,48 @@ test "the clock doesn't start while the caption file can't be read, so no warm-u
 
   expect code == 0 and printed().contains("4 matched (0 late), 0 missing, 0 changed, 0 added")
   expect last_screen().contains("LIVE  0:02") and not last_screen().contains("Not started")
+}
+
+type Obstacle = denied | folder | device | link_loop
+
+// Keeps the caption file from being read for this long, and then puts it back as it was.
+fn block_captions(obstacle: Obstacle, time: Duration) {
+  io.rename("live.txt", "kept.txt")
+  match obstacle {
+    :denied => Fs.denied = ["live.txt"]
+    :folder => io.make_folders("live.txt")
+    :device => file_details.make_symlink("/dev/null", "live.txt")
+    :link_loop => file_details.make_symlink("live.txt", "live.txt")
+  }
+
+  _ = tasks.sleep(time)
+  Fs.denied = []
+  io.remove("live.txt")
+  io.rename("kept.txt", "live.txt")
+}
+
+test "whatever keeps the caption file from being read, only the start is refused" {
+  run_as_written()
+  follow_greeting()
+  obstacle = each(Obstacle.all)
+  for second in [2, 4, 6, 8] { Stdin.after(1s * second, "\x10") }
+  Stdin.after(10s, "\x13\x11")
+  (code, _) = tasks.all(
+    () => main(),
+    () => {
+      write_captions_after(1s, "warm up ")
+      block_captions(obstacle, 2s)
+      expect last_screen().contains("READY") and last_screen().contains("Not started")
+      write_captions_after(2s, "Good ")
+      block_captions(obstacle, 2s)
+      expect last_screen().contains("PAUSED")
+      block_captions(obstacle, 2s)
+      expect last_screen().contains("LIVE")
+    },
+  )
+
+  saved = io.read_text("caption-report-1.txt")
+  expect code == 0 and saved.ends_with("Final captions\nGood \n") and not saved.contains("Warning")
 }
 
 test "the allowed delay can be chosen" {

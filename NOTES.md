@@ -12,9 +12,6 @@
 - **Should a passage be listed if it's too late to be matched?** It isn't. Past the allowed delay
   and the grace, 34 s by default, its words have no delay, so rule 6 leaves out the very worst. It
   shows as a difference, which can have the same words on both sides.
-- **Should Ctrl-P start while a followed file can't be read?** It does, since the file may not have
-  been made yet. The screen shows the error, but unread text that the file held by then counts once
-  it can be read.
 - **Is "$50" a match for "50 dollars"?** No, it's a change that the trainer can excuse, since a false
   match such as "£50" for "$50" couldn't be seen at all.
 
@@ -48,8 +45,10 @@
 - Between two matches, spoken and captioned words are paired as changed, those that look alike
   first. The rest are missing or added. Only matched words have delays.
 - A half-typed word isn't an error until something follows it, 2 s pass or the trainer pauses.
-- Captions from before the first Ctrl-P are ignored, and so is what a followed file held by then,
-  if it could be read. While a file is followed, typed text is ignored too.
+- Captions from before the first Ctrl-P are ignored, and so is what a followed file held by then.
+  While a file is followed, typed text is ignored too.
+- If the file to follow is there but can't be read when the meter is opened, it says so and exits.
+  After that, anything but a missing file holds up the start. Pausing and resuming are never refused.
 - The clock runs on after the last word, so that the captioner can finish. It stands still
   while the meter is suspended by Ctrl-Z.
 - A followed file is read every 50 ms and before each key, and should only be added to. If it gets

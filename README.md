@@ -37,7 +37,8 @@ sound, but each word appears as it's spoken, so you can try it by typing along.
 To take captions from other software, follow a file that it adds to. A backspace or DEL byte in the
 file erases one character. Cutting or rewriting the file erases nothing, and the screen warns of it.
 If that happens after the first Ctrl-P, reports and the summary at quitting have a warning just after
-the totals, with the program's time when it was first noticed.
+the totals, with the program's time when it was first noticed. The first Ctrl-P is refused while the
+file can't be read, so that a warm-up in it isn't scored, but the file doesn't have to exist yet.
 
     tmp/main examples/forecast.txt --follow live.txt --allowed 3s --out reports
     printf 'Good evenign\b\bng ' >> live.txt      # in another terminal, after Ctrl-P

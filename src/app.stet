@@ -1,4 +1,5 @@
 // The state of the screen, and what each key does to it.
+import io
 import extra/tui { Event }
 import ./captions
 import ./excuses { Difference }
@@ -8,12 +9,14 @@ import ./session { Session }
 // How many differences Page Up and Page Down move by.
 const page = 10
 
+const not_started = "Not started, since the caption file can't be read. Press Ctrl-P when it can."
+
 pub data App {
   session: Session,
   passage_count: Size,  // how many of the worst to list
   // With no feed, captions are typed at this screen.
   feed: Feed? = none,
-  feed_problem: Text? = none,  // why its file can't be read just now
+  feed_problem: io.Error? = none,  // why its file can't be read just now
   // This is as it was when it was chosen, and `selection` finds what has become of it.
   chosen: Difference? = none,
   charts_whole_program: Bool = false,
@@ -67,6 +70,15 @@ fn App.move_selection(edit self, steps: Int) {
 }
 
 fn App.toggle_pause(edit self, clock: Duration) {
+  // A warm-up is only skipped if it has been read, but a file that isn't there yet has none.
+  if @session.stopwatch.phase is :ready
+      and @feed_problem is some(error)
+      and error.reason is not :missing {
+    @notice = not_started
+    return
+  }
+
+  if @notice == not_started { @notice.clear() }
   @session.toggle_pause(clock)
   if @session.stopwatch.phase is :running { @chosen = none }
 }

@@ -20,10 +20,7 @@ const watched_bytes = 4096
 // Skips what the file already holds. It doesn't have to exist yet.
 pub fn Feed.open(path: Path) -> Feed {
   file = io.open(path) catch io.Error { reason: :missing, .. } { return Feed {} }
-  stat = file.stat()
-  if stat.kind is :folder { fail file.error(:is_folder) }
-  if stat.kind is not :file { fail file.error(:not_file) }
-  Feed.at_end_of(file, watched_from: stat.size)
+  Feed.at_end_of(file, watched_from: file.size())
 }
 
 // Returns the keys that have been added since the last call. If the file has been rewritten, this
@@ -43,9 +40,12 @@ pub fn Feed.read(edit self, path: Path) -> List<Char> {
 
 // Skips all of the file, but watches at least its end, and all that comes from `watched_from` on.
 fn Feed.at_end_of(file: io.File, watched_from: Size) -> Feed {
-  size = file.size()
-  start = (size - watched_bytes).clamp(0, watched_from)
-  seen = file.read_exact(start, size - start) else fail file.error(:changed)
+  stat = file.stat()
+  if stat.kind is :folder { fail file.error(:is_folder) }
+  if stat.kind is not :file { fail file.error(:not_file) }
+
+  start = (stat.size - watched_bytes).clamp(0, watched_from)
+  seen = file.read_exact(start, stat.size - start) else fail file.error(:changed)
   Feed { start, seen }
 }
 

@@ -52,7 +52,7 @@ fn follow(edit state: App, path: Path) {
   state.feed_problem = none
   keys = source.read(path) catch e {
     match e {
-      io.Error(error) => state.feed_problem = "Can't follow the captions: {error}"
+      io.Error(error) => state.feed_problem = error
       feed.FileRewritten(_) => {
         state.session.note_rewrite(ui.elapsed())
         state.notice =

@@ -280,7 +280,7 @@ test "the clock doesn't start while the caption file can't be read, so no warm-u
   follow_greeting()
   Stdin.after(2s, "\x10")
   Stdin.after(4s, "\x10")
-  Stdin.after(6s, "\x11")
+  Stdin.after(6500ms, "\x11")
   (code, _) = tasks.all(
     () => main(),
     () => {
@@ -332,7 +332,7 @@ test "whatever keeps the caption file from being read, only the start is refused
       block_captions(obstacle, 2s)
       expect last_screen().contains("PAUSED")
       block_captions(obstacle, 2s)
-      expect last_screen().contains("LIVE")
+      expect last_screen().contains("^P pause")
     },
   )
 

@@ -39,7 +39,7 @@ pub fn show(edit app: App) {
 
   transcript_panel(app)
   if app.feed_problem is some(problem) {
-    ui.label(" {problem}", style: palette.missing)
+    ui.label(" Can't follow the captions: {problem}", style: palette.missing)
   } else {
     ui.canvas(height: :fixed(1), (edit frame) => draw_caption_line(edit frame, app.session))
   }

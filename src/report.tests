@@ -123,3 +123,24 @@ test "an ellipsis doesn't join two words, and the captions are still as they wer
   expect full(session, 5)
     .ends_with("Differences\nNone.\n\nFinal captions\nWell...maybe not…today. \n")
 }
+
+fn differences_in(session: Session) -> List<Text> {
+  session.differences.map(difference => describe(session, difference))
+}
+
+test "a sentence that comes after the grace is mistimed, unless it's reworded too" {
+  (keys, expected) = each(
+    ("the mayor spoke today ", "0:01 mistimed: The mayor spoke today.\n"),
+    ("the mayor talked today ", "0:01 changed: The mayor spoke today. -> the mayor talked today\n"),
+  )
+
+  var session = greeted(bulletin, allowed: 1s, grace: 1s)
+  type_at(edit session, 4s, keys)
+  session.tick(4500ms)
+  expect differences_in(session) == [expected]
+  expect summary(session, 5).contains("4 matched (0 late), 4 missing, 0 changed, 4 added")
+  expect ranking(session) == ["1. At 0:00, 0.8s behind"]
+
+  session.toggle_excuse(session.differences[0])
+  expect differences_in(session) == [expected.replace("\n", " (excused)\n")]
+}

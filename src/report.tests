@@ -1,4 +1,4 @@
-import ./helpers { bulletin, greeted, greeting, started, type_at, with_distinct_totals }
+import ./helpers { bulletin, greeted, greeting, limits, started, type_at, with_distinct_totals }
 import ./script { Script }
 import ./timing { Limits }
 
@@ -143,4 +143,31 @@ test "a sentence that comes after the grace is mistimed, unless it's reworded to
 
   session.toggle_excuse(session.differences[0])
   expect differences_in(session) == [expected.replace("\n", " (excused)\n")]
+}
+
+// Spellings that have the same `word` would match.
+table Spelling | text: Str | word: Int {
+  capital      | "Red"     | 1
+  punctuated   | "red,"    | 1
+  five         | "5"       | 2
+  minus_five   | "-5"      | 3
+}
+
+fn quoted(run: [Spelling]) -> Text { run.map(spelling => spelling.text).join(" ") }
+
+test "a difference is mistimed just when it has the same words in the same order" {
+  spellings = Spelling.all.map(spelling => List.filled(1, spelling))
+  runs = spellings + spellings.flat_map(first => spellings.map(second => first + second))
+  (said, written) = (runs[each(0..runs.size)], runs[each(0..runs.size)])
+  var session = Session.new(Script.parse("100 {quoted(said)}"), limits)
+  session.toggle_pause(0s)
+  type_at(edit session, each(0s, 200s), quoted(written))  // too early to match, or too late
+  session.tick(300s)
+  what = if said.map(spelling => spelling.word) == written.map(spelling => spelling.word) {
+    "mistimed: {quoted(said)}"
+  } else {
+    "changed: {quoted(said)} -> {quoted(written)}"
+  }
+
+  expect differences_in(session) == ["1:40 {what}\n"]
 }

@@ -9,9 +9,6 @@
   comes, and is then matched, with its real delay.
 - **Can an omission or an addition be excused, as well as a rewording?** Yes, since a paraphrase
   that keeps a few of the speaker's words leaves some of each around them.
-- **Should a passage be listed if it's too late to be matched?** It isn't. Past the allowed delay
-  and the grace, 34 s by default, its words have no delay, so rule 6 leaves out the very worst. It
-  shows as a difference, which can have the same words on both sides.
 - **Is "$50" a match for "50 dollars"?** No, it's a change that the trainer can excuse, since a false
   match such as "£50" for "$50" couldn't be seen at all.
 

@@ -71,6 +71,10 @@ no delay, and plays no part in the late count, the delays, the chart or "Furthes
 only a guess. A word that really was late goes uncounted if both its neighbors were lost, and two
 stray words side by side, or one that isn't late, still give a dropped sentence a delay.
 
+Words that come after the allowed delay and `--grace`, 34 s by default, or more than 1 s early aren't
+matched. If a difference has the same words on both sides, the report calls it "mistimed". It counts
+in the totals and can be excused like any other, but it has no delay, so it isn't ranked.
+
 ## What's proved
 These hold after every key and every tick of the clock:
 - **Words.** A backspace removes the last character. The captioned words are all the words of the

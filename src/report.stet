@@ -87,12 +87,20 @@ fn describe(session: Session, difference: Difference) -> Text {
     "missing: {said}"
   } else if said.is_empty() {
     "added: {written}"
+  } else if has_same_words(session, entries) {
+    "mistimed: {said}"
   } else {
     "changed: {said} -> {written}"
   }
 
   note = if difference.is_excused { " (excused)" } else { "" }
   "{wording.clock(session.time_of(entries[0]))} {what}{note}\n"
+}
+
+// Whether the captions have just what was said, which can only have gone unmatched for its time.
+fn has_same_words(session: Session, entries: [Entry]) -> Bool {
+  entries.filter_map(entry => session.said(entry)?.key)
+    == entries.filter_map(entry => session.written(entry)?.key)
 }
 
 // A report may be printed, and a script may be someone else's, so control characters are replaced.

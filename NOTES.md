@@ -1,16 +1,7 @@
 # Notes
 
 ## Open questions
-- **How do captions arrive?** SPEC.md doesn't say. They can be typed at this screen, which is also
-  how steno software usually sends them, or be added to a file that the screen follows.
-- **What happens to captions during a pause?** They're kept, and count as arriving at the moment of
-  the pause. So a captioner can finish a sentence, but those words look less late than they were.
-- **Is a word that comes after the allowed delay late, or lost?** It's called missing until it
-  comes, and is then matched, with its real delay.
-- **Can an omission or an addition be excused, as well as a rewording?** Yes, since a paraphrase
-  that keeps a few of the speaker's words leaves some of each around them.
-- **Is "$50" a match for "50 dollars"?** No, it's a change that the trainer can excuse, since a false
-  match such as "£50" for "$50" couldn't be seen at all.
+None.
 
 ## Rules that must always hold
 1. Matched words keep their order, and each is matched at most once.
@@ -34,9 +25,11 @@
 - Closing marks after an ellipsis, as in "really…?", stay with its word, and the next word is read
   as if a space came before it. So "to...-5" has minus five.
 - Several words on one line of a script share its time.
+- Captions that come during a pause are kept, and count as arriving at the moment of the pause.
 - A captioned word arrives when the last of its letters that wasn't erased did.
 - A caption can be for a word from 1 s before that's spoken, until the allowed delay and `--grace`
-  (30 s) have both passed. One that's early has no delay.
+  (30 s) have both passed. One that's early has a delay of zero. One that comes after the allowed
+  delay is called missing until it comes, and is then matched.
 - As many words as possible are matched. A tie goes to matches that are neighbors, and then to the
   least delay. So later captions can change which words were matched.
 - Between two matches, spoken and captioned words are paired as changed, those that look alike
@@ -45,16 +38,16 @@
 - Captions from before the first Ctrl-P are ignored, and so is what a followed file held by then.
   While a file is followed, typed text is ignored too.
 - If the file to follow is there but can't be read when the meter is opened, it says so and exits.
-  After that, anything but a missing file holds up the start. Pausing and resuming are never refused.
+  If that happens later, only the start is refused, and never a pause or a resume.
 - The clock runs on after the last word, so that the captioner can finish. It stands still
   while the meter is suspended by Ctrl-Z.
 - A followed file is read every 50 ms and before each key, and should only be added to. If it gets
   shorter or is rewritten, the screen says so, no words are erased, and it's followed from its new
   end, so what the rewrite put there is skipped. Of what it held when the meter was opened, only the
-  last 4 KB is watched for that.
+  last 4 KB is watched for that. Deleting it and making it afresh counts as a rewrite, at the time
+  when the new one is read.
 - An excuse covers one run of errors as it stood then, and changes no delay. It's withdrawn if the
-  captioned words that it covers are erased or respelled, even if they're put back at once. One
-  for an omission covers no captioned words, so no backspace withdraws it.
+  captioned words that it covers are erased or respelled, even if they're put back at once.
 - Excused errors that are next to each other are one difference, so Ctrl-E takes back all of their
   excuses.
 - Keys that arrive together do just what they would have done one at a time.

@@ -36,9 +36,9 @@ sound, but each word appears as it's spoken, so you can try it by typing along.
 
 To take captions from other software, follow a file that it adds to. A backspace or DEL byte in the
 file erases one character. Cutting or rewriting the file erases nothing, and the screen warns of it.
-If that happens after the first Ctrl-P, reports and the summary at quitting have a warning just after
-the totals, with the program's time when it was first noticed. The first Ctrl-P is refused while the
-file can't be read, so that a warm-up in it isn't scored, but the file doesn't have to exist yet.
+If that happens after the first Ctrl-P, reports and the summary at quitting have a warning just
+after the totals, with the program's time when it was first noticed. The first Ctrl-P is refused
+while the file can't be read, so that a warm-up in it isn't scored. It doesn't have to exist yet.
 
     tmp/main examples/forecast.txt --follow live.txt --allowed 3s --out reports
     printf 'Good evenign\b\bng ' >> live.txt      # in another terminal, after Ctrl-P
@@ -62,7 +62,8 @@ be such a time, as in a script of just `0.2 9 lives`, those numbers are lost.
 
 ## How words are scored
 Words are parted by spaces, dashes and ellipses, which are "…" or two or more full stops. So Chinese
-or Japanese needs spaces between its words, in the script and in the captions.
+or Japanese needs spaces between its words, in the script and in the captions. An amount has to be
+written as the script has it, so "$50" isn't "50 dollars", though the trainer can excuse that.
 
 A matched word is *alone* if its passage has other spoken words, and neither of those next to it in
 the passage is matched. It may have been meant for some other word, as when "The mayor spoke" is
@@ -71,9 +72,12 @@ no delay, and plays no part in the late count, the delays, the chart or "Furthes
 only a guess. A word that really was late goes uncounted if both its neighbors were lost, and two
 stray words side by side, or one that isn't late, still give a dropped sentence a delay.
 
-Words that come after the allowed delay and `--grace`, 34 s by default, or more than 1 s early aren't
-matched. If a difference has the same words on both sides, the report calls it "mistimed". It counts
+A word isn't matched if it's over 1 s early, or comes after the allowed delay and `--grace`, 34 s by
+default. If a difference has the same words on both sides, the report calls it "mistimed". It counts
 in the totals and can be excused like any other, but it has no delay, so it isn't ranked.
+
+An omission or an addition can be excused as well as a rewording. Erasing the captioned words that
+an excuse covers withdraws it. The excuse for an omission covers none, so no backspace withdraws it.
 
 ## What's proved
 These hold after every key and every tick of the clock:
@@ -120,9 +124,10 @@ readings, and end at the values that the screen draws and at the report's list o
 - That Ctrl-E grants an excuse and takes it back, and that one is withdrawn when its words are
   erased and put back, but not while they're left alone. Random keys are given in groups and one at
   a time, and have to leave the same session.
-- How the screen and the report word and draw what's proved, including the label beside each total
-  and the text of each passage.
-- Reading scripts, options and followed files, and what each key does.
+- How the screen and the report word and draw what's proved, including the label beside each total,
+  the text of each passage and which differences are called mistimed.
+- Reading scripts with or without end times, options and followed files, and what each key does,
+  including when Ctrl-P is refused.
 - On the built program: that the clock stands still under Ctrl-Z, and that it follows 30,000 words,
   which is about three hours of speech.
 
@@ -135,7 +140,7 @@ check fails, that one key or tick is undone, and the screen says so.
 ## Where things are
 | In src/ | What it has |
 |-|-|
-| words, script, captions | Reading words from the script, and from captions with backspaces |
+| words, script, captions | Reading the script's words and where its passages end, and captions with backspaces |
 | timing, alignment, review | Matching words, and saying what became of each |
 | excuses, passages, tally | What's worked out from that |
 | stopwatch, session | One session, with no input or output |

@@ -17,5 +17,5 @@ pub fn Limits.is_too_old(self, spoken: Duration, captioned: Duration) -> Bool {
 // Whether a word is too far in the future to be what was captioned.
 pub fn is_too_new(spoken: Duration, captioned: Duration) -> Bool { spoken - captioned > lead }
 
-// A word that was captioned early has no delay.
+// A word that was captioned early has a delay of zero.
 pub fn delay_of(spoken: Duration, captioned: Duration) -> Duration { max(captioned - spoken, 0s) }

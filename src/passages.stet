@@ -26,7 +26,7 @@ pub spec fn are_passages_of(found: [Passage], entries: [Entry]) -> Bool {
   are_measured(found, entries) and (found.last()?.end else 0) == entries.size
 }
 
-// No word outside these passages was captioned later than the worst word in any one of them. There
+// No word outside these passages has a longer delay than the worst word in any one of them. There
 // are only fewer than `count` if they have every word that has a delay.
 pub spec fn have_worst_words(listed: [Passage], entries: [Entry], count: Int) -> Bool {
   every at, entry in entries {

@@ -160,6 +160,7 @@ pub fn entries(alignment: Alignment, now: Duration, is_typing: Bool = false) -> 
   spoken_end = max((matches.last()?.spoken else -1) + 1, alignment.script.spoken_by(now))
   var found = List<Entry>(), start = Match { spoken: 0, captioned: 0 }
   for at, pair in matches {
+    // Each match adds one matched entry, and the words between them add none.
     invariant matched_pairs(found) == matches[..at]
     invariant lack_only_lone_delays(found, alignment, spoken_end)
 

@@ -14,5 +14,6 @@ program.quit()
 assert b"Captioned: A huge storm is tonight." in program.output, program.output
 
 report = Path("reports/caption-report-1.txt").read_text()
-assert "4 matched (4 late), 1 missing, 0 changed, 0 added, 1 excused" in report, report
+# All four are late, but "A" and "tonight." are alone.
+assert "4 matched (2 late), 1 missing, 0 changed, 0 added, 1 excused" in report, report
 assert "0:00 changed: big -> huge (excused)\n0:00 missing: coming\n" in report, report

@@ -14,6 +14,9 @@ None.
 8. A late word that's alone never raises any delay that's shown or saved, and every other matched
    word has its real delay.
 9. A report never hides that the meter saw its caption file rewritten during the session.
+10. No grading or excusing of the ungraded differences could overturn a verdict of pass or fail.
+11. A grade never outlives the captioned words that it was given for.
+12. Grading changes no match and no delay.
 
 ## Other rules
 - Case, and punctuation around a word, don't matter. Accents and punctuation inside it do, so "were"
@@ -46,10 +49,23 @@ None.
   end, so what the rewrite put there is skipped. Of what it held when the meter was opened, only the
   last 4 KB is watched for that. Deleting it and making it afresh counts as a rewrite, at the time
   when the new one is read.
-- An excuse covers one run of errors as it stood then, and changes no delay. It's withdrawn if the
-  captioned words that it covers are erased or respelled, even if they're put back at once.
-- Excused errors that are next to each other are one difference, so Ctrl-E takes back all of their
-  excuses.
+- A grade or an excuse covers one run of errors as it stood then. It's withdrawn if the captioned
+  words that it was given for are erased or respelled, even if they're put back at once. If later
+  captions have split the run, it's withdrawn from every piece that still has it.
+- Differences that were graded or excused separately stay separate, and a key changes only the
+  chosen one. Ungraded errors that are next to each other are one difference, so one that goes back
+  to ungraded joins its ungraded neighbors.
+- A wrong word that's later written for a graded or excused omission is ungraded. If it's graded or
+  excused and then erased, the omission has its old grade or excuse again. Making a difference
+  ungraded clears all that its words were ever given.
+- If later captions pair a spoken and a captioned word from different differences, the pair keeps a
+  grade or an excuse only if both had the same one. It goes with the spoken word's difference.
+- The score has one figure if its two ends are the same once they're rounded down.
+- A word that's matched early is still unspoken until its time, so the verdict has "so far" until
+  then. A word is "not yet due" if the "Words:" line counts it so.
+- The "Accuracy:" line keeps its form when N is 1, as in "1 words", for programs that read it.
+- `--pass` takes only digits, with a point and one or two more if need be, so not "98%", "+98",
+  "1e2" or "98.120". It's shown without trailing zeros.
 - Keys that arrive together do just what they would have done one at a time.
 - A passage ends with a sentence once it has 4 words, at a gap of 2 s between words, or at 30 words.
   One in which no word has a delay isn't ranked, so a report has it only among the differences.

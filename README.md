@@ -142,7 +142,7 @@ check fails, that one key or tick is undone, and the screen says so.
 |-|-|
 | words, script, captions | Reading the script's words and where its passages end, and captions with backspaces |
 | timing, alignment, review | Matching words, and saying what became of each |
-| excuses, passages, tally | What's worked out from that |
+| grades, rulings, passages, tally | What's worked out from that |
 | stopwatch, session | One session, with no input or output |
 | app, view, chart, transcript, palette, wording | The keys and the screen |
 | feed, report, report_files, main | Files, the report and the command line |

@@ -2,8 +2,8 @@
 import io
 import extra/tui { Event }
 import ./captions
-import ./excuses { Difference }
 import ./feed { Feed }
+import ./rulings { Difference }
 import ./session { Session }
 
 // How many differences Page Up and Page Down move by.

@@ -63,7 +63,7 @@ fn columns_of(session: Session, axis: Axis) -> List<Column> {
     if said.time < axis.start { continue }
     edit column = columns.get((said.time - axis.start) / axis.step) else break
     if entry.delay is some(delay) { column.worst = max(column.worst else delay, delay) }
-    if entry.is_excused { continue }
+    if entry.is_excused() { continue }
     if entry.kind is :missing { column.has_missing = true }
     if entry.kind is :changed { column.has_changed = true }
   }

@@ -1,8 +1,8 @@
 // A session written out as plain text.
 import printf
-import ./excuses { Difference }
 import ./passages { Passage }
 import ./review { Entry }
+import ./rulings { Difference }
 import ./session { Session }
 import ./wording
 
@@ -93,7 +93,7 @@ fn describe(session: Session, difference: Difference) -> Text {
     "changed: {said} -> {written}"
   }
 
-  note = if difference.is_excused { " (excused)" } else { "" }
+  note = if difference.grade is :excused { " (excused)" } else { "" }
   "{wording.clock(session.time_of(entries[0]))} {what}{note}\n"
 }
 

@@ -1,5 +1,6 @@
 // Says what became of every word, given the matches and the time.
 import ./alignment { Alignment, Match }
+import ./grades { Grade }
 import ./script { Script }
 import ./timing { Limits }
 import ./words { Word }
@@ -21,8 +22,10 @@ pub data Entry {
   spoken: Size,
   captioned: Size,
   delay: Duration? = none,
-  is_excused: Bool = false,
+  grade: Grade = :ungraded,
 }
+
+pub fn Entry.is_excused(self) -> Bool { @grade is :excused }
 
 // Each entry begins where the one before it ends, so no word is left out, repeated or out of order.
 pub spec fn is_in_sequence(found: [Entry]) -> Bool {
@@ -111,16 +114,14 @@ pub spec fn matched_pairs(found: [Entry]) -> [Match] {
     .map(entry => Match { spoken: entry.spoken, captioned: entry.captioned })
 }
 
-pub proof fn excuses_change_no_match(before: [Entry], after: [Entry]) {
+pub proof fn grades_change_no_match(before: [Entry], after: [Entry]) {
   require after.size == before.size
-  require every at, entry in after {
-    entry == Entry { ..before[at], is_excused: entry.is_excused }
-  }
+  require every at, entry in after { entry == Entry { ..before[at], grade: entry.grade } }
 
   claim matched_pairs(after) == matched_pairs(before)
 
   if after.size > 0 {
-    excuses_change_no_match(before[..before.size - 1], after[..after.size - 1])
+    grades_change_no_match(before[..before.size - 1], after[..after.size - 1])
   }
 }
 

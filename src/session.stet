@@ -1,9 +1,9 @@
 // One practice session. There are no ports here, so the caller passes in the clock.
 import ./alignment { Alignment }
 import ./captions { Captions }
-import ./excuses { Difference, Excuses }
 import ./passages { Passage }
 import ./review { Entry }
+import ./rulings { Difference, Rulings }
 import ./script { Script }
 import ./stopwatch { Stopwatch }
 import ./tally { Tally }
@@ -17,7 +17,7 @@ pub type Session {
   pub readonly stopwatch: Stopwatch,
   pub readonly captions: Captions,
   pub readonly alignment: Alignment,
-  excuses: Excuses,
+  rulings: Rulings,
   // The program's time when a followed file was first found to have been cut or rewritten.
   pub readonly rewritten_at: Duration? = none,
   // These follow from the fields above, by `refresh`.
@@ -31,7 +31,7 @@ pub type Session {
   claim every method { @is_judged_truly() }
 
   // The differences and the passages are never out of date.
-  claim excuses.are_differences_of(@differences, @entries)
+  claim rulings.are_differences_of(@differences, @entries)
   claim @passages == passages.split(@entries, @alignment.script)
   claim passages.are_passages_of(@passages, @entries)
 
@@ -43,8 +43,8 @@ pub type Session {
   }
 
   // The errors that are excused are those that an excuse covers, and none has outlived its words.
-  claim every method { @excuses.are_marked(@entries) }
-  claim @excuses.all_stand(@captions.words)
+  claim every method { @rulings.are_marked(@entries) }
+  claim @rulings.all_stand(@captions.words)
 
   // No time passes in the program while it's paused, or as it's resumed.
   claim every method {
@@ -93,7 +93,7 @@ pub fn Session.new(take script: Script, limits: Limits) -> Session {
     stopwatch: Stopwatch.new(),
     captions: Captions.new(),
     alignment: Alignment.new(script, limits),
-    excuses: Excuses.new(),
+    rulings: Rulings.new(),
   }
 }
 
@@ -123,7 +123,7 @@ pub fn Session.receive(edit self, keys: [Char], clock: Duration) {
 
   @stopwatch.tick(clock)
   if @stopwatch.phase is not :ready {
-    apply_keys(edit @captions, edit @excuses, keys, @stopwatch.time)
+    apply_keys(edit @captions, edit @rulings, keys, @stopwatch.time)
   }
 
   @alignment.follow(@captions.words)
@@ -134,9 +134,9 @@ pub fn Session.receive(edit self, keys: [Char], clock: Duration) {
 // turn from writing to erasing, or back. That finds all that a check after each key would, since a
 // word only grows or only shrinks in between, and it doesn't read a long word again for each
 // letter.
-fn apply_keys(edit written: Captions, edit excused: Excuses, keys: [Char], time: Duration) {
-  proved require excused.all_stand(written.words)
-  claim excused.all_stand(written.words)
+fn apply_keys(edit written: Captions, edit ruled: Rulings, keys: [Char], time: Duration) {
+  proved require ruled.all_stand(written.words)
+  claim ruled.all_stand(written.words)
   claim written.chars == captions.after_keys(old written.chars, keys, time)
 
   runs = keys.chunks_by(key => key == captions.backspace)
@@ -147,7 +147,7 @@ fn apply_keys(edit written: Captions, edit excused: Excuses, keys: [Char], time:
     spec done = runs[..at].flat_map(each => each)
     proof captions.grouping_is_ignored(old written.chars, done, run, time)
     written.receive(run, time)
-    excused.withdraw_erased(written.words)
+    ruled.withdraw_erased(written.words)
   }
 }
 
@@ -169,7 +169,7 @@ pub fn Session.note_rewrite(edit self, clock: Duration) {
 pub fn Session.toggle_excuse(edit self, difference: Difference) {
   claim @stopwatch == old @stopwatch
 
-  @excuses.toggle(difference, @captions.words)
+  @rulings.toggle(difference, @captions.words)
   @refresh()
 }
 
@@ -205,13 +205,13 @@ pub fn Session.time_of(self, entry: Entry) -> Duration {
 
 fn Session.refresh(edit self) {
   @entries = review.entries(@alignment, @stopwatch.time, is_typing: @is_typing())
-  @excuses.mark(edit @entries)
+  @rulings.mark(edit @entries)
   proof review.missing_are_overdue(@entries, @alignment, @stopwatch.time)
-  prove @entries.count(entry => entry.kind == :matched and not entry.is_excused)
+  prove @entries.count(entry => entry.kind == :matched and not entry.is_excused())
     == @entries.count(entry => entry.kind is :matched)
-  prove @entries.count(entry => entry.kind == :missing and not entry.is_excused)
+  prove @entries.count(entry => entry.kind == :missing and not entry.is_excused())
     <= @entries.count(entry => entry.kind is :missing)
-  @differences = excuses.differences(@entries)
+  @differences = rulings.differences(@entries)
   @passages = passages.split(@entries, @alignment.script)
 }
 

@@ -18,7 +18,7 @@ pub data Tally {
 }
 
 spec fn unexcused(entries: [Entry], kind: Kind) -> Int {
-  entries.count(entry => entry.kind == kind and not entry.is_excused)
+  entries.count(entry => entry.kind == kind and not entry.is_excused())
 }
 
 // Each entry is counted once, as what it is.
@@ -28,7 +28,7 @@ pub spec fn Tally.counts(self, entries: [Entry], allowed: Duration) -> Bool {
     and @missing == unexcused(entries, :missing)
     and @waiting == unexcused(entries, :waiting)
     and @added == unexcused(entries, :added)
-    and @excused == entries.count(entry => entry.is_excused)
+    and @excused == entries.count(entry => entry.is_excused())
     and @late == entries.count(entry => entry.delay is some(delay) and delay > allowed)
     and @matched + @changed + @missing + @waiting + @added + @excused == entries.size
 }
@@ -62,7 +62,7 @@ pub fn Tally.of(entries: [Entry], limits: Limits) -> Tally {
       and is_longest(worst, delays_of(entries[..at]))
 
     match entry.kind {
-      _ if entry.is_excused => tally.excused += 1
+      _ if entry.is_excused() => tally.excused += 1
       :matched => tally.matched += 1
       :changed => tally.changed += 1
       :missing => tally.missing += 1

@@ -2,10 +2,10 @@
 // so only those that are in view have to be laid out.
 import unicode
 import extra/tui { Frame, Run, Style }
-import ./excuses { Difference }
 import ./palette
 import ./passages { Passage }
 import ./review { Entry }
+import ./rulings { Difference }
 import ./session { Session }
 import ./wording
 
@@ -55,7 +55,7 @@ pub fn draw(edit frame: Frame, session: Session, focus: Size, selection: Differe
 fn runs_for(session: Session, entry: Entry, width: Size) -> [Run; 2] {
   is_late = entry.delay is some(delay) and session.alignment.limits.is_late(delay)
   (above, below): (Style, Style) = match entry.kind {
-    _ if entry.is_excused => (palette.excused, palette.excused)
+    _ if entry.is_excused() => (palette.excused, palette.excused)
     :matched => (palette.muted, if is_late { palette.late } else { palette.plain })
     :waiting => (palette.muted, palette.muted)
     :changed => (palette.changed, Style { ..palette.changed, underline: true })
@@ -63,7 +63,7 @@ fn runs_for(session: Session, entry: Entry, width: Size) -> [Run; 2] {
     :added => (palette.added, palette.added)
   }
 
-  filler = if entry.is_excused { "≈" } else { "·" }
+  filler = if entry.is_excused() { "≈" } else { "·" }
   absent = if entry.kind.is_error { filler.repeat(width) } else { "" }
   [
     Run { text: session.said(entry)?.text else absent, style: above },

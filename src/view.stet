@@ -167,7 +167,7 @@ fn help_line(app: App) {
 
   var keys: List<(Str, Str)> = [("^P", toggle), ("←→", "choose")]
   if app.selection() is some(selected) {
-    keys.push(("^E", if selected.is_excused { "unexcuse" } else { "excuse" }))
+    keys.push(("^E", if selected.grade is :excused { "unexcuse" } else { "excuse" }))
     keys.push(("Esc", "back"))
   }
 

@@ -233,7 +233,7 @@ test "whatever is pressed, every word is counted once" (presses: [(Press, Bool);
   var rig = Rig.new("a b a c. b b a c. a b", (40, 16))
   for (press, waits) in presses {
     _ = rig.press(if waits { 1500ms } else { 0s }, press.keys)
-    expect rig.app.session.entries.all(entry => entry.kind.is_error or not entry.is_excused)
+    expect rig.app.session.entries.all(entry => entry.kind.is_error or not entry.is_excused())
   }
 
   if rig.app.session.stopwatch.phase is :paused { _ = rig.press(0s, ctrl_p) }

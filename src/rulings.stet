@@ -1,4 +1,5 @@
 // The differences between the speech and the captions, and those that the trainer has excused.
+import ./grades { Grade }
 import ./review { Entry }
 import ./words { Word }
 
@@ -13,7 +14,7 @@ fn Range.overlaps(self, other: Range) -> Bool { max(@start, other.start) < min(@
 pub type Difference {
   pub readonly start: Size,
   pub readonly end: Size,
-  pub readonly is_excused: Bool,
+  pub readonly grade: Grade,
   spoken: Range,
   captioned: Range,
 }
@@ -26,7 +27,7 @@ pub fn Difference.shares_words(self, other: Difference) -> Bool {
 spec fn has_only_errors(difference: Difference, entries: [Entry]) -> Bool {
   difference.start < difference.end <= entries.size
     and every at in difference.start..difference.end {
-      entries[at].kind.is_error and entries[at].is_excused == difference.is_excused
+      entries[at].kind.is_error and entries[at].grade == difference.grade
     }
 }
 
@@ -48,7 +49,7 @@ pub fn differences(entries: [Entry]) -> List<Difference> {
   claim are_differences_of(result, entries)
 
   var found = List<Difference>(), start = 0
-  runs = entries.chunks_by(entry => (entry.kind.is_error, entry.is_excused))
+  runs = entries.chunks_by(entry => (entry.kind.is_error, entry.grade))
   for at, run in runs {
     invariant 0 <= start <= entries.size and entries[start..] == runs[at..].flat_map(each => each)
     invariant every difference in found {
@@ -61,7 +62,7 @@ pub fn differences(entries: [Entry]) -> List<Difference> {
 
     // So the first entry of a run can speak for all of it.
     prove every entry in run {
-      entry.kind.is_error == run[0].kind.is_error and entry.is_excused == run[0].is_excused
+      entry.kind.is_error == run[0].kind.is_error and entry.grade == run[0].grade
     }
 
     (first, last) = (run[0], run[run.size - 1])
@@ -69,7 +70,7 @@ pub fn differences(entries: [Entry]) -> List<Difference> {
       found.push(Difference {
         start,
         end: start + run.size,
-        is_excused: first.is_excused,
+        grade: first.grade,
         spoken: Range { start: first.spoken, end: last.spoken + Int(last.kind.has_spoken) },
         captioned: Range {
           start: first.captioned,
@@ -85,76 +86,76 @@ pub fn differences(entries: [Entry]) -> List<Difference> {
 }
 
 // `wording` has the keys of the captioned words that the trainer accepted.
-type Excuse { difference: Difference, wording: List<Text> }
+type Ruling { difference: Difference, wording: List<Text> }
 
-pub type Excuses { granted: List<Excuse> = [] }
+pub type Rulings { given: List<Ruling> = [] }
 
 // Whether the captions still have the words that the trainer accepted, where they were.
-spec fn Excuse.stands(self, captioned: [Word]) -> Bool {
+spec fn Ruling.stands(self, captioned: [Word]) -> Bool {
   start = @difference.captioned.start
   every at, key in @wording {
     start + at < captioned.size and captioned[start + at].key == key
   }
 }
 
-pub spec fn Excuses.all_stand(self, captioned: [Word]) -> Bool {
-  every excuse in @granted { excuse.stands(captioned) }
+pub spec fn Rulings.all_stand(self, captioned: [Word]) -> Bool {
+  every excuse in @given { excuse.stands(captioned) }
 }
 
 // Whether the trainer has excused each word that the entry has.
-spec fn Excuses.cover(self, entry: Entry) -> Bool {
-  (not entry.kind.has_spoken
-      or any excuse in @granted { excuse.difference.spoken.has(entry.spoken) })
+spec fn Rulings.cover(self, entry: Entry) -> Bool {
+  (not entry.kind.has_spoken or any excuse in @given { excuse.difference.spoken.has(entry.spoken) })
     and (not entry.kind.has_captioned
-      or any excuse in @granted { excuse.difference.captioned.has(entry.captioned) })
+      or any excuse in @given { excuse.difference.captioned.has(entry.captioned) })
 }
 
-pub spec fn Excuses.are_marked(self, entries: [Entry]) -> Bool {
-  every entry in entries { entry.is_excused == (entry.kind.is_error and @cover(entry)) }
+pub spec fn Rulings.are_marked(self, entries: [Entry]) -> Bool {
+  every entry in entries {
+    entry.is_excused() == (entry.kind.is_error and @cover(entry))
+  }
 }
 
-pub fn Excuses.new() -> Excuses { Excuses {} }
+pub fn Rulings.new() -> Rulings { Rulings {} }
 
 // Excuses a difference, or takes its excuse back.
-pub fn Excuses.toggle(edit self, difference: Difference, captioned: [Word]) {
+pub fn Rulings.toggle(edit self, difference: Difference, captioned: [Word]) {
   claim if (old self).all_stand(captioned) { @all_stand(captioned) }
 
-  if difference.is_excused {
-    @granted.retain(excuse => not excuse.difference.shares_words(difference))
+  if difference.grade is :excused {
+    @given.retain(excuse => not excuse.difference.shares_words(difference))
   } else {
     wording = wording_of(difference, captioned) else panic("the difference is in these captions")
-    @granted.push(Excuse { difference, wording })
+    @given.push(Ruling { difference, wording })
   }
 }
 
 // An excuse is for what the trainer saw, so it doesn't pass to words that are typed in its place.
 // One for an omission has no words to lose, however far back the captions are erased.
-pub fn Excuses.withdraw_erased(edit self, captioned: [Word]) {
+pub fn Rulings.withdraw_erased(edit self, captioned: [Word]) {
   claim @all_stand(captioned)
 
-  @granted.retain(
+  @given.retain(
     excuse => excuse.wording.is_empty()
       or wording_of(excuse.difference, captioned) == excuse.wording
   )
 }
 
 // Marks each error whose words have all been excused.
-pub fn Excuses.mark(self, edit entries: [Entry]) {
-  claim every at, entry in entries {
-    entry == Entry { ..(old entries)[at], is_excused: entry.is_excused }
-  }
+pub fn Rulings.mark(self, edit entries: [Entry]) {
+  claim every at, entry in entries { entry == Entry { ..(old entries)[at], grade: entry.grade } }
 
   claim @are_marked(entries)
   claim review.matched_pairs(entries) == review.matched_pairs(old entries) by {
-    review.excuses_change_no_match(old entries, entries)
+    review.grades_change_no_match(old entries, entries)
   }
 
-  spoken = positions_in(@granted.map(excuse => excuse.difference.spoken))
-  captioned = positions_in(@granted.map(excuse => excuse.difference.captioned))
+  spoken = positions_in(@given.map(excuse => excuse.difference.spoken))
+  captioned = positions_in(@given.map(excuse => excuse.difference.captioned))
   for edit entry in entries {
-    entry.is_excused = entry.kind.is_error
+    is_covered = entry.kind.is_error
       and (not entry.kind.has_spoken or spoken.has(entry.spoken))
       and (not entry.kind.has_captioned or captioned.has(entry.captioned))
+    entry.grade = if is_covered { :excused } else { :ungraded }
   }
 }
 

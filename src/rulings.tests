@@ -43,8 +43,8 @@ test "an excuse doesn't spread to words that are lost later" {
   session.tick(6500ms)
   session.toggle_excuse(session.differences[0])
   session.tick(20s)
-  expect session.entries.map(entry => entry.is_excused) == [true, true, false, false]
-  expect session.differences.map(each => each.is_excused) == [true, false]
+  expect session.entries.map(entry => entry.is_excused()) == [true, true, false, false]
+  expect session.differences.map(each => each.grade) == [:excused, :ungraded]
 }
 
 // "two" has become "deux", which has been excused.
@@ -108,7 +108,7 @@ test "it doesn't matter how the keys are grouped" (writes: [[Stroke; 3]; 4]) {
     // A word isn't judged while it's being typed.
     var later = copy grouped
     later.tick(1m)
-    expect later.entries.any(entry => entry.is_excused) == is_intact
+    expect later.entries.any(entry => entry.is_excused()) == is_intact
   }
 }
 
@@ -118,5 +118,5 @@ test "an excused omission outlasts corrections to the words around it" {
   session.toggle_excuse(session.differences[0])
   type_at(edit session, 8s, "<".repeat(10))
   type_at(edit session, 9s, "One three ")
-  expect session.entries.map(entry => entry.is_excused) == [false, true, false]
+  expect session.entries.map(entry => entry.is_excused()) == [false, true, false]
 }

@@ -1,0 +1,3 @@
+// What the trainer can make of an error.
+
+pub type Grade = ungraded | excused

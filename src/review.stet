@@ -23,6 +23,7 @@ pub data Entry {
   captioned: Size,
   delay: Duration? = none,
   grade: Grade = :ungraded,
+  ruling: Size? = none,  // which of the trainer's rulings gave it that grade
 }
 
 pub fn Entry.is_excused(self) -> Bool { @grade is :excused }
@@ -116,7 +117,9 @@ pub spec fn matched_pairs(found: [Entry]) -> [Match] {
 
 pub proof fn grades_change_no_match(before: [Entry], after: [Entry]) {
   require after.size == before.size
-  require every at, entry in after { entry == Entry { ..before[at], grade: entry.grade } }
+  require every at, entry in after {
+    entry == Entry { ..before[at], grade: entry.grade, ruling: entry.ruling }
+  }
 
   claim matched_pairs(after) == matched_pairs(before)
 

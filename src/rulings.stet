@@ -1,20 +1,23 @@
-// The differences between the speech and the captions, and those that the trainer has excused.
+// The differences between the speech and the captions, and the trainer's rulings on them.
 import ./grades { Grade }
 import ./review { Entry }
 import ./words { Word }
 
 type Range { start: Size, end: Size }
 
-spec fn Range.has(self, at: Int) -> Bool { @start <= at < @end }
+fn Range.has(self, at: Int) -> Bool { @start <= at < @end }
+
+fn Range.positions(self) -> List<Int> { List.filled_by(@end - @start, at => @start + at) }
 
 fn Range.overlaps(self, other: Range) -> Bool { max(@start, other.start) < min(@end, other.end) }
 
-// A run of errors that are all excused, or all not, which is the entries from `start` up to `end`.
-// Entries come and go, so `shares_words` is how to find it again later.
+// A run of errors that have one ruling, or all have none, which is the entries from `start` up to
+// `end`. Entries come and go, so `shares_words` is how to find it again later.
 pub type Difference {
   pub readonly start: Size,
   pub readonly end: Size,
   pub readonly grade: Grade,
+  ruling: Size?,
   spoken: Range,
   captioned: Range,
 }
@@ -27,7 +30,9 @@ pub fn Difference.shares_words(self, other: Difference) -> Bool {
 spec fn has_only_errors(difference: Difference, entries: [Entry]) -> Bool {
   difference.start < difference.end <= entries.size
     and every at in difference.start..difference.end {
-      entries[at].kind.is_error and entries[at].grade == difference.grade
+      entries[at].kind.is_error
+        and entries[at].grade == difference.grade
+        and entries[at].ruling == difference.ruling
     }
 }
 
@@ -49,7 +54,7 @@ pub fn differences(entries: [Entry]) -> List<Difference> {
   claim are_differences_of(result, entries)
 
   var found = List<Difference>(), start = 0
-  runs = entries.chunks_by(entry => (entry.kind.is_error, entry.grade))
+  runs = entries.chunks_by(entry => (entry.kind.is_error, entry.grade, entry.ruling))
   for at, run in runs {
     invariant 0 <= start <= entries.size and entries[start..] == runs[at..].flat_map(each => each)
     invariant every difference in found {
@@ -62,7 +67,9 @@ pub fn differences(entries: [Entry]) -> List<Difference> {
 
     // So the first entry of a run can speak for all of it.
     prove every entry in run {
-      entry.kind.is_error == run[0].kind.is_error and entry.grade == run[0].grade
+      entry.kind.is_error == run[0].kind.is_error
+        and entry.grade == run[0].grade
+        and entry.ruling == run[0].ruling
     }
 
     (first, last) = (run[0], run[run.size - 1])
@@ -71,6 +78,7 @@ pub fn differences(entries: [Entry]) -> List<Difference> {
         start,
         end: start + run.size,
         grade: first.grade,
+        ruling: first.ruling,
         spoken: Range { start: first.spoken, end: last.spoken + Int(last.kind.has_spoken) },
         captioned: Range {
           start: first.captioned,
@@ -85,101 +93,145 @@ pub fn differences(entries: [Entry]) -> List<Difference> {
   found
 }
 
-// `wording` has the keys of the captioned words that the trainer accepted.
-type Ruling { difference: Difference, wording: List<Text> }
+// A grade that the trainer gave to a difference. `wording` has the keys of the captioned words that
+// it was given for, from `start` on. `spoken` and `captioned` are the positions of the words that
+// it covers, which are fewer if a piece of the difference has since been ruled on again.
+type Ruling {
+  grade: Grade,
+  start: Size,
+  wording: List<Text>,
+  spoken: List<Int>,
+  captioned: List<Int>,
+}
 
+// The oldest comes first. Of those that cover a word, the latest is in force.
 pub type Rulings { given: List<Ruling> = [] }
+  claim every ruling in @given {
+    ruling.grade is not :ungraded and ruling.covers_only_its_wording()
+  }
 
-// Whether the captions still have the words that the trainer accepted, where they were.
+spec fn Ruling.covers_only_its_wording(self) -> Bool {
+  every at in @captioned { @start <= at < @start + @wording.size }
+}
+
+// Whether the captions still have the words that the trainer saw, where they were.
 spec fn Ruling.stands(self, captioned: [Word]) -> Bool {
-  start = @difference.captioned.start
   every at, key in @wording {
-    start + at < captioned.size and captioned[start + at].key == key
+    @start + at < captioned.size and captioned[@start + at].key == key
   }
 }
 
 pub spec fn Rulings.all_stand(self, captioned: [Word]) -> Bool {
-  every excuse in @given { excuse.stands(captioned) }
+  every ruling in @given { ruling.stands(captioned) }
 }
 
-// Whether the trainer has excused each word that the entry has.
-spec fn Rulings.cover(self, entry: Entry) -> Bool {
-  (not entry.kind.has_spoken or any excuse in @given { excuse.difference.spoken.has(entry.spoken) })
-    and (not entry.kind.has_captioned
-      or any excuse in @given { excuse.difference.captioned.has(entry.captioned) })
+spec fn Rulings.on_spoken(self, at: Int) -> Int? {
+  @given.find_last_where(ruling => ruling.spoken.has(at))
+}
+
+spec fn Rulings.on_captioned(self, at: Int) -> Int? {
+  @given.find_last_where(ruling => ruling.captioned.has(at))
+}
+
+spec fn Rulings.grade_of(self, ruling: Int?) -> Grade {
+  @given.get(ruling else -1)?.grade else :ungraded
+}
+
+// An error has the grade that's in force for each of its words. Anything else has none.
+spec fn Rulings.is_marked(self, entry: Entry) -> Bool {
+  (above, below) = (@on_spoken(entry.spoken), @on_captioned(entry.captioned))
+  ruling: Int? = match entry.kind {
+    :missing => above
+    :added => below
+    :changed if @grade_of(above) == @grade_of(below) => above
+    else => none
+  }
+
+  (entry.ruling else -1) == (ruling else -1) and entry.grade == @grade_of(ruling)
 }
 
 pub spec fn Rulings.are_marked(self, entries: [Entry]) -> Bool {
-  every entry in entries {
-    entry.is_excused() == (entry.kind.is_error and @cover(entry))
-  }
+  every entry in entries { @is_marked(entry) }
 }
 
 pub fn Rulings.new() -> Rulings { Rulings {} }
 
-// Excuses a difference, or takes its excuse back.
-pub fn Rulings.toggle(edit self, difference: Difference, captioned: [Word]) {
+// Gives a difference a grade in place of the one that it has. Its words may also be under an older
+// ruling on an omission, which is kept in case they're erased, unless they're being made ungraded.
+pub fn Rulings.give(edit self, difference: Difference, grade: Grade, captioned: [Word]) {
   claim if (old self).all_stand(captioned) { @all_stand(captioned) }
 
-  if difference.grade is :excused {
-    @given.retain(excuse => not excuse.difference.shares_words(difference))
-  } else {
-    wording = wording_of(difference, captioned) else panic("the difference is in these captions")
-    @given.push(Ruling { difference, wording })
+  for index, edit ruling in @given {
+    if grade is :ungraded or difference.ruling == index {
+      ruling.spoken.retain(at => not difference.spoken.has(at))
+      ruling.captioned.retain(at => not difference.captioned.has(at))
+    }
   }
+
+  @given.retain(ruling => not ruling.spoken.is_empty() or not ruling.captioned.is_empty())
+  if grade is :ungraded { return }
+  @given.push(Ruling {
+    grade,
+    start: difference.captioned.start,
+    wording: wording_of(difference.captioned, captioned)
+      else panic("the difference is in these captions"),
+    spoken: difference.spoken.positions(),
+    captioned: difference.captioned.positions(),
+  })
 }
 
-// An excuse is for what the trainer saw, so it doesn't pass to words that are typed in its place.
-// One for an omission has no words to lose, however far back the captions are erased.
+// A ruling is for what the trainer saw, so it doesn't pass to words that are typed in its place.
+// One on an omission has no words to lose, however far back the captions are erased.
 pub fn Rulings.withdraw_erased(edit self, captioned: [Word]) {
   claim @all_stand(captioned)
 
-  @given.retain(
-    excuse => excuse.wording.is_empty()
-      or wording_of(excuse.difference, captioned) == excuse.wording
-  )
+  @given.retain(ruling => {
+    given_for = Range { start: ruling.start, end: ruling.start + ruling.wording.size }
+    ruling.wording.is_empty() or wording_of(given_for, captioned) == ruling.wording
+  })
 }
 
-// Marks each error whose words have all been excused.
+// Gives each error the grade that all of its words have.
 pub fn Rulings.mark(self, edit entries: [Entry]) {
-  claim every at, entry in entries { entry == Entry { ..(old entries)[at], grade: entry.grade } }
+  claim every at, entry in entries {
+    entry == Entry { ..(old entries)[at], grade: entry.grade, ruling: entry.ruling }
+  }
 
   claim @are_marked(entries)
   claim review.matched_pairs(entries) == review.matched_pairs(old entries) by {
     review.grades_change_no_match(old entries, entries)
   }
 
-  spoken = positions_in(@given.map(excuse => excuse.difference.spoken))
-  captioned = positions_in(@given.map(excuse => excuse.difference.captioned))
+  spoken = latest_with(@given.map(ruling => ruling.spoken[..]))
+  captioned = latest_with(@given.map(ruling => ruling.captioned[..]))
   for edit entry in entries {
-    is_covered = entry.kind.is_error
-      and (not entry.kind.has_spoken or spoken.has(entry.spoken))
-      and (not entry.kind.has_captioned or captioned.has(entry.captioned))
-    entry.grade = if is_covered { :excused } else { :ungraded }
-  }
-}
-
-fn positions_in(ranges: [Range]) -> Set<Int> {
-  claim every at: Int {
-    result.has(at) == any range in ranges { range.has(at) }
-  }
-
-  var positions = Set<Int>()
-  for range in ranges {
-    spec before = positions
-    for next in range.start..range.end {
-      invariant every at: Int {
-        positions.has(at) == (before.has(at) or range.start <= at < min(next, range.end))
-      }
-
-      positions.add(next)
+    entry.ruling = match entry.kind {
+      :matched | :waiting => none
+      :missing => spoken.get(entry.spoken)
+      :added => captioned.get(entry.captioned)
+      :changed => @if_agreed(spoken.get(entry.spoken), captioned.get(entry.captioned))
     }
-  }
 
-  positions
+    entry.grade = if entry.ruling is some(index) { @given[index].grade } else { :ungraded }
+  }
 }
 
-fn wording_of(difference: Difference, captioned: [Word]) -> List<Text>? {
-  if difference.captioned.end > captioned.size { return none }
-  captioned[difference.captioned.start..difference.captioned.end].map(word => word.key)
+// Returns the first of two rulings, if they give the same grade.
+fn Rulings.if_agreed(self, first: Size?, second: Size?) -> Size? {
+  if @given[try first].grade == @given[try second].grade { first } else { none }
+}
+
+// Finds the last of these lists that has each position.
+fn latest_with(lists: [[Int]]) -> Map<Int, Size> {
+  var latest = Map<Int, Size>()
+  for index, positions in lists {
+    for at in positions { latest[at] = index }
+  }
+
+  latest
+}
+
+fn wording_of(range: Range, captioned: [Word]) -> List<Text>? {
+  if range.end > captioned.size { return none }
+  captioned[range.start..range.end].map(word => word.key)
 }

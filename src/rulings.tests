@@ -120,3 +120,41 @@ test "an excused omission outlasts corrections to the words around it" {
   type_at(edit session, 9s, "One three ")
   expect session.entries.map(entry => entry.is_excused()) == [false, true, false]
 }
+
+fn grades_in(session: Session) -> List<Grade> { session.differences.map(each => each.grade) }
+
+test "differences that were excused separately stay separate, and one can be taken back" {
+  var session = started("a b c d")
+  session.tick(6500ms)
+  session.toggle_excuse(session.differences[0])
+  session.tick(20s)
+  session.toggle_excuse(session.differences[1])
+  expect grades_in(session) == [:excused, :excused]
+  session.toggle_excuse(session.differences[1])
+  expect grades_in(session) == [:excused, :ungraded]
+  session.toggle_excuse(session.differences[0])
+  expect grades_in(session) == [:ungraded]
+}
+
+test "taking back the excuse for one piece of a split difference leaves the other's" {
+  var session = started("a b c")
+  session.tick(10s)
+  session.toggle_excuse(session.differences[0])
+  type_at(edit session, 11s, "b ")
+  expect grades_in(session) == [:excused, :excused]
+  session.toggle_excuse(session.differences[1])
+  expect grades_in(session) == [:excused, :ungraded]
+}
+
+test "an omission is still excused once a wrong word for it has been excused and erased" {
+  var session = started("one")
+  session.tick(10s)
+  session.toggle_excuse(session.differences[0])
+  type_at(edit session, 11s, "x ")
+  expect grades_in(session) == [:ungraded]
+  session.toggle_excuse(session.differences[0])
+  is_taken_back = each(false, true)
+  if is_taken_back { session.toggle_excuse(session.differences[0]) }
+  type_at(edit session, 12s, "<<")
+  expect session.tally().excused == if is_taken_back { 0 } else { 1 }
+}

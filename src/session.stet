@@ -1,6 +1,7 @@
 // One practice session. There are no ports here, so the caller passes in the clock.
 import ./alignment { Alignment }
 import ./captions { Captions }
+import ./grades { Grade }
 import ./passages { Passage }
 import ./review { Entry }
 import ./rulings { Difference, Rulings }
@@ -42,7 +43,7 @@ pub type Session {
       <= review.overdue_count(@alignment.script.words, @alignment.limits.allowed, @stopwatch.time)
   }
 
-  // The errors that are excused are those that an excuse covers, and none has outlived its words.
+  // Each error has the grade that the rulings give its words, and no ruling has outlived its words.
   claim every method { @rulings.are_marked(@entries) }
   claim @rulings.all_stand(@captions.words)
 
@@ -130,7 +131,7 @@ pub fn Session.receive(edit self, keys: [Char], clock: Duration) {
   @refresh()
 }
 
-// One write can erase an excused word and put it back, so the excuses are checked wherever the keys
+// One write can erase a graded word and put it back, so the rulings are checked wherever the keys
 // turn from writing to erasing, or back. That finds all that a check after each key would, since a
 // word only grows or only shrinks in between, and it doesn't read a long word again for each
 // letter.
@@ -169,7 +170,8 @@ pub fn Session.note_rewrite(edit self, clock: Duration) {
 pub fn Session.toggle_excuse(edit self, difference: Difference) {
   claim @stopwatch == old @stopwatch
 
-  @rulings.toggle(difference, @captions.words)
+  grade: Grade = if difference.grade is :excused { :ungraded } else { :excused }
+  @rulings.give(difference, grade, @captions.words)
   @refresh()
 }
 

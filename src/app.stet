@@ -3,12 +3,14 @@ import io
 import extra/tui { Event }
 import ./captions
 import ./feed { Feed }
+import ./grades
 import ./rulings { Difference }
 import ./session { Session }
 
 // How many differences Page Up and Page Down move by.
 const page = 10
 
+const none_chosen = "Choose a difference with ← first."
 const not_started = "Not started, since the caption file can't be read. Press Ctrl-P when it can."
 
 pub data App {
@@ -29,6 +31,7 @@ pub fn App.handle(edit self, event: Event, clock: Duration) -> Bool {
   match event {
     :key(:char('p'), :ctrl) => @toggle_pause(clock)
     :key(:char('e'), :ctrl) => @toggle_excuse()
+    :key(:char('g'), :ctrl) => @cycle_grade()
     :key(:char('q'), :ctrl) => @has_quit = true
     :key(:left, _) => @move_selection(-1)
     :key(:right, _) => @move_selection(1)
@@ -87,7 +90,15 @@ fn App.toggle_excuse(edit self) {
   if @selection() is some(selected) {
     @session.toggle_excuse(selected)
   } else {
-    @notice = "Choose a difference with ← first."
+    @notice = none_chosen
+  }
+}
+
+fn App.cycle_grade(edit self) {
+  if @selection() is some(selected) {
+    @session.set_grade(selected, grades.next(selected.grade))
+  } else {
+    @notice = none_chosen
   }
 }
 

@@ -93,7 +93,7 @@ fn describe(session: Session, difference: Difference) -> Text {
     "changed: {said} -> {written}"
   }
 
-  note = if difference.grade is :excused { " (excused)" } else { "" }
+  note = if difference.grade is :ungraded { "" } else { " ({difference.grade.name})" }
   "{wording.clock(session.time_of(entries[0]))} {what}{note}\n"
 }
 

@@ -158,3 +158,38 @@ test "an omission is still excused once a wrong word for it has been excused and
   type_at(edit session, 12s, "<<")
   expect session.tally().excused == if is_taken_back { 0 } else { 1 }
 }
+
+test "each piece of a split difference keeps its grade, and can be graded by itself" {
+  var session = started("a b c")
+  session.tick(10s)
+  session.set_grade(session.differences[0], :serious)
+  type_at(edit session, 11s, "b ")
+  expect grades_in(session) == [:serious, :serious]
+  session.set_grade(session.differences[0], :minor)
+  expect grades_in(session) == [:minor, :serious]
+
+  // Only the grade that was given to both pieces had the word between them.
+  type_at(edit session, 12s, "<<")
+  expect session.differences.map(each => (each.start, each.end)) == [(0, 1), (1, 3)]
+}
+
+test "a grade is withdrawn from every piece when its captioned word is erased" {
+  var session = started("a b c")
+  type_at(edit session, 10s, "x ")
+  session.set_grade(session.differences[0], :minor)
+  type_at(edit session, 11s, "b ")
+  expect grades_in(session) == [:minor, :minor]
+  type_at(edit session, 12s, "<<<<x b ")
+  expect grades_in(session) == [:ungraded, :ungraded]
+}
+
+test "words from two differences that become a pair keep a grade only if it's the same" {
+  (first, second) = (each(Grade.all), each(Grade.all))
+  var session = started("one storm")
+  type_at(edit session, 10s, "strom one ")
+  session.set_grade(session.differences[0], first)
+  session.set_grade(session.differences[1], second)
+  type_at(edit session, 11s, "<<<<")
+  expect session.entries.map(entry => entry.kind) == [:missing, :changed]
+  expect session.entries[1].grade == if first == second { first } else { :ungraded }
+}

@@ -167,12 +167,18 @@ pub fn Session.note_rewrite(edit self, clock: Duration) {
 }
 
 // Takes one of `differences`.
+pub fn Session.set_grade(edit self, difference: Difference, grade: Grade) {
+  claim @stopwatch == old @stopwatch
+
+  @rulings.give(difference, grade, @captions.words)
+  @refresh()
+}
+
+// Excuses one of `differences`, or takes its excuse back.
 pub fn Session.toggle_excuse(edit self, difference: Difference) {
   claim @stopwatch == old @stopwatch
 
-  grade: Grade = if difference.grade is :excused { :ungraded } else { :excused }
-  @rulings.give(difference, grade, @captions.words)
-  @refresh()
+  @set_grade(difference, if difference.grade is :excused { :ungraded } else { :excused })
 }
 
 pub fn Session.tally(self) -> Tally { Tally.of(@entries, @alignment.limits) }

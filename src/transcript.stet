@@ -54,13 +54,17 @@ pub fn draw(edit frame: Frame, session: Session, focus: Size, selection: Differe
 // stand where one side has no word.
 fn runs_for(session: Session, entry: Entry, width: Size) -> [Run; 2] {
   is_late = entry.delay is some(delay) and session.alignment.limits.is_late(delay)
-  (above, below): (Style, Style) = match entry.kind {
+  var (above, below): (Style, Style) = match entry.kind {
     _ if entry.is_excused() => (palette.excused, palette.excused)
     :matched => (palette.muted, if is_late { palette.late } else { palette.plain })
     :waiting => (palette.muted, palette.muted)
     :changed => (palette.changed, Style { ..palette.changed, underline: true })
     :missing => (palette.missing, palette.missing)
     :added => (palette.added, palette.added)
+  }
+
+  if entry.grade.is_graded {
+    (above, below) = (palette.graded(above), palette.graded(below))
   }
 
   filler = if entry.is_excused() { "≈" } else { "·" }

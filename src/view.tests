@@ -5,6 +5,7 @@ import ./timing { Limits }
 
 const ctrl_p = "\x10"
 const ctrl_e = "\x05"
+const ctrl_g = "\x07"
 const up = "\x1b[A"
 const right = "\x1b[C"
 const left = "\x1b[D"
@@ -155,9 +156,45 @@ test "Page Up and Page Down move by ten differences" {
   expect selected_words(rig.press(0s, right + page_up)) == "w3 ··"
 }
 
-test "Ctrl-E says so if nothing is chosen" {
+// What the report says of each difference.
+fn Rig.differences(self) -> List<Text> {
+  listing = report.full(@app.session, 5).cut_text("Differences\n").1 else panic("it has a list")
+  listing.cut_text("\n\n").0.lines().map(line => copy line)
+}
+
+test "Ctrl-G goes round the grades, and a grade and an excuse replace each other" {
+  var rig = Rig.new("a big storm")
+  _ = rig.press(4s, "a huge storm " + home)
+  for (key, note) in [
+    (ctrl_g, " (minor)"),
+    (ctrl_g, " (standard)"),
+    (ctrl_g, " (serious)"),
+    (ctrl_g, ""),
+    (ctrl_e, " (excused)"),
+    (ctrl_g, " (minor)"),
+    (ctrl_g, " (standard)"),
+    (ctrl_e, " (excused)"),
+    (ctrl_e, ""),
+  ] {
+    screen = rig.press(0s, key).text()
+    expect rig.differences() == ["0:02 changed: big -> huge{note}"]
+    expect screen.contains(if note == " (excused)" { "0 changed" } else { "1 changed" })
+  }
+}
+
+test "graded errors are on gray and not bold, and keep their colors" {
+  var rig = Rig.new("so we have a big storm")
+  _ = rig.press(6s, "we um have a large storm ")
+  frame = rig.press(9s, home + ctrl_g + right + right + ctrl_g.repeat(each(1..=3)) + escape)
+  on_gray = frame.runs()[3..].flat_map(row => row.filter(run => run.style.background is not :usual))
+  expect on_gray.map(run => run.text) == ["so", "big", "··", "large"]
+  expect on_gray.map(run => run.style.color) == [:red, :yellow, :red, :yellow]
+  expect on_gray.all(run => not run.style.bold)
+}
+
+test "Ctrl-E and Ctrl-G say so if nothing is chosen" {
   var rig = Rig.new("a")
-  expect rig.press(9s, ctrl_e).text().contains("Choose a difference")
+  expect rig.press(9s, each(ctrl_e, ctrl_g)).text().contains("Choose a difference")
   expect rig.press(notice_time, "").text().contains("quit")
 }
 
@@ -210,6 +247,7 @@ table Press | keys: Str {
   erase     | "\x7f\x7f"
   pause     | ctrl_p
   excuse    | ctrl_e
+  grade     | ctrl_g
   back      | left
   forward   | right
   first     | home
@@ -233,7 +271,7 @@ test "whatever is pressed, every word is counted once" (presses: [(Press, Bool);
   var rig = Rig.new("a b a c. b b a c. a b", (40, 16))
   for (press, waits) in presses {
     _ = rig.press(if waits { 1500ms } else { 0s }, press.keys)
-    expect rig.app.session.entries.all(entry => entry.kind.is_error or not entry.is_excused())
+    expect rig.app.session.entries.all(entry => entry.kind.is_error or entry.grade is :ungraded)
   }
 
   if rig.app.session.stopwatch.phase is :paused { _ = rig.press(0s, ctrl_p) }

@@ -1,3 +1,4 @@
+import ./grades { Grade }
 import ./script { Script }
 import ./session { Session }
 import ./timing { Limits }
@@ -49,4 +50,36 @@ pub fn greeted(lines: Str, allowed: Duration = 2s, grace: Duration = 30s) -> Ses
   session.toggle_pause(0s)
   type_at(edit session, 1s, "Good evening to you. ")
   session
+}
+
+// What the captioner writes in a random session. Only some of it is in the script.
+pub table Writing | keys: Str {
+  a               | "a "
+  b               | "b "
+  c               | "c "
+  wrong           | "x "
+  half            | "a"
+  erase           | "<"
+  erase_word      | "<<<"
+}
+
+type Place = Int where 0 <= it <= 5
+pub type Turn = write(Writing) | wait | give(Place, Grade)
+
+// It has three passages, and its first words are already missing.
+pub fn under_way() -> Session {
+  var session = started("a b d c. b e a c. f a b")
+  session.tick(7500ms)
+  session
+}
+
+// A place picks one of the differences, however many there are.
+pub fn play(edit session: Session, turn: Turn) {
+  match turn {
+    :write(writing) => type_at(edit session, session.stopwatch.time, writing.keys)
+    :wait => session.tick(session.stopwatch.time + 2s)
+    :give(place, grade) => if not session.differences.is_empty() {
+      session.set_grade(session.differences[place % session.differences.size], grade)
+    }
+  }
 }

@@ -1,4 +1,4 @@
-import ./helpers { limits, started, type_at }
+import ./helpers { Turn, limits, play, started, type_at, under_way }
 import ./session { Session }
 import ./tally { Tally }
 
@@ -192,4 +192,77 @@ test "words from two differences that become a pair keep a grade only if it's th
   type_at(edit session, 11s, "<<<<")
   expect session.entries.map(entry => entry.kind) == [:missing, :changed]
   expect session.entries[1].grade == if first == second { first } else { :ungraded }
+}
+
+fn extents_of_ruled(found: [Difference]) -> List<(Size, Size)> {
+  found.filter(each => each.grade is not :ungraded).map(each => (each.start, each.end))
+}
+
+test "a grade changes only the chosen difference, and no match or delay" (turns: [Turn; 25]) {
+  var session = under_way()
+  for turn in turns { play(edit session, turn) }
+  for chosen in session.differences {
+    others = session.differences.filter(each => each != chosen)
+    for grade in Grade.all {
+      var after = copy session
+      after.set_grade(chosen, grade)
+      expect after.entries.size == session.entries.size and after.passages == session.passages
+      for at, before in session.entries {
+        expected = if chosen.start <= at < chosen.end { grade } else { before.grade }
+        expect after.entries[at]
+          == Entry { ..before, grade: expected, ruling: after.entries[at].ruling }
+      }
+
+      own: List<(Size, Size)> = if grade is :ungraded { [] } else { [(chosen.start, chosen.end)] }
+      expect extents_of_ruled(after.differences) == (extents_of_ruled(others) + own).sorted()
+    }
+  }
+}
+
+// What the trainer gave to some entries, and the captioned words that they had then.
+type Given { grade: Grade, entries: List<Entry>, seen: List<(Size, Text)>, is_intact: Bool = true }
+
+fn Given.has_spoken_of(self, entry: Entry) -> Bool {
+  entry.kind.has_spoken
+    and @entries.any(each => each.kind.has_spoken and each.spoken == entry.spoken)
+}
+
+fn Given.has_captioned_of(self, entry: Entry) -> Bool {
+  entry.kind.has_captioned and @seen.any(((at, _)) => at == entry.captioned)
+}
+
+test "a grade lasts just as long as the captioned words that it was given for" (turns: [Turn; 40]) {
+  var session = under_way(), history = List<Given>()
+  for turn in turns {
+    if turn is :give(place, grade) and not session.differences.is_empty() {
+      chosen = session.differences[place % session.differences.size]
+      entries = session.entries[chosen.start..chosen.end]
+      seen = entries.filter_map(entry => some((entry.captioned, (try session.written(entry)).key)))
+      history.push(Given { grade, entries, seen })
+    }
+
+    play(edit session, turn)
+    for edit given in history {
+      if given.seen.any(((at, key)) => session.captions.words.get(at)?.key != key) {
+        given.is_intact = false
+      }
+    }
+
+    for entry in session.entries.filter(entry => entry.kind.is_error) {
+      if entry.grade is not :ungraded {
+        live = history.filter(given => given.is_intact and given.grade == entry.grade)
+        expect live.any(given => given.has_spoken_of(entry)) == entry.kind.has_spoken
+        expect live.any(given => given.has_captioned_of(entry)) == entry.kind.has_captioned
+      }
+
+      last =
+        history.last_where(given => given.has_spoken_of(entry) or given.has_captioned_of(entry))
+      if last is some(given)
+          and given.is_intact
+          and given.has_spoken_of(entry) == entry.kind.has_spoken
+          and given.has_captioned_of(entry) == entry.kind.has_captioned {
+        expect entry.grade == given.grade
+      }
+    }
+  }
 }

@@ -11,6 +11,7 @@ import ./session { Session }
 const page = 10
 
 const none_chosen = "Choose a difference with ← first."
+const none_ungraded = "Nothing is ungraded."
 const not_started = "Not started, since the caption file can't be read. Press Ctrl-P when it can."
 
 pub data App {
@@ -32,6 +33,7 @@ pub fn App.handle(edit self, event: Event, clock: Duration) -> Bool {
     :key(:char('p'), :ctrl) => @toggle_pause(clock)
     :key(:char('e'), :ctrl) => @toggle_excuse()
     :key(:char('g'), :ctrl) => @cycle_grade()
+    :key(:char('n'), :ctrl) => @choose_next_ungraded()
     :key(:char('q'), :ctrl) => @has_quit = true
     :key(:left, _) => @move_selection(-1)
     :key(:right, _) => @move_selection(1)
@@ -70,6 +72,19 @@ fn App.selected_index(self) -> Size? {
 fn App.move_selection(edit self, steps: Int) {
   from = @selected_index() else @session.differences.size
   @chosen = @session.differences.get(max(from + steps, 0))
+}
+
+fn App.choose_next_ungraded(edit self) {
+  differences = @session.differences
+  next = differences[(@selected_index() else -1) + 1..].first_where(each => each.grade is :ungraded)
+    else differences.first_where(each => each.grade is :ungraded)
+  if next is none {
+    @notice = none_ungraded
+    return
+  }
+
+  @chosen = next
+  if @notice == none_ungraded { @notice.clear() }
 }
 
 fn App.toggle_pause(edit self, clock: Duration) {

@@ -6,6 +6,7 @@ import ./timing { Limits }
 const ctrl_p = "\x10"
 const ctrl_e = "\x05"
 const ctrl_g = "\x07"
+const ctrl_n = "\x0e"
 const up = "\x1b[A"
 const right = "\x1b[C"
 const left = "\x1b[D"
@@ -192,6 +193,28 @@ test "graded errors are on gray and not bold, and keep their colors" {
   expect on_gray.all(run => not run.style.bold)
 }
 
+test "Ctrl-N goes round the ungraded differences" {
+  var rig = Rig.new("a b c d e f g")
+  _ = rig.press(7s, "b d f ")
+  _ = rig.press(9s, home + right + ctrl_g + right + ctrl_e + escape)
+  for expected in ["a ·", "g ·", "a ·"] { expect selected_words(rig.press(0s, ctrl_n)) == expected }
+  expect selected_words(rig.press(0s, ctrl_g + ctrl_n)) == "g ·"
+
+  // It's the only one left.
+  frame = rig.press(0s, ctrl_n)
+  expect selected_words(frame) == "g ·" and not frame.text().contains("Nothing is ungraded")
+}
+
+test "Ctrl-N says so just while nothing is ungraded, and the choice stays" {
+  var rig = Rig.new("a b c")
+  _ = rig.press(3s, "b ")
+  frame = rig.press(3s, home + ctrl_g + ctrl_n)
+  expect selected_words(frame) == "a ·" and frame.text().contains("Nothing is ungraded.")
+  later = rig.press(2s, "")
+  expect later.text().contains("Nothing is ungraded.")
+  expect not rig.press(0s, ctrl_n).text().contains("Nothing is ungraded.")
+}
+
 test "Ctrl-E and Ctrl-G say so if nothing is chosen" {
   var rig = Rig.new("a")
   expect rig.press(9s, each(ctrl_e, ctrl_g)).text().contains("Choose a difference")
@@ -248,6 +271,7 @@ table Press | keys: Str {
   pause     | ctrl_p
   excuse    | ctrl_e
   grade     | ctrl_g
+  next      | ctrl_n
   back      | left
   forward   | right
   first     | home

@@ -1,11 +1,15 @@
 // What the trainer can make of an error.
 
-pub table Grade | is_graded: Bool {
-  ungraded      | false
-  minor         | true
-  standard      | true
-  serious       | true
-  excused       | false
+// In words lost.
+pub type Cost = Decimal(2)
+
+// An error weighs from `least` to `most`, which only differ until it has been graded or excused.
+pub table Grade | is_graded: Bool | least: Cost | most: Cost {
+  ungraded      | false           | 0           | 1
+  minor         | true            | 0.25        | 0.25
+  standard      | true            | 0.5         | 0.5
+  serious       | true            | 1           | 1
+  excused       | false           | 0           | 0
 }
 
 // Where Ctrl-G goes from each.

@@ -28,7 +28,7 @@ data Options {
   follow: cli.File?,   // read captions as they are added to this file, and not from the keyboard
   allowed: Wait = 4s,  // the delay after which a word is late, or missing
   grace: Wait = 30s,   // how much longer a missing word can still be matched
-  passages: Size = 5,  // how many of the worst passages to list
+  passages: Size = 5,  // how many of the worst passages, and of the costliest errors, to list
   out: cli.File?,      // the folder to save reports in, if not this one
 }
 

@@ -1,5 +1,6 @@
 // A session written out as plain text.
 import printf
+import ./accuracy
 import ./passages { Passage }
 import ./review { Entry }
 import ./rulings { Difference }
@@ -13,17 +14,24 @@ spec fn is_listing(text: [u8], session: Session, listed: [Passage]) -> Bool {
     .flat_map(at => describe_passage(session, at + 1, listed[at]).bytes)
 }
 
-// The totals, and the passages where the captioner fell furthest behind.
+// The totals, the passages where the captioner fell furthest behind, and the costliest errors.
 pub fn summary(session: Session, passage_count: Size) -> Text {
   spec top = totals(session) + "\nFurthest behind\n"
+  spec bottom = costliest_errors(session, passage_count)
   claim result.starts_with(top)
-    and is_listing(result.bytes[top.size..], session, session.furthest_behind(passage_count))
+    and result.ends_with(bottom)
+    and top.size + bottom.size <= result.size
+    and is_listing(
+      result.bytes[top.size..result.size - bottom.size],
+      session,
+      session.furthest_behind(passage_count),
+    )
 
   var text = totals(session) + "\nFurthest behind\n"
   worst = session.furthest_behind(passage_count)
   for at, passage in worst { text.add(describe_passage(session, at + 1, passage)) }
   if worst.is_empty() { text.add("None.\n") }
-  text
+  text + costliest_errors(session, passage_count)
 }
 
 // The summary, then every difference, and then the captions.
@@ -69,6 +77,17 @@ fn totals(session: Session) -> Text {
     text.add("Warning: the caption file was cut or rewritten, first at {wording.clock(time)}.\n")
   }
 
+  text
+}
+
+fn costliest_errors(session: Session, count: Size) -> Text {
+  var text = "\nCostliest errors\n"
+  listed = accuracy.costliest(session.differences, count)
+  for difference in listed {
+    text.add("{difference.most_cost()} {describe(session, difference)}")
+  }
+
+  if listed.is_empty() { text.add("None.\n") }
   text
 }
 

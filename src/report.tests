@@ -1,3 +1,4 @@
+import ./grades { Grade }
 import ./helpers { bulletin, greeted, greeting, limits, started, type_at, with_distinct_totals }
 import ./script { Script }
 import ./timing { Limits }
@@ -8,6 +9,7 @@ test "a report has the totals, the worst passages, the differences and the capti
   type_at(edit session, 13s, "A huge strom<<<<<storm came.\n")
   type_at(edit session, 16s, "It was, um, well-known")
   session.toggle_excuse(session.differences[1])
+  session.set_grade(session.differences[0], :standard)
   expect full(session, 2) == """
     Played 0:13 of 0:13, with 4.0s of delay allowed.
     Words: 10 matched (3 late), 1 missing, 0 changed, 1 added, 2 excused, 1 not yet due.
@@ -21,8 +23,11 @@ test "a report has the totals, the worst passages, the differences and the capti
        Said:      A very big storm came.
        Captioned: A huge storm came.
 
+    Costliest errors
+    0.50 0:03 missing: to (standard)
+
     Differences
-    0:03 missing: to
+    0:03 missing: to (standard)
     0:06 changed: very big -> huge (excused)
     0:11 added: um,
 
@@ -52,6 +57,7 @@ test "each total is under its own name" {
 test "a report of nothing says so" {
   text = full(started("a"), 5)
   expect text.contains("Furthest behind\nNone.") and text.contains("Differences\nNone.")
+  expect text.contains("Costliest errors\nNone.")
 }
 
 test "a script can't put control characters in a report" {
@@ -170,4 +176,23 @@ test "a difference is mistimed just when it has the same words in the same order
   }
 
   expect differences_in(session) == ["1:40 {what}\n"]
+}
+
+test "the costliest errors are the graded ones, by cost and then by time, up to the limit" {
+  var session = started("a b c d e f g h i j k l. m n o p")
+  type_at(edit session, 20s, "b d f h j k n o p ")
+  for at, grade in [Grade.minor, :serious, :excused, :minor, :ungraded, :standard] {
+    session.set_grade(session.differences[at], grade)
+  }
+
+  listed = [
+    "1.00 0:03 missing: c (serious)\n",
+    "1.00 0:12 missing: l. m (standard)\n",
+    "0.25 0:01 missing: a (minor)\n",
+    "0.25 0:07 missing: g (minor)\n",
+  ]
+
+  count = each(0..=5)
+  expect summary(session, count).cut_text("\n\nCostliest errors\n").1
+    == if count == 0 { "None.\n" } else { listed.first_items(count).join("") }
 }

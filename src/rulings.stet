@@ -1,6 +1,7 @@
 // The differences between the speech and the captions, and the trainer's rulings on them.
-import ./grades { Grade }
+import ./grades { Cost, Grade }
 import ./review { Entry }
+import ./script { Script }
 import ./words { Word }
 
 type Range { start: Size, end: Size }
@@ -17,6 +18,7 @@ pub type Difference {
   pub readonly start: Size,
   pub readonly end: Size,
   pub readonly grade: Grade,
+  pub readonly passage_count: Size,  // how many it has a spoken word in
   ruling: Size?,
   spoken: Range,
   captioned: Range,
@@ -25,6 +27,11 @@ pub type Difference {
 pub fn Difference.shares_words(self, other: Difference) -> Bool {
   @spoken.overlaps(other.spoken) or @captioned.overlaps(other.captioned)
 }
+
+// A difference costs its weight once for each of its passages, and at least once.
+pub fn Difference.least_cost(self) -> Cost { @grade.least * max(@passage_count, 1) }
+
+pub fn Difference.most_cost(self) -> Cost { @grade.most * max(@passage_count, 1) }
 
 // A difference has only errors, so a word that's matched or still waiting is never shown in one.
 spec fn has_only_errors(difference: Difference, entries: [Entry]) -> Bool {
@@ -50,7 +57,7 @@ pub spec fn are_differences_of(found: [Difference], entries: [Entry]) -> Bool {
     and covers_errors(found, entries, entries.size)
 }
 
-pub fn differences(entries: [Entry]) -> List<Difference> {
+pub fn differences(entries: [Entry], script: Script) -> List<Difference> {
   claim are_differences_of(result, entries)
 
   var found = List<Difference>(), start = 0
@@ -78,6 +85,7 @@ pub fn differences(entries: [Entry]) -> List<Difference> {
         start,
         end: start + run.size,
         grade: first.grade,
+        passage_count: passages_in(run, script),
         ruling: first.ruling,
         spoken: Range { start: first.spoken, end: last.spoken + Int(last.kind.has_spoken) },
         captioned: Range {
@@ -91,6 +99,14 @@ pub fn differences(entries: [Entry]) -> List<Difference> {
   }
 
   found
+}
+
+// Each passage is counted at the first of its spoken words in the run.
+fn passages_in(run: [Entry], script: Script) -> Size {
+  run.count(
+    entry => entry.kind.has_spoken
+      and (entry.spoken == run[0].spoken or script.breaks_before[entry.spoken])
+  )
 }
 
 // A grade that the trainer gave to a difference. `wording` has the keys of the captioned words that

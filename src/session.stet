@@ -219,7 +219,7 @@ fn Session.refresh(edit self) {
     == @entries.count(entry => entry.kind is :matched)
   prove @entries.count(entry => entry.kind == :missing and not entry.is_excused())
     <= @entries.count(entry => entry.kind is :missing)
-  @differences = rulings.differences(@entries)
+  @differences = rulings.differences(@entries, @alignment.script)
   @passages = passages.split(@entries, @alignment.script)
 }
 

@@ -200,8 +200,8 @@ test "the report and the summary say when the caption file was first rewritten" 
   saved = io.read_text("caption-report-1.txt")
   expect code == 0 and saved.ends_with("Final captions\nGood evening too \n")
   for text in [saved, printed()] {
-    expect text.count("Warning") == 1 and text.lines()[2].starts_with("Delay:")
-    expect text.lines()[3] == "Warning: the caption file was cut or rewritten, first at 0:01."
+    expect text.count("Warning") == 1 and text.lines()[3].starts_with("Delay:")
+    expect text.lines()[4] == "Warning: the caption file was cut or rewritten, first at 0:01."
   }
 }
 
@@ -271,7 +271,9 @@ test "every report from a session's first rewrite on has the warning, and no oth
 fn after_totals(text: Str) -> List<Text> {
   text.cut_text("\n\n").0
     .lines()
-    .filter(line => not ["Played", "Words:", "Delay:"].any(label => line.starts_with(label)))
+    .filter(
+      line => not ["Played", "Words:", "Accuracy:", "Delay:"].any(label => line.starts_with(label))
+    )
     .map(line => copy line)
 }
 

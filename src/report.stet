@@ -1,6 +1,6 @@
 // A session written out as plain text.
 import printf
-import ./accuracy
+import ./accuracy { Accuracy }
 import ./passages { Passage }
 import ./review { Entry }
 import ./rulings { Difference }
@@ -49,6 +49,14 @@ pub fn said_in(session: Session, entries: [Entry]) -> Text {
   join(entries.filter_map(entry => session.said(entry)?.text))
 }
 
+// The score and its verdict, as in "92.18% to 98.43%, pass so far".
+pub fn outcome(session: Session, score: Accuracy) -> Text {
+  range = if score.low == score.high { "{score.low}%" } else { "{score.low}% to {score.high}%" }
+  verdict = session.verdict(score)
+  suffix = if verdict is not :undecided and session.has_words_to_come() { " so far" } else { "" }
+  "{range}, {verdict.label}{suffix}"
+}
+
 fn written_in(session: Session, entries: [Entry]) -> Text {
   join(entries.filter_map(entry => session.written(entry)?.text))
 }
@@ -68,6 +76,7 @@ fn totals(session: Session) -> Text {
       + "Words: {tally.matched} matched ({tally.late} late), {tally.missing} missing, "
       + "{tally.changed} changed, {tally.added} added, {tally.excused} excused, "
       + "{tally.waiting} not yet due.\n"
+      + accuracy_line(session)
 
   if tally.delays is some(delays) {
     text.add("Delay: {wording.seconds(delays.mean)} mean, {wording.seconds(delays.worst)} worst.\n")
@@ -78,6 +87,14 @@ fn totals(session: Session) -> Text {
   }
 
   text
+}
+
+fn accuracy_line(session: Session) -> Text {
+  score = session.score() else return "Accuracy: no words to score.\n"
+  "Accuracy: {outcome(session, score)}. {score.word_count} words, "
+    + "{session.count_with(:minor)} minor, {session.count_with(:standard)} standard, "
+    + "{session.count_with(:serious)} serious, {session.count_with(:ungraded)} ungraded, "
+    + "{session.pass_mark.text().without_trailing_zeros()}% to pass.\n"
 }
 
 fn costliest_errors(session: Session, count: Size) -> Text {

@@ -13,6 +13,7 @@ test "a report has the totals, the worst passages, the differences and the capti
   expect full(session, 2) == """
     Played 0:13 of 0:13, with 4.0s of delay allowed.
     Words: 10 matched (3 late), 1 missing, 0 changed, 1 added, 2 excused, 1 not yet due.
+    Accuracy: 86.36% to 95.45%, fail so far. 11 words, 0 minor, 1 standard, 0 serious, 1 ungraded, 98% to pass.
     Delay: 4.0s mean, 6.0s worst.
 
     Furthest behind

@@ -1,4 +1,5 @@
 // One practice session. There are no ports here, so the caller passes in the clock.
+import ./accuracy { Accuracy, Percent, Verdict }
 import ./alignment { Alignment }
 import ./captions { Captions }
 import ./grades { Grade }
@@ -18,6 +19,7 @@ pub type Session {
   pub readonly stopwatch: Stopwatch,
   pub readonly captions: Captions,
   pub readonly alignment: Alignment,
+  pub readonly pass_mark: Percent,
   rulings: Rulings,
   // The program's time when a followed file was first found to have been cut or rewritten.
   pub readonly rewritten_at: Duration? = none,
@@ -52,9 +54,11 @@ pub type Session {
     if old @stopwatch.phase is not :running { @stopwatch.time == old @stopwatch.time }
   }
 
-  // The script and the allowed delay stay as they were given.
+  // The script, the allowed delay and the pass mark stay as they were given.
   claim every method {
-    @alignment.script == old @alignment.script and @alignment.limits == old @alignment.limits
+    @alignment.script == old @alignment.script
+      and @alignment.limits == old @alignment.limits
+      and @pass_mark == old @pass_mark
   }
 
   // Only the trainer pauses or resumes, and only the captioner changes the captions.
@@ -87,13 +91,19 @@ spec fn Session.may_be_typing(self) -> Bool {
     and @stopwatch.time - word.time < 2s
 }
 
-pub fn Session.new(take script: Script, limits: Limits) -> Session {
+pub fn Session.new(
+  take script: Script,
+  limits: Limits,
+  pass_mark: Percent = accuracy.usual_pass_mark,
+) -> Session {
   claim result.alignment.script == old script and result.alignment.limits == limits
+  claim result.pass_mark == pass_mark
 
   Session {
     stopwatch: Stopwatch.new(),
     captions: Captions.new(),
     alignment: Alignment.new(script, limits),
+    pass_mark,
     rulings: Rulings.new(),
   }
 }
@@ -182,6 +192,22 @@ pub fn Session.toggle_excuse(edit self, difference: Difference) {
 }
 
 pub fn Session.tally(self) -> Tally { Tally.of(@entries, @alignment.limits) }
+
+pub fn Session.score(self) -> Accuracy? { Accuracy.of(@entries, @differences) }
+
+// Takes the session's `score`. What a rewrite put in the captions' file was never scored.
+pub fn Session.verdict(self, score: Accuracy) -> Verdict {
+  if @rewritten_at is none { score.verdict(@pass_mark) } else { :undecided }
+}
+
+// Whether any word of the script is unspoken, or not yet due.
+pub fn Session.has_words_to_come(self) -> Bool {
+  @stopwatch.time < @alignment.script.length() or @entries.any(entry => entry.kind is :waiting)
+}
+
+pub fn Session.count_with(self, grade: Grade) -> Size {
+  @differences.count(difference => difference.grade == grade)
+}
 
 // Returns at most `count` passages, with the longest delay first.
 pub fn Session.furthest_behind(self, count: Size) -> List<Passage> {

@@ -64,8 +64,8 @@ None.
 - A word that's matched early is still unspoken until its time, so the verdict has "so far" until
   then. A word is "not yet due" if the "Words:" line counts it so.
 - The "Accuracy:" line keeps its form when N is 1, as in "1 words", for programs that read it.
-- `--pass` takes only digits, with a point and one or two more if need be, so not "98%", "+98",
-  "1e2" or "98.120". It's shown without trailing zeros.
+- `--pass` takes only digits and a point with one or two after it, so not "98%", "+98", "1e2" or
+  "98.120". It's shown without trailing zeros.
 - Keys that arrive together do just what they would have done one at a time.
 - A passage ends with a sentence once it has 4 words, at a gap of 2 s between words, or at 30 words.
   One in which no word has a delay isn't ranked, so a report has it only among the differences.

@@ -6,6 +6,7 @@ import io
 import screen_io { ScreenIo }
 import terminal
 import extra/term_ui as ui
+import ./accuracy { Percent }
 import ./app { App }
 import ./feed { Feed }
 import ./report
@@ -24,17 +25,37 @@ claim never uses report_files.save except [save_report]
 
 // Shows how late live captions are, and which words were lost.
 data Options {
-  script: cli.File,    // a time and a word on each line, such as "1:23.5 Hello,"
-  follow: cli.File?,   // read captions as they are added to this file, and not from the keyboard
+  script: cli.File,  // a time and a word on each line, such as "1:23.5 Hello,"
+  follow: cli.File?,  // read captions as they are added to this file, and not from the keyboard
   allowed: Wait = 4s,  // the delay after which a word is late, or missing
-  grace: Wait = 30s,   // how much longer a missing word can still be matched
-  passages: Size = 5,  // how many of the worst passages, and of the costliest errors, to list
-  out: cli.File?,      // the folder to save reports in, if not this one
+  grace: Wait = 30s,  // how much longer a missing word can still be matched
+  passages: Size = 5,  // how many of the worst passages and errors to list
+  pass: PassMark = PassMark {},  // the accuracy that passes
+  out: cli.File?,  // the folder to save reports in, if not this one
 }
 
 type Wait = Duration where it >= 0s, "can't be negative"
 
-Options is cli.Cli { script as "SCRIPT" }
+data PassMark { percent: Percent = accuracy.usual_pass_mark }
+
+PassMark is Shown {
+  fn text(self) -> Text { @percent.text().without_trailing_zeros() }
+}
+
+// A Decimal by itself would also take a sign, an exponent or more than two decimals.
+PassMark is FromText {
+  misfit = "must be a number from 0 to 100, with at most two decimals"
+
+  fn read(text: Str) -> PassMark? {
+    (whole, fraction) = text.cut('.')
+    if text.is_empty() or (fraction is some(digits) and not 1 <= digits.size <= 2) { return none }
+    hundredths = try (whole + (fraction else "").pad_end(2, '0')).parse_digits(10)
+    if hundredths > 10_000 { return none }
+    PassMark { percent: Percent.units(Int(hundredths)) }
+  }
+}
+
+Options is cli.Cli { script as "SCRIPT", pass as "--pass PERCENT" }
 
 // How long the program has to finish after a signal such as SIGTERM.
 const time_to_stop = 5s
@@ -107,7 +128,11 @@ fn main() -> u8 {
   }
 
   limits = Limits { allowed: options.allowed, grace: options.grace }
-  var state = App { session: Session.new(reference, limits), passage_count: options.passages }
+  var state = App {
+    session: Session.new(reference, limits, options.pass.percent),
+    passage_count: options.passages,
+  }
+
   followed = options.follow?.path()
   if followed is some(path) {
     state.feed = Feed.open(path) catch e {

@@ -8,6 +8,11 @@ import extra/tui
 import ./helpers { greeting }
 import ./wording
 
+const ctrl_n = "\x0e"
+const ctrl_p = "\x10"
+const ctrl_q = "\x11"
+const ctrl_s = "\x13"
+
 fn disk_with_script() -> FakeDisk {
   var disk = FakeDisk.new()
   disk.files["news.txt"] = copy "1 Good\n2 evening\n3 and\n4 welcome.\n".bytes
@@ -409,4 +414,84 @@ test "it says so if the captions can't be followed" {
 test "it says so if there's no terminal" {
   Terminal.attached = false
   expect main() == 1 and Log.lines.any(line => line.contains("can't use the terminal"))
+}
+
+const four_sentences = greeting
+  + "1.0 The\n1.1 mayor\n1.2 spoke\n1.3 today.\n2.0 A\n2.1 storm\n2.2 is\n2.3 coming.\n"
+  + "3.0 Stay\n3.1 safe\n3.2 out\n3.3 there.\n"
+
+const perfect =
+  "Good evening to you. The mayor spoke today. A storm is coming. Stay safe out there. "
+
+// The session starts a second after the program does.
+fn start_scoring(options: Str = "--pass 90") {
+  run_as_written()
+  Env.arguments = ["news.txt"]
+  for option in options.words() { Env.arguments.push(option) }
+  Fs.files["news.txt"] = copy four_sentences.bytes
+  Stdin.after(1s, ctrl_p)
+}
+
+fn press_at(time: Duration, keys: Str) { Stdin.after(time + 1s, keys) }
+
+// Quits at 9s, and returns the reports that were saved.
+fn saved_reports() -> List<Text> {
+  press_at(9s, ctrl_q)
+  expect main() == 0
+  List.filled_by(
+    Fs.files.count((name, _) => name.contains("caption-report")),
+    at => io.read_text("caption-report-{at + 1}.txt"),
+  )
+}
+
+fn accuracy_in(text: Str) -> Text { text.lines()[2] }
+
+fn outcome_in(text: Str) -> Text { accuracy_in(text).trim_prefix("Accuracy: ").cut_text(". ").0 }
+
+test "perfect captions pass at any mark" {
+  (options, mark) = each(
+    ("", "98"),
+    ("--pass 100", "100"),
+    ("--pass 97.5", "97.5"),
+    ("--pass 90.00", "90"),
+    ("--pass .05", "0.05"),
+    ("--pass 0", "0"),
+  )
+
+  start_scoring(options)
+  press_at(3s, ctrl_s)
+  press_at(3500ms, perfect)
+  press_at(8s, ctrl_s + ctrl_n)
+  reports = saved_reports()
+  expect accuracy_in(reports[0]) == "Accuracy: no words to score."
+  for text in [reports[1], printed()] {
+    expect accuracy_in(text)
+      == "Accuracy: 100.00%, pass. 16 words, 0 minor, 0 standard, 0 serious, 0 ungraded, {mark}% to pass."
+    expect text.contains("\n\nCostliest errors\nNone.")
+  }
+
+  expect last_screen().contains("Nothing is ungraded.")
+}
+
+test "any other pass mark is refused before the screen opens" {
+  run_as_written()
+  mark = each(
+    "101",
+    "98.125",
+    "high",
+    "100.01",
+    "-1",
+    "-0",
+    "+98",
+    "1e2",
+    "98%",
+    "98.120",
+    "98.",
+    ".",
+    "",
+    "9.8.7",
+  )
+  Env.arguments = ["news.txt", "--pass={mark}"]
+  expect main() == 2 and Stdout.out.is_empty()
+  expect Log.lines.any(line => line.contains("--pass") and line.contains("from 0 to 100"))
 }

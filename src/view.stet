@@ -6,6 +6,7 @@ import ./app { App }
 import ./chart
 import ./palette
 import ./report
+import ./rulings { Difference }
 import ./session { Session }
 import ./tally { Tally }
 import ./transcript
@@ -32,6 +33,7 @@ pub fn show(edit app: App) {
   })
 
   count_line(totals)
+  score_line(app.session)
   ui.with_size(height: :percent(40), (columns, _) => ui.row(height: :fill, () => {
     chart_panel(app)
     if columns >= wide_screen { worst_panel(app) }
@@ -44,6 +46,7 @@ pub fn show(edit app: App) {
     ui.canvas(height: :fixed(1), (edit frame) => draw_caption_line(edit frame, app.session))
   }
 
+  grading_line(app)
   if app.notice.is_empty() { help_line(app) } else { notice_line(edit app) }
 }
 
@@ -94,6 +97,21 @@ fn count_line(totals: Tally) {
       Run { text: "{totals.changed} changed  ", style: palette.changed },
       Run { text: "{totals.added} added  ", style: palette.added },
       Run { text: "{totals.excused} excused", style: palette.excused },
+    ],
+    wraps: false,
+  )
+}
+
+fn score_line(session: Session) {
+  score = session.score()
+  outcome = score.map(known => report.outcome(session, known)) else "no words to score"
+  graded = session.differences.count(difference => difference.grade.is_graded)
+  ui.styled_text(
+    [
+      Run { text: " accuracy ", style: palette.muted },
+      Run { text: "{outcome}  ", style: palette.strong },
+      Run { text: "{session.count_with(:ungraded)} ungraded  " },
+      Run { text: "{graded} graded", style: palette.graded(Style { color: :white }) },
     ],
     wraps: false,
   )
@@ -158,6 +176,24 @@ fn draw_caption_line(edit frame: Frame, session: Session) {
   frame.cursor = (prompt.size + tui.display_width(shown), 0)
 }
 
+fn grading_line(app: App) {
+  var runs = key_help([("^N", "next ungraded"), ("^G", "grade")])
+  if app.selection() is some(selected) {
+    runs.push(Run { text: "  chosen ", style: palette.muted })
+    runs.push(Run {
+      text: "{selected.grade.name}, costs {cost_of(selected)}",
+      style: palette.strong,
+    })
+  }
+
+  ui.styled_text(runs, wraps: false)
+}
+
+fn cost_of(difference: Difference) -> Text {
+  (least, most) = (difference.least_cost(), difference.most_cost())
+  if least == most { "{most}" } else { "{least} to {most}" }
+}
+
 fn help_line(app: App) {
   toggle: Str = match app.session.stopwatch.phase {
     :ready => "start"
@@ -172,13 +208,17 @@ fn help_line(app: App) {
   }
 
   keys.extend([("↑↓", "zoom"), ("^S", "save"), ("^Q", "quit")])
+  ui.styled_text(key_help(keys), wraps: false)
+}
+
+fn key_help(keys: [(Str, Str)]) -> List<Run> {
   var runs = List<Run>()
   for (key, action) in keys {
     runs.push(Run { text: " {key}", style: palette.strong })
     runs.push(Run { text: " {action} ", style: palette.muted })
   }
 
-  ui.styled_text(runs, wraps: false)
+  runs
 }
 
 fn notice_line(edit app: App) {

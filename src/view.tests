@@ -193,6 +193,38 @@ test "graded errors are on gray and not bold, and keep their colors" {
   expect on_gray.all(run => not run.style.bold)
 }
 
+test "the score and the ungraded differences are kept up to date" {
+  var rig = Rig.new("a b c d")
+  for (wait, keys, expected) in [
+    (0s, "", "no words to score  0 ungraded  0 graded"),
+    (2s, "a b ", "100.00%, pass so far  0 ungraded  0 graded"),
+    (1s, "x ", "66.66% to 100.00%, undecided  1 ungraded  0 graded"),
+    (0s, ctrl_n + ctrl_g, "91.66%, fail so far  0 ungraded  1 graded"),
+    (9s, "", "58.33% to 91.66%, fail  1 ungraded  1 graded"),
+  ] {
+    expect rig.press(wait, keys).text().lines()[2].trim() == "accuracy {expected}"
+  }
+}
+
+test "the chosen difference's grade and cost are shown, with every key" {
+  var rig = Rig.new("a b c d. e f")
+  _ = rig.press(6s, "a b c f ")
+  expect not rig.press(9s, ctrl_p).text().contains("chosen")
+  for (keys, chosen, excuse) in [
+    (home, "ungraded, costs 0.00 to 2.00", "excuse"),
+    (ctrl_g, "minor, costs 0.50", "excuse"),
+    (ctrl_g, "standard, costs 1.00", "excuse"),
+    (ctrl_g, "serious, costs 2.00", "excuse"),
+    (ctrl_e, "excused, costs 0.00", "unexcuse"),
+  ] {
+    screen = rig.press(0s, keys).text()
+    expect screen.lines()[22..].map(line => line.trim()) == [
+      "^N next ungraded  ^G grade   chosen {chosen}",
+      "^P resume  ←→ choose  ^E {excuse}  Esc back  ↑↓ zoom  ^S save  ^Q quit",
+    ]
+  }
+}
+
 test "Ctrl-N goes round the ungraded differences" {
   var rig = Rig.new("a b c d e f g")
   _ = rig.press(7s, "b d f ")
@@ -242,7 +274,7 @@ test "the worst passages are listed beside the chart" {
   var rig = Rig.new("One two three four. Five six seven eight.")
   _ = rig.press(4s, "one two three four ")
   lines = rig.press(7s, "five six ").text().lines()
-  expect lines[3].contains("6.0s 0:05 Five six") and lines[4].contains("3.0s 0:01 One two")
+  expect lines[4].contains("6.0s 0:05 Five six") and lines[5].contains("3.0s 0:01 One two")
 }
 
 test "a screen of any size can be drawn" (columns: u8, rows: u8, keys: Text) {

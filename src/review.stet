@@ -115,12 +115,15 @@ pub spec fn matched_pairs(found: [Entry]) -> [Match] {
     .map(entry => Match { spoken: entry.spoken, captioned: entry.captioned })
 }
 
-pub proof fn grades_change_no_match(before: [Entry], after: [Entry]) {
-  require after.size == before.size
-  require every at, entry in after {
+// Both say the same of every word, and give it the same delay.
+pub spec fn differ_only_in_grades(before: [Entry], after: [Entry]) -> Bool {
+  after.size == before.size and every at, entry in after {
     entry == Entry { ..before[at], grade: entry.grade, ruling: entry.ruling }
   }
+}
 
+pub proof fn grades_change_no_match(before: [Entry], after: [Entry]) {
+  require differ_only_in_grades(before, after)
   claim matched_pairs(after) == matched_pairs(before)
 
   if after.size > 0 {

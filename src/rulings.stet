@@ -209,10 +209,7 @@ pub fn Rulings.withdraw_erased(edit self, captioned: [Word]) {
 
 // Gives each error the grade that all of its words have.
 pub fn Rulings.mark(self, edit entries: [Entry]) {
-  claim every at, entry in entries {
-    entry == Entry { ..(old entries)[at], grade: entry.grade, ruling: entry.ruling }
-  }
-
+  claim review.differ_only_in_grades(old entries, entries)
   claim @are_marked(entries)
   claim review.matched_pairs(entries) == review.matched_pairs(old entries) by {
     review.grades_change_no_match(old entries, entries)
@@ -239,6 +236,10 @@ fn Rulings.if_agreed(self, first: Size?, second: Size?) -> Size? {
 
 // Finds the last of these lists that has each position.
 fn latest_with(lists: [[Int]]) -> Map<Int, Size> {
+  claim every at: Int {
+    (result.get(at) else -1) == (lists.find_last_where(positions => positions.has(at)) else -1)
+  }
+
   var latest = Map<Int, Size>()
   for index, positions in lists {
     for at in positions { latest[at] = index }

@@ -32,6 +32,7 @@ pub type Session {
   claim @alignment.captioned == @captions.words
   claim every entry in @entries { (entry.delay else 0s) >= 0s }
   claim every method { @is_judged_truly() }
+  claim every method { @is_up_to_date() }
 
   // The differences and the passages are never out of date.
   claim rulings.are_differences_of(@differences, @entries)
@@ -80,6 +81,11 @@ spec fn Session.is_judged_truly(self) -> Bool {
     and every at, word in @alignment.script.words {
       if word.time <= @stopwatch.time { at < review.spoken_count(@entries) }
     }
+}
+
+// Apart from their grades, the entries follow from the words and the time alone.
+spec fn Session.is_up_to_date(self) -> Bool {
+  review.differ_only_in_grades(review.entries(@alignment, @stopwatch.time, @is_typing()), @entries)
 }
 
 // No word goes unjudged once a space has followed it, 2 s have passed or the trainer has paused.
@@ -180,6 +186,9 @@ pub fn Session.note_rewrite(edit self, clock: Duration) {
 pub fn Session.set_grade(edit self, difference: Difference, grade: Grade) {
   claim @stopwatch == old @stopwatch
 
+  // Grading changes no match and no delay.
+  claim if (old self).is_up_to_date() { review.differ_only_in_grades(old @entries, @entries) }
+
   @rulings.give(difference, grade, @captions.words)
   @refresh()
 }
@@ -197,6 +206,8 @@ pub fn Session.score(self) -> Accuracy? { Accuracy.of(@entries, @differences) }
 
 // Takes the session's `score`. What a rewrite put in the captions' file was never scored.
 pub fn Session.verdict(self, score: Accuracy) -> Verdict {
+  claim result is :undecided or (@rewritten_at is none and result == score.verdict(@pass_mark))
+
   if @rewritten_at is none { score.verdict(@pass_mark) } else { :undecided }
 }
 

@@ -6,7 +6,7 @@ from pathlib import Path
 
 from pty_program import Program
 
-COUNT, SECONDS = 30_000, 20
+COUNT, SECONDS, GRADED = 30_000, 20, 20
 
 # As in real speech, a few words are very common.
 rng = random.Random(1)
@@ -41,9 +41,15 @@ pressed = time.monotonic()
 program.press("\x13")
 program.wait_for("Saved")
 print(f"saving took {time.monotonic() - pressed:.3f}s")
+program.press("\x0e\x07\x07" * GRADED + "\x13")  # Each of these is made standard.
 program.quit()
 
 report = Path("caption-report-1.txt").read_text()
 print(report[:200])
 assert "Words: 29400 matched" in report and "300 missing, 300 changed, 0 added" in report
 assert "oops" not in report
+
+graded = Path("caption-report-2.txt").read_text()
+print(graded[:300])
+assert "29700 words, 0 minor, 20 standard, 0 serious, 580 ungraded" in graded
+assert "Accuracy: 98.01% to 99.96%, pass." in graded

@@ -4,15 +4,16 @@ Lines up live captions with a timed script, to show how late they are and which 
 It's a full-screen terminal program for captioners who are practicing, and for their trainers.
 
 ```
- PAUSED  0:32 / 0:52            delay 2.7s  mean 3.4s  worst 5.0s  allowed 4.0s
- 49 matched (9 late)  3 missing  3 changed  1 added  2 excused
+ PAUSED  0:32 / 0:52            delay 2.9s  mean 3.7s  worst 5.0s  allowed 4.0s
+ 46 matched (11 late)  3 missing  2 changed  1 added  3 excused
+ accuracy 92.50% to 98.50%, undecided  3 ungraded  2 graded
 ╭ Delay ───────────────────────────────────────────╮╭ Furthest behind ─────────╮
 │ 8.0s                                             ││ 5.0s 0:19 Winds could gu…│
-│                             ▁                    ││ 4.3s 0:25 If you live ne…│
-│ 4.0s ┄┄┄┄▂┄┄▂▂▃┄┄┄▁▂▁▄▅┄┄┄▂▅█┄▆▅▄▂┄┄┄┄┄┄┄┄┄┄┄┄┄┄┄││ 4.1s 0:11 It should reac…│
-│       ▇▇▇█▃████ ▆▇█████ ▆████ █████              ││ 3.8s 0:05 A very big sto…│
-│       █████████ ███████ █████ █████              ││ 3.5s 0:01 Good evening, …│
-│ lost          ×   ~  ~××           ~             ││                          │
+│                          ▁                       ││ 4.3s 0:05 A very big sto…│
+│ 4.0s ┄┄▁▂▃┄▆▄┄┄┄▃▅▆▄┄▁▂┄██▇▃▅┄▄▅▅▁┄┄┄┄┄┄┄┄┄┄┄┄┄┄┄││ 4.3s 0:11 It should reac…│
+│       ▇███ ████ ███████ █████ ████▇              ││ 4.2s 0:25 If you live ne…│
+│       ████ ████ ███████ █████ █████              ││ 3.7s 0:01 Good evening, …│
+│ lost          ×      ~××  ~                      ││                          │
 │      ╵0:00          ╵0:15          ╵0:30         ││                          │
 ╰──────────────────────────────────────────────────╯╰──────────────────────────╯
 ╭ Said, and > captioned ───────────────────────────────────────────────────────╮
@@ -24,7 +25,7 @@ It's a full-screen terminal program for captioners who are practicing, and for t
 ```
 
 Missing words are red (× in the chart), changed ones yellow (~), added ones cyan, late ones magenta
-and excused ones blue.
+and excused ones blue. In the transcript, ungraded errors are bold, and graded ones are on gray.
 
 ## Running it
 
@@ -47,10 +48,12 @@ while the file can't be read, so that a warm-up in it isn't scored. It doesn't h
 |-|-|
 | Ctrl-P | Starts, pauses and resumes the clock |
 | ← → | Chooses a difference. Page Up and Page Down move by ten, Home goes to the first, and Esc goes back to the present |
-| Ctrl-E | Excuses the chosen difference, or takes the excuse back |
+| Ctrl-N | Chooses the next ungraded difference, going round to the first |
+| Ctrl-G | Grades the chosen difference as minor, then standard, then serious, and then makes it ungraded again |
+| Ctrl-E | Excuses the chosen difference, in place of any grade, or takes the excuse back |
 | ↑ ↓ | Switches the chart between a second for each column and the whole program |
-| Ctrl-S | Saves the worst passages, every difference and the final captions in a new caption-report-N.txt |
-| Ctrl-Q | Quits, and prints the totals and the worst passages |
+| Ctrl-S | Saves the totals, the score, the worst passages, the costliest errors, every difference and the final captions in a new caption-report-N.txt |
+| Ctrl-Q | Quits, and prints the totals, the score, the worst passages and the costliest errors |
 
 A script has a time and a word on each line, in order of time. A time is written as `83.5`, `1:23.5`
 or `0:01:23.5`, and a line that begins with `#` is a comment. `--help` lists the options.
@@ -78,6 +81,29 @@ in the totals and can be excused like any other, but it has no delay, so it isn'
 
 An omission or an addition can be excused as well as a rewording. Erasing the captioned words that
 an excuse covers withdraws it. The excuse for an omission covers none, so no backspace withdraws it.
+The same goes for a grade.
+
+## The accuracy score
+    Accuracy: 92.18% to 98.43%, pass. 16 words, 1 minor, 0 standard, 0 serious, 1 ungraded, 90% to pass.
+
+The score follows the NER method, which weighs each error by its harm. It only approximates NER done
+by hand, since punctuation isn't scored and one difference may hold several errors.
+
+The trainer grades each difference, or excuses it. Minor weighs 0.25, standard 0.5, serious 1 and
+excused nothing. A difference costs its weight once for each passage in which it has a spoken word,
+and at least once. Graded errors still count as missing, changed or added.
+
+N, which is 16 above, is the number of captioned words that are matched or changed, excused or not.
+Added words don't count. Accuracy is (N − total cost) / N, never below zero, and is rounded down to
+two decimals. It's a range, whose low end takes every ungraded difference as serious, and whose high
+end takes it as excused.
+
+The verdict is "pass" if the low end reaches the mark, which is 98% unless `--pass` sets another.
+It's "fail" if the high end is below the mark, and otherwise "undecided". So the trainer can stop
+grading once there's a verdict, unless it says "so far", which means that some of the script is
+unspoken or not yet due. Once the followed file has been rewritten, it's always "undecided".
+
+"Costliest errors" lists the graded differences that cost the most, up to `--passages` of them.
 
 ## What's proved
 These hold after every key and every tick of the clock:
@@ -95,15 +121,22 @@ These hold after every key and every tick of the clock:
 - **Totals.** They count each judgment once, as what it is. So they have every match, and never more
   missing words than have had the allowed delay. The count of late words, and the latest, mean and
   worst delay, are those of the words that have a delay.
-- **Excuses.** An error is excused just when the trainer's excuses cover its words, and no excuse is
-  left whose captioned words are now gone or different.
+- **Grades and excuses.** An error has a grade, or is excused, just when that's the latest ruling
+  still in force on each of its words. None is left whose captioned words are now gone or different.
+  Giving one changes no match and no delay.
+- **The score.** Given the differences and how many passages each is in, N and both ends of the range
+  are as described above. There's only a pass or a fail if the range calls for it, and never after a
+  rewrite. Any grades or excuses on the ungraded differences can only narrow the range, so they
+  overturn no pass or fail. That grading them leaves the same differences is only tested.
+- **Costliest errors.** Those that are picked are graded and in order of cost, there are as many as
+  the limit allows, and none that's left out cost more. Writing them in a report is only tested.
 - **Pauses.** Pausing stops the program's time, and resuming doesn't make up for the pause.
   Otherwise it keeps pace with the clock.
 - **Passages.** They're those of the words as they now stand, and each has the longest delay of its
   words. The worst are listed worst first, and no word outside them has a longer delay than a
   passage that's listed. The list is only short if no other passage has a delay. Words that were
   reworded, dropped, too late to be matched, or late and alone have no delay, and don't count here.
-- **Reports.** A report lists just those passages, in that order, and ends with the text that's
+- **Reports.** A report lists just the worst passages, in that order, and ends with the text that's
   left. A save writes that report, and only succeeds once its file has been written.
 - **Rewrites.** Once a read after the start says that the followed file was rewritten, the session
   keeps the first such time, and the totals of every report and summary end with the warning.
@@ -121,15 +154,17 @@ readings, and end at the values that the screen draws and at the report's list o
   their number with a plain model of longer ones.
 - Which characters are letters, dashes, ellipses or a number's signs, which spellings count as the
   same, where passages begin and end, and which unmatched words are paired as changed.
-- That Ctrl-E grants an excuse and takes it back, and that one is withdrawn when its words are
-  erased and put back, but not while they're left alone. Random keys are given in groups and one at
-  a time, and have to leave the same session.
+- That Ctrl-G and Ctrl-E give a grade or an excuse and take it back, for the chosen difference and
+  no other, and that one is withdrawn when its words are erased and put back, but not while they're
+  left alone. Random keys are given in groups and one at a time, and have to leave the same session.
+- Which errors make one difference, how many passages that's in, the counts of each grade, when a
+  verdict is "so far", and that the earlier of two equally costly errors comes first.
 - How the screen and the report word and draw what's proved, including the label beside each total,
   the text of each passage and which differences are called mistimed.
 - Reading scripts with or without end times, options and followed files, and what each key does,
   including when Ctrl-P is refused.
-- On the built program: that the clock stands still under Ctrl-Z, and that it follows 30,000 words,
-  which is about three hours of speech.
+- On the built program: that the clock stands still under Ctrl-Z, and that it follows and scores
+  30,000 words, which is about three hours of speech.
 
 Each key takes longer as a session grows, and that time counts in the delay. It was measured at 4 ms
 after 10,000 words and 26 ms after 30,000, when a burst of ten keys looks a quarter of a second late.
@@ -142,7 +177,7 @@ check fails, that one key or tick is undone, and the screen says so.
 |-|-|
 | words, script, captions | Reading the script's words and where its passages end, and captions with backspaces |
 | timing, alignment, review | Matching words, and saying what became of each |
-| grades, rulings, passages, tally | What's worked out from that |
+| grades, rulings, passages, tally, accuracy | The trainer's grades and excuses, and what's worked out from all that |
 | stopwatch, session | One session, with no input or output |
 | app, view, chart, transcript, palette, wording | The keys and the screen |
 | feed, report, report_files, main | Files, the report and the command line |

@@ -1,4 +1,4 @@
-// The score: how much of the captions is left once their errors have been paid for.
+// The accuracy score, its verdict, and the errors that cost it the most.
 import ./grades { Cost, Grade }
 import ./review { Entry }
 import ./rulings { Difference }

@@ -1,6 +1,6 @@
 // What the trainer can make of an error.
 
-// In words lost.
+// A cost of 1 takes one word off the score.
 pub type Cost = Decimal(2)
 
 // An error weighs from `least` to `most`, which only differ until it has been graded or excused.

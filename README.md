@@ -50,7 +50,7 @@ while the file can't be read, so that a warm-up in it isn't scored. It doesn't h
 | ← → | Chooses a difference. Page Up and Page Down move by ten, Home goes to the first, and Esc goes back to the present |
 | Ctrl-N | Chooses the next ungraded difference, going round to the first |
 | Ctrl-G | Grades the chosen difference as minor, then standard, then serious, and then makes it ungraded again |
-| Ctrl-E | Excuses the chosen difference, in place of any grade, or takes the excuse back |
+| Ctrl-E | Excuses the chosen difference in place of any grade, or takes the excuse back |
 | ↑ ↓ | Switches the chart between a second for each column and the whole program |
 | Ctrl-S | Saves the totals, the score, the worst passages, the costliest errors, every difference and the final captions in a new caption-report-N.txt |
 | Ctrl-Q | Quits, and prints the totals, the score, the worst passages and the costliest errors |
@@ -124,10 +124,10 @@ These hold after every key and every tick of the clock:
 - **Grades and excuses.** An error has a grade, or is excused, just when that's the latest ruling
   still in force on each of its words. None is left whose captioned words are now gone or different.
   Giving one changes no match and no delay.
-- **The score.** Given the differences and how many passages each is in, N and both ends of the range
-  are as described above. There's only a pass or a fail if the range calls for it, and never after a
-  rewrite. Any grades or excuses on the ungraded differences can only narrow the range, so they
-  overturn no pass or fail. That grading them leaves the same differences is only tested.
+- **The score.** Given the differences and how many passages each is in, N and both ends of the
+  range are as described above. There's only a pass or a fail if the range calls for it, and never
+  after a rewrite. Any grades or excuses on the ungraded differences can only narrow the range, so
+  they overturn no pass or fail. That grading them leaves the same differences is only tested.
 - **Costliest errors.** Those that are picked are graded and in order of cost, there are as many as
   the limit allows, and none that's left out cost more. Writing them in a report is only tested.
 - **Pauses.** Pausing stops the program's time, and resuming doesn't make up for the pause.

@@ -1,7 +1,9 @@
 # Notes
 
 ## Open questions
-None.
+- Should a word that the captioner has already passed over count as missing at Ctrl-X, if its allowed
+  delay hasn't run out? The ticket on finishing says that what was dropped counts as missing, but
+  rule 3 forbids that for recent speech. Rule 3 is kept, so such a word counts for nothing.
 
 ## Rules that must always hold
 1. Matched words keep their order, and each is matched at most once.
@@ -17,6 +19,8 @@ None.
 10. No grading or excusing of the ungraded differences could overturn a verdict of pass or fail.
 11. A grade never outlives the captioned words that it was given for.
 12. Grading changes no match and no delay.
+13. Once a session is finished, only grading and excusing change its report.
+14. Finishing changes no match, delay or grade.
 
 ## Other rules
 - Case, and punctuation around a word, don't matter. Accents and punctuation inside it do, so "were"
@@ -41,7 +45,8 @@ None.
 - Captions from before the first Ctrl-P are ignored, and so is what a followed file held by then.
   While a file is followed, typed text is ignored too.
 - If the file to follow is there but can't be read when the meter is opened, it says so and exits.
-  If that happens later, only the start is refused, and never a pause or a resume.
+  If that happens later, only the start is refused, and never a pause, a resume or a finish. The file
+  isn't read after a finish, so if it couldn't be read then, the screen goes on saying so.
 - The clock runs on after the last word, so that the captioner can finish. It stands still
   while the meter is suspended by Ctrl-Z.
 - A followed file is read every 50 ms and before each key, and should only be added to. If it gets
@@ -62,7 +67,9 @@ None.
   grade or an excuse only if both had the same one. It goes with the spoken word's difference.
 - The score has one figure if its two ends are the same once they're rounded down.
 - A word that's matched early is still unspoken until its time, so the verdict has "so far" until
-  then. A word is "not yet due" if the "Words:" line counts it so.
+  then, or until the session is finished. A word is "not yet due" if the "Words:" line counts it so.
+- A word that's not yet due at a finish is in none of the totals. It's still shown as said, it still
+  parts the differences on each side of it, and it can still make its neighbor alone.
 - The "Accuracy:" line keeps its form when N is 1, as in "1 words", for programs that read it.
 - `--pass` takes only digits and a point with one or two after it, so not "98%", "+98", "1e2" or
   "98.120". It's shown without trailing zeros.

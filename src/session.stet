@@ -62,8 +62,8 @@ pub type Session {
       and @pass_mark == old @pass_mark
   }
 
-  // Only the trainer pauses or resumes, and only the captioner changes the captions.
-  claim every method except [toggle_pause] { @stopwatch.phase == old @stopwatch.phase }
+  // Only the trainer pauses, resumes or finishes, and only the captioner changes the captions.
+  claim every method except [toggle_pause, finish] { @stopwatch.phase == old @stopwatch.phase }
   claim every method except [receive] { @captions == old @captions }
 
   // Nothing else records a rewrite, or forgets one.
@@ -123,23 +123,39 @@ pub fn Session.tick(edit self, clock: Duration) {
 
 pub fn Session.toggle_pause(edit self, clock: Duration) {
   claim @stopwatch.has_caught_up(old @stopwatch, clock)
-  claim @stopwatch.phase == if old @stopwatch.phase is :running { :paused } else { :running }
+  claim @stopwatch.phase == match old @stopwatch.phase {
+    :ready | :paused => :running
+    :running => :paused
+    :finished => :finished
+  }
 
   @stopwatch.toggle(clock)
   @refresh()
 }
 
-// Takes the captioner's characters and backspaces. Any from before the start are only a warm-up.
+// Ends the session where it stands, if it's paused.
+pub fn Session.finish(edit self) {
+  claim @stopwatch.phase
+    == if old @stopwatch.phase is :paused { :finished } else { old @stopwatch.phase }
+
+  @stopwatch.finish()
+  @refresh()
+}
+
+pub fn Session.is_finished(self) -> Bool { @stopwatch.phase is :finished }
+
+// Takes the captioner's characters and backspaces. Any from before the start are only a warm-up,
+// and any from after the finish are too late.
 pub fn Session.receive(edit self, keys: [Char], clock: Duration) {
   claim @stopwatch.has_caught_up(old @stopwatch, clock)
-  claim if @stopwatch.phase is :ready {
+  claim if @stopwatch.phase is :ready | :finished {
     @captions == old @captions
   } else {
     @captions.chars == captions.after_keys(old @captions.chars, keys, @stopwatch.time)
   }
 
   @stopwatch.tick(clock)
-  if @stopwatch.phase is not :ready {
+  if @is_under_way() {
     apply_keys(edit @captions, edit @rulings, keys, @stopwatch.time)
   }
 
@@ -168,18 +184,19 @@ fn apply_keys(edit written: Captions, edit ruled: Rulings, keys: [Char], time: D
   }
 }
 
-// Records that the captions' file has been cut or rewritten. Before the start, that does no harm.
+// Records that the captions' file has been cut or rewritten. Before the start or after the finish,
+// that does no harm.
 pub fn Session.note_rewrite(edit self, clock: Duration) {
   claim @stopwatch.has_caught_up(old @stopwatch, clock)
   claim @rewritten_at
-    == if @stopwatch.phase is :ready {
+    == if @stopwatch.phase is :ready | :finished {
       old @rewritten_at
     } else {
       some((old @rewritten_at) else @stopwatch.time)
     }
 
   @tick(clock)
-  if @stopwatch.phase is not :ready and @rewritten_at is none { @rewritten_at = @stopwatch.time }
+  if @is_under_way() and @rewritten_at is none { @rewritten_at = @stopwatch.time }
 }
 
 // Takes one of `differences`.
@@ -259,6 +276,8 @@ fn Session.refresh(edit self) {
   @differences = rulings.differences(@entries, @alignment.script)
   @passages = passages.split(@entries, @alignment.script)
 }
+
+fn Session.is_under_way(self) -> Bool { @stopwatch.phase is :running | :paused }
 
 fn Session.is_typing(self) -> Bool {
   claim if result { @may_be_typing() }

@@ -1,4 +1,4 @@
-import ./helpers { limits, script_of, started, type_at }
+import ./helpers { Turn, limits, play, script_of, started, type_at, under_way }
 import ./tally { Delays, Tally }
 
 test "words are counted, with their delays" {
@@ -62,6 +62,45 @@ test "a word is matched without waiting for a space" {
   var session = started("weather")
   type_at(edit session, 2s, "weather")
   expect session.entries.map(entry => entry.kind) == [:matched]
+}
+
+test "only a paused session can be finished" {
+  var session = each(Session.new(script_of("a b"), limits), started("a b"))
+  before = copy session
+  session.finish()
+  expect session == before
+}
+
+test "finishing changes no match, delay, grade or difference" (turns: [Turn; 25]) {
+  var session = under_way()
+  for turn in turns {
+    play(edit session, turn)
+    var paused = copy session
+    paused.toggle_pause(paused.stopwatch.time)
+    var finished = copy paused
+    finished.finish()
+    expect finished.is_finished()
+    expect Session { ..finished, stopwatch: paused.stopwatch } == paused
+  }
+}
+
+test "a finished session takes no time, captions, backspaces or rewrite, and can't be resumed" {
+  var session = started("a b c d e f g")
+  type_at(edit session, 6s, "a x c ")
+  session.set_grade(session.differences[0], :minor)
+  session.toggle_pause(6s)
+  session.finish()
+  before = copy session
+  match each(0..5) {
+    0 => type_at(edit session, 7s, "d ")
+    1 => type_at(edit session, 7s, "<<<<<<")
+    2 => session.note_rewrite(7s)
+    3 => session.toggle_pause(7s)
+    else => session.finish()
+  }
+
+  session.tick(1m)
+  expect session == before
 }
 
 // The rest of this file compares whole sessions with a plain model, which starts again from the

@@ -55,6 +55,7 @@ fn clock_line(session: Session) {
   (title, color): (Str, tui.Color) = match session.stopwatch.phase {
     :ready => ("READY", :cyan)
     :paused => ("PAUSED", :yellow)
+    :finished => ("FINISHED", :usual)
     :running if session.alignment.limits.is_late(now - length) => ("ENDED", :usual)
     :running => ("LIVE", :green)
   }
@@ -195,13 +196,14 @@ fn cost_of(difference: Difference) -> Text {
 }
 
 fn help_line(app: App) {
-  toggle: Str = match app.session.stopwatch.phase {
-    :ready => "start"
-    :running => "pause"
-    :paused => "resume"
+  var keys: List<(Str, Str)> = match app.session.stopwatch.phase {
+    :ready => [("^P", "start")]
+    :running => [("^P", "pause")]
+    :paused => [("^P", "resume")]
+    :finished => []
   }
 
-  var keys: List<(Str, Str)> = [("^P", toggle), ("←→", "choose")]
+  keys.push(("←→", "choose"))
   if app.selection() is some(selected) {
     keys.push(("^E", if selected.grade is :excused { "unexcuse" } else { "excuse" }))
     keys.push(("Esc", "back"))

@@ -70,8 +70,9 @@ fn totals(session: Session) -> Text {
 
   (limits, length) = (session.alignment.limits, session.alignment.script.length())
   tally = session.tally()
+  opening = if session.is_finished() { "Finished at" } else { "Played" }
   var text =
-    "Played {wording.clock(min(session.stopwatch.time, length))} of {wording.clock(length)}, "
+    "{opening} {wording.clock(min(session.stopwatch.time, length))} of {wording.clock(length)}, "
       + "with {wording.seconds(limits.allowed)} of delay allowed.\n"
       + "Words: {tally.matched} matched ({tally.late} late), {tally.missing} missing, "
       + "{tally.changed} changed, {tally.added} added, {tally.excused} excused, "

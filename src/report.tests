@@ -1,5 +1,8 @@
 import ./grades { Grade }
-import ./helpers { bulletin, greeted, greeting, limits, started, type_at, with_distinct_totals }
+import ./helpers {
+  Turn, bulletin, greeted, greeting, limits, play, started, type_at, under_way,
+  with_distinct_totals,
+}
 import ./script { Script }
 import ./timing { Limits }
 
@@ -196,4 +199,62 @@ test "the costliest errors are the graded ones, by cost and then by time, up to 
   count = each(0..=5)
   expect summary(session, count).cut_text("\n\nCostliest errors\n").1
     == if count == 0 { "None.\n" } else { listed.first_items(count).join("") }
+}
+
+fn finish_at(edit session: Session, clock: Duration) {
+  session.toggle_pause(clock)
+  session.finish()
+}
+
+test "a word is only missing from a finished session if it had the allowed delay" {
+  (time, missing, expected) = each(
+    (3s, 0, "100.00%, pass"),
+    (3s + 1us, 1, "75.00% to 100.00%, undecided"),
+    (3250ms, 3, "75.00% to 100.00%, undecided"),
+    (7s, 4, "75.00% to 100.00%, undecided"),
+  )
+
+  var session = greeted(bulletin)
+  finish_at(edit session, time)
+  lines = summary(session, 0).lines().map(line => copy line)
+  expect lines[0] == "Finished at 0:0{min(time.seconds(), 6)} of 0:06, with 2.0s of delay allowed."
+  expect lines[1]
+    == "Words: 4 matched (0 late), {missing} missing, 0 changed, 0 added, 0 excused, 0 not yet due."
+  expect lines[2].starts_with("Accuracy: {expected}. 4 words,")
+}
+
+test "a recent word that the captioner has passed over isn't called missing at the finish" {
+  var session = greeted(bulletin)
+  type_at(edit session, 2s, "The spoke today. ")
+  finish_at(edit session, 2500ms)
+  text = full(session, 5)
+  expect text.contains(
+    "7 matched (0 late), 0 missing, 0 changed, 0 added, 0 excused, 0 not yet due"
+  )
+  expect text.contains("100.00%, pass. 7 words") and text.contains("Differences\nNone.")
+}
+
+test "a late word that's alone gets no delay from a finish, though its neighbor counts for nothing" {
+  var session = started("one two three")
+  type_at(edit session, 5500ms, "one ")
+  finish_at(edit session, 5500ms)
+  text = full(session, 5)
+  expect text.contains("1 matched (0 late), 0 missing") and text.contains("Furthest behind\nNone.")
+}
+
+test "finishing changes a report only in its opening, what's not yet due and its so far" (
+  turns: [Turn; 20],
+) {
+  var session = under_way()
+  for turn in turns {
+    play(edit session, turn)
+    var stopped = copy session
+    stopped.toggle_pause(stopped.stopwatch.time)
+    expected = full(stopped, 5)
+      .replace("Played", "Finished at")
+      .replace("{stopped.tally().waiting} not yet due", "0 not yet due")
+      .replace(" so far", "")
+    stopped.finish()
+    expect full(stopped, 5) == expected
+  }
 }

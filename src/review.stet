@@ -5,7 +5,7 @@ import ./script { Script }
 import ./timing { Limits }
 import ./words { Word }
 
-// A word is `waiting` if it has no caption yet, but still could have one in time.
+// A word is `waiting` if it has no caption yet, and its allowed delay hasn't passed.
 pub table Kind | has_spoken: Bool | has_captioned: Bool | is_error: Bool {
   matched      | true             | true                | false
   changed      | true             | true                | true

@@ -217,7 +217,12 @@ pub fn Session.toggle_excuse(edit self, difference: Difference) {
   @set_grade(difference, if difference.grade is :excused { :ungraded } else { :excused })
 }
 
-pub fn Session.tally(self) -> Tally { Tally.of(@entries, @alignment.limits) }
+// A word that was waiting at the finish never had its allowed delay, so it can't be called missing.
+// It will never be due either, and counts for nothing.
+pub fn Session.tally(self) -> Tally {
+  totals = Tally.of(@entries, @alignment.limits)
+  if @is_finished() { Tally { ..totals, waiting: 0 } } else { totals }
+}
 
 pub fn Session.score(self) -> Accuracy? { Accuracy.of(@entries, @differences) }
 
@@ -228,8 +233,9 @@ pub fn Session.verdict(self, score: Accuracy) -> Verdict {
   if @rewritten_at is none { score.verdict(@pass_mark) } else { :undecided }
 }
 
-// Whether any word of the script is unspoken, or not yet due.
+// Whether any word of the script is unspoken or not yet due, and can still be scored.
 pub fn Session.has_words_to_come(self) -> Bool {
+  if @is_finished() { return false }
   @stopwatch.time < @alignment.script.length() or @entries.any(entry => entry.kind is :waiting)
 }
 

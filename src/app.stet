@@ -13,6 +13,8 @@ const page = 10
 const none_chosen = "Choose a difference with ← first."
 const none_ungraded = "Nothing is ungraded."
 const not_started = "Not started, since the caption file can't be read. Press Ctrl-P when it can."
+const not_paused = "To finish the session, pause first."
+const already_finished = "The session is finished."
 
 pub data App {
   session: Session,
@@ -30,7 +32,9 @@ pub data App {
 // Letters are the captioner's, so the trainer's keys are ones that captions never have.
 pub fn App.handle(edit self, event: Event, clock: Duration) -> Bool {
   match event {
+    :key(:char('p' | 'x'), :ctrl) if @session.is_finished() => @notice = already_finished
     :key(:char('p'), :ctrl) => @toggle_pause(clock)
+    :key(:char('x'), :ctrl) => @finish()
     :key(:char('e'), :ctrl) => @toggle_excuse()
     :key(:char('g'), :ctrl) => @cycle_grade()
     :key(:char('n'), :ctrl) => @choose_next_ungraded()
@@ -96,9 +100,13 @@ fn App.toggle_pause(edit self, clock: Duration) {
     return
   }
 
-  if @notice == not_started { @notice.clear() }
+  if @notice == not_started or @notice == not_paused { @notice.clear() }
   @session.toggle_pause(clock)
   if @session.stopwatch.phase is :running { @chosen = none }
+}
+
+fn App.finish(edit self) {
+  if @session.stopwatch.phase is :paused { @session.finish() } else { @notice = not_paused }
 }
 
 fn App.toggle_excuse(edit self) {

@@ -26,7 +26,7 @@ pub fn show(edit app: App) {
   if app.has_quit { ui.quit() }
 
   totals = app.session.tally()
-  ui.row(gap: 2, () => {
+  ui.row(gap: 1, () => {
     clock_line(app.session)
     ui.spacer()
     delay_line(app.session, totals)
@@ -179,6 +179,9 @@ fn draw_caption_line(edit frame: Frame, session: Session) {
 
 fn grading_line(app: App) {
   var runs = key_help([("^N", "next ungraded"), ("^G", "grade")])
+
+  // The line below has no room for this at 80 columns.
+  if app.session.stopwatch.phase is :paused { runs.append(key_help([("^X", "finish")])) }
   if app.selection() is some(selected) {
     runs.push(Run { text: "  chosen ", style: palette.muted })
     runs.push(Run {

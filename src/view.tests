@@ -7,6 +7,7 @@ const ctrl_p = "\x10"
 const ctrl_e = "\x05"
 const ctrl_g = "\x07"
 const ctrl_n = "\x0e"
+const ctrl_x = "\x18"
 const up = "\x1b[A"
 const right = "\x1b[C"
 const left = "\x1b[D"
@@ -68,6 +69,53 @@ test "Ctrl-P stops the clock, and starts it again" {
   expect rig.press(1m, "").text().contains("PAUSED  0:02")
   _ = rig.press(0s, ctrl_p)
   expect rig.press(1s, "").text().contains("LIVE  0:03")
+}
+
+test "Ctrl-X is offered just while paused, and finishes the session" {
+  var rig = Rig.new("a b c d")
+  expect not rig.press(2s, "").text().contains("^X")
+  expect rig.press(0s, ctrl_p).text().contains("^X finish")
+  lines = rig.press(1s, ctrl_x).text().lines().map(line => copy line.trim())
+  expect lines[0].starts_with("FINISHED  0:02 / 0:04")
+  expect lines[22..] == ["^N next ungraded  ^G grade", "←→ choose  ↑↓ zoom  ^S save  ^Q quit"]
+}
+
+test "Ctrl-X only says to pause first, before the start or while the clock runs" {
+  var rig = Rig {
+    app: App { session: Session.new(script_of("a b c"), limits), passage_count: 5 },
+    terminal: ui.Session.new((80, 24)),
+  }
+
+  for phase in ["READY", "LIVE"] {
+    screen = rig.press(1s, ctrl_x).text()
+    expect screen.contains(phase) and screen.contains("pause first")
+    expect not rig.press(1s, ctrl_p).text().contains("pause first")
+  }
+
+  expect rig.press(0s, "").text().contains("PAUSED  0:02")
+}
+
+test "once it's finished, Ctrl-P and Ctrl-X only say so, and the trainer can go on grading" {
+  var rig = Rig.new("a big storm")
+  _ = rig.press(4s, "a huge storm " + ctrl_p + home + ctrl_x)
+  frame = rig.press(1s, each(ctrl_p, ctrl_x))
+  expect frame.text().contains("The session is finished.") and selected_words(frame) == "big huge"
+  expect rig.press(1m, up).text().contains("Delay, whole program")
+  expect rig.press(0s, escape).text().contains("FINISHED  0:04")
+  expect rig.press(0s, ctrl_n + ctrl_g).text().contains("91.66%, fail  0 ungraded")
+  expect rig.press(0s, ctrl_e).text().contains("100.00%, pass  0 ungraded")
+}
+
+test "the first row fits in 80 columns when a long session with long delays is finished" {
+  script = Script.parse("3600 a\n3601 b\n7000 c")
+  var rig = Rig {
+    app: App { session: Session.new(script, limits), passage_count: 5 },
+    terminal: ui.Session.new((80, 24)),
+  }
+
+  _ = rig.press(0s, ctrl_p)
+  expect rig.press(3620s, "a b " + ctrl_p + ctrl_x).text().lines()[0].trim()
+    == "FINISHED  1:00:20 / 1:56:40  delay 19.0s  mean 19.5s  worst 20.0s  allowed 4.0s"
 }
 
 test "every letter, line break, backspace and paste goes to the captions" {
@@ -219,7 +267,7 @@ test "the chosen difference's grade and cost are shown, with every key" {
   ] {
     screen = rig.press(0s, keys).text()
     expect screen.lines()[22..].map(line => line.trim()) == [
-      "^N next ungraded  ^G grade   chosen {chosen}",
+      "^N next ungraded  ^G grade  ^X finish   chosen {chosen}",
       "^P resume  ←→ choose  ^E {excuse}  Esc back  ↑↓ zoom  ^S save  ^Q quit",
     ]
   }
@@ -336,4 +384,25 @@ test "whatever is pressed, every word is counted once" (presses: [(Press, Bool);
   expect session.entries.count(entry => entry.kind.has_spoken) == 10
   expect session.entries.count(entry => entry.kind.has_captioned) == session.captions.words.size
   expect report.full(session, 5).contains("0 not yet due")
+}
+
+test "after a finish, only grading and excusing change the report" (
+  earlier: [(Press, Bool); 20],
+  later: [(Press, Bool); 12],
+) {
+  var rig = Rig.new("a b a c. b b a c. a b", (40, 16))
+  for (press, waits) in earlier {
+    _ = rig.press(if waits { 1500ms } else { 0s }, press.keys)
+  }
+
+  if rig.app.session.stopwatch.phase is :running { _ = rig.press(0s, ctrl_p) }
+  _ = rig.press(0s, ctrl_x)
+  for (press, waits) in later {
+    before = report.full(rig.app.session, 5)
+    _ = rig.press(if waits { 1m } else { 0s }, press.keys)
+    after = report.full(rig.app.session, 5)
+    expect press is :grade | :excuse or after == before
+    expect after.starts_with("Finished at") and after.contains(" 0 not yet due")
+    expect not after.contains("so far")
+  }
 }

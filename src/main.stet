@@ -69,6 +69,7 @@ fn follow(edit state: App, path: Path) {
     state.session.rewritten_at is not none
   }
 
+  if state.session.is_finished() { return }
   edit source = state.feed else return
   state.feed_problem = none
   keys = source.read(path) catch e {

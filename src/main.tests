@@ -14,6 +14,7 @@ const ctrl_n = "\x0e"
 const ctrl_p = "\x10"
 const ctrl_q = "\x11"
 const ctrl_s = "\x13"
+const ctrl_x = "\x18"
 const home = "\x1b[H"
 
 fn disk_with_script() -> FakeDisk {
@@ -437,9 +438,9 @@ fn start_scoring(options: Str = "--pass 90") {
 
 fn press_at(time: Duration, keys: Str) { Stdin.after(time + 1s, keys) }
 
-// Quits at 9s, and returns the reports that were saved.
-fn saved_reports() -> List<Text> {
-  press_at(9s, ctrl_q)
+// Quits, and returns the reports that were saved.
+fn saved_reports(quit_at: Duration = 9s) -> List<Text> {
+  press_at(quit_at, ctrl_q)
   expect main() == 0
   List.filled_by(
     Fs.files.count((name, _) => name.contains("caption-report")),
@@ -624,4 +625,81 @@ test "once the caption file has been rewritten, neither a pass nor a fail is giv
     expect outcome_in(text) == expected
     expect text.lines()[3].starts_with("Delay:") and text.lines()[4].starts_with("Warning:")
   }
+}
+
+const late_storm = greeting
+  + "1.0 The\n1.1 mayor\n1.2 spoke\n1.3 today.\n20.0 A\n20.1 storm\n20.2 is\n20.3 coming.\n"
+
+const two_sentences = "Good evening to you. The mayor spoke today. "
+
+const finished_totals = """
+  Finished at 0:05 of 0:20, with 2.0s of delay allowed.
+  Words: 8 matched (0 late), 0 missing, 0 changed, 0 added, 0 excused, 0 not yet due.
+  Accuracy: 100.00%, pass. 8 words, 0 minor, 0 standard, 0 serious, 0 ungraded, 90% to pass.
+
+  """
+
+fn start_sample(options: Str = "") {
+  start_scoring("--allowed 2s --pass 90 {options}")
+  Fs.files["news.txt"] = copy late_storm.bytes
+}
+
+// The captions come through the file at 2s. The trainer pauses at 5.5s, finishes and saves.
+fn finish_following(meanwhile: fn() fails io.Error) -> Text {
+  start_sample("--follow live.txt")
+  press_at(5500ms, ctrl_p)
+  press_at(6s, ctrl_x)
+  press_at(8500ms, ctrl_s)
+  (reports, _, _) = tasks.all(
+    () => saved_reports(),
+    () => write_captions_after(2980ms, two_sentences),
+    () => meanwhile(),
+  )
+
+  reports[0]
+}
+
+test "after a finish, the followed file can be added to, rewritten or removed with no warning" {
+  saved = finish_following(() => {
+    write_captions_after(7200ms, "um ")
+    for change in 0..3 {
+      match change {
+        0 => rewrite_captions_after(200ms, "Hello ")
+        1 => _ = Fs.files["live.txt"].pop()
+        else => io.remove("live.txt")
+      }
+
+      _ = tasks.sleep(200ms)
+      expect last_screen().contains("FINISHED") and last_screen().contains("^Q quit")
+      expect not last_screen().contains("Can't follow")
+    }
+  })
+
+  expect saved.ends_with("Final captions\n{two_sentences}\n")
+  for text in [saved, printed()] {
+    expect text.starts_with(finished_totals) and not text.contains("Warning")
+  }
+}
+
+test "a rewrite from before the finish keeps its warning, and leaves the verdict undecided" {
+  (time, shown) = each((4500ms, "0:04"), (5990ms, "0:05"))
+  saved = finish_following(() => rewrite_captions_after(time + 1s, "Hello "))
+  for text in [saved, printed()] {
+    expect text.starts_with("Finished at 0:05") and outcome_in(text) == "100.00%, undecided"
+    expect text.lines()[4] == "Warning: the caption file was cut or rewritten, first at {shown}."
+  }
+}
+
+test "a finish keeps what was written to the followed file just before it" {
+  saved = finish_following(() => write_captions_after(6990ms, "um "))
+  expect saved.ends_with("Final captions\n{two_sentences}um \n")
+}
+
+test "a session can be finished while its file can't be read, and the screen goes on saying so" {
+  saved = finish_following(() => {
+    _ = tasks.sleep(6s)
+    block_captions(:denied, 2s)
+  })
+
+  expect saved.starts_with(finished_totals) and last_screen().contains("Can't follow")
 }

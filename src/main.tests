@@ -703,3 +703,90 @@ test "a session can be finished while its file can't be read, and the screen goe
 
   expect saved.starts_with(finished_totals) and last_screen().contains("Can't follow")
 }
+
+// What the screen shows at each of these times, which count from the start of the session.
+fn screens_at(times: [Duration]) -> List<Text> {
+  var screens = List<Text>(), now = -1s
+  for time in times {
+    _ = tasks.sleep(time - now)
+    screens.push(last_screen())
+    now = time
+  }
+
+  screens
+}
+
+// The captions are typed at 2s, and the trainer pauses at 5.5s.
+fn pause_after(captions: Str) {
+  start_sample()
+  press_at(2s, captions)
+  press_at(5500ms, ctrl_p)
+}
+
+fn differences_in(text: Str) -> Text {
+  (text.cut_text("\n\nDifferences\n").1 else panic("it has the section")).cut_text("\n\n").0
+}
+
+test "a finish makes the verdict final, and saves nothing by itself" {
+  pause_after(two_sentences)
+  press_at(6s, ctrl_x)
+  press_at(8s, ctrl_s)
+  (reports, screens) = tasks.all(() => saved_reports(), () => screens_at([5800ms, 7s]))
+  expect screens[0].contains("PAUSED") and screens[0].contains("100.00%, pass so far")
+  expect screens[1].contains("FINISHED") and screens[1].contains("100.00%, pass  0 ungraded")
+  expect reports.size == 1 and reports[0].starts_with(finished_totals)
+  expect printed().starts_with(finished_totals)
+}
+
+test "what was dropped before a finish is missing, and can be graded after it" {
+  pause_after("Good evening to you. The mayor ")
+  press_at(6s, ctrl_x + ctrl_s + home + (ctrl_g + ctrl_s).repeat(3))
+  reports = saved_reports()
+  expect reports[0].contains("6 matched (0 late), 2 missing")
+  expect differences_in(reports[0]) == "0:01 missing: spoke today."
+  expect outcomes(reports)
+    == ["83.33% to 100.00%, undecided", "95.83%, pass", "91.66%, pass", "83.33%, fail"]
+}
+
+test "a finish keeps the captions that came during the pause" {
+  pause_after("Good evening to you. The mayor ")
+  press_at(6s, "spoke today. " + ctrl_x + ctrl_s)
+  saved = saved_reports()[0]
+  expect saved.contains("8 matched (2 late)") and outcome_in(saved) == "100.00%, pass"
+}
+
+test "a grade outlasts a finish, and any backspaces that come after it" {
+  pause_after(two_sentences.replace("mayor", "major"))
+  press_at(6s, home + ctrl_g + ctrl_s + ctrl_x + ctrl_s)
+  press_at(7s, "\x7f".repeat(20) + "um " + ctrl_p)
+  press_at(13s, ctrl_x)
+  press_at(16s, ctrl_s)
+  (reports, screens) = tasks.all(() => saved_reports(17s), () => screens_at([8s, 12500ms, 14s]))
+  expect screens.map(screen => screen.contains("The session is finished.")) == [true, false, true]
+  expect outcomes(reports[..2]) == ["96.87%, pass so far", "96.87%, pass"]
+  expect reports[2] == reports[1]
+  expect differences_in(reports[2]) == "0:01 changed: mayor -> major (minor)"
+}
+
+test "a session isn't finished by a Ctrl-X from before its pause" {
+  Stdin.after(200ms, ctrl_x)
+  start_sample()
+  press_at(2s, two_sentences)
+  press_at(3s, ctrl_x)
+  press_at(5500ms, ctrl_p + ctrl_s)
+  (reports, screens) = tasks.all(() => saved_reports(), () => screens_at([-500ms, 2500ms, 3500ms]))
+  expect screens.map(screen => screen.contains("pause first")) == [true, false, true]
+  expect reports[0].starts_with("Played 0:05 of 0:20")
+  expect outcome_in(reports[0]) == "100.00%, pass so far"
+}
+
+test "finishing after the whole program changes only the report's opening" {
+  start_sample()
+  press_at(2s, two_sentences)
+  press_at(20500ms, "A storm is coming. ")
+  press_at(23s, ctrl_p + ctrl_s + ctrl_x + ctrl_s)
+  reports = saved_reports(24s)
+  expect reports[0].starts_with("Played 0:20 of 0:20")
+  expect accuracy_in(reports[0]).starts_with("Accuracy: 100.00%, pass. 12 words")
+  expect reports[1] == "Finished at" + reports[0].trim_prefix("Played")
+}

@@ -69,6 +69,8 @@ fn follow(edit state: App, path: Path) {
     state.session.rewritten_at is not none
   }
 
+  claim if old state.session.stopwatch.phase is :finished { identical(state, old state) }
+
   if state.session.is_finished() { return }
   edit source = state.feed else return
   state.feed_problem = none

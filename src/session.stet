@@ -36,6 +36,7 @@ pub type Session {
 
   // The differences and the passages are never out of date.
   claim rulings.are_differences_of(@differences, @entries)
+  claim @differences == rulings.differences(@entries, @alignment.script)
   claim @passages == passages.split(@entries, @alignment.script)
   claim passages.are_passages_of(@passages, @entries)
 
@@ -69,6 +70,11 @@ pub type Session {
   // Nothing else records a rewrite, or forgets one.
   claim every method except [note_rewrite] { @rewritten_at == old @rewritten_at }
 
+  // Once it's finished, only grading and excusing change anything that a report could be made from.
+  claim every method except [set_grade, toggle_excuse] {
+    if old @stopwatch.phase is :finished and (old self).is_refreshed() { self == old self }
+  }
+
 // Every word that has been spoken or captioned, apart from one that's being typed, has one entry,
 // and what that says is true. Those that are called matched are just the alignment's matches.
 spec fn Session.is_judged_truly(self) -> Bool {
@@ -87,6 +93,9 @@ spec fn Session.is_judged_truly(self) -> Bool {
 spec fn Session.is_up_to_date(self) -> Bool {
   review.differ_only_in_grades(review.entries(@alignment, @stopwatch.time, @is_typing()), @entries)
 }
+
+// Every method leaves a session like this, by the claims above.
+spec fn Session.is_refreshed(self) -> Bool { @is_up_to_date() and @rulings.are_marked(@entries) }
 
 // No word goes unjudged once a space has followed it, 2 s have passed or the trainer has paused.
 spec fn Session.may_be_typing(self) -> Bool {
@@ -137,6 +146,11 @@ pub fn Session.toggle_pause(edit self, clock: Duration) {
 pub fn Session.finish(edit self) {
   claim @stopwatch.phase
     == if old @stopwatch.phase is :paused { :finished } else { old @stopwatch.phase }
+
+  // Finishing changes no match, delay or grade, and calls no more words missing.
+  claim if (old self).is_refreshed() {
+    @entries == old @entries and @differences == old @differences
+  }
 
   @stopwatch.finish()
   @refresh()
@@ -220,6 +234,10 @@ pub fn Session.toggle_excuse(edit self, difference: Difference) {
 // A word that was waiting at the finish never had its allowed delay, so it can't be called missing.
 // It will never be due either, and counts for nothing.
 pub fn Session.tally(self) -> Tally {
+  spec waiting = @entries.count(entry => entry.kind is :waiting and not entry.is_excused())
+  claim result.waiting == if @stopwatch.phase is :finished { 0 } else { waiting }
+  claim Tally { ..result, waiting } == Tally.of(@entries, @alignment.limits)
+
   totals = Tally.of(@entries, @alignment.limits)
   if @is_finished() { Tally { ..totals, waiting: 0 } } else { totals }
 }

@@ -42,6 +42,10 @@ program.press("\x13")
 program.wait_for("Saved")
 print(f"saving took {time.monotonic() - pressed:.3f}s")
 program.press("\x0e\x07\x07" * GRADED + "\x13")  # Each of these is made standard.
+program.press("\x10\x18")
+program.wait_for("FINISHED")
+Path("live.txt").write_text("Hello ")
+program.press("\x13")
 program.quit()
 
 report = Path("caption-report-1.txt").read_text()
@@ -53,3 +57,6 @@ graded = Path("caption-report-2.txt").read_text()
 print(graded[:300])
 assert "29700 words, 0 minor, 20 standard, 0 serious, 580 ungraded" in graded
 assert "Accuracy: 98.01% to 99.96%, pass." in graded
+
+finished = Path("caption-report-3.txt").read_text()
+assert finished == "Finished at" + graded.removeprefix("Played"), finished[:300]

@@ -1,9 +1,10 @@
 # Notes
 
 ## Open questions
-- Should a word that the captioner has already passed over count as missing at Ctrl-X, if its allowed
-  delay hasn't run out? The ticket on finishing says that what was dropped counts as missing, but
-  rule 3 forbids that for recent speech. Rule 3 is kept, so such a word counts for nothing.
+- Should a word that the captioner has already passed over count as missing at Ctrl-X, if its
+  allowed delay hasn't run out? The ticket on finishing says that what was dropped counts as
+  missing, but rule 3 forbids that for recent speech. Rule 3 is kept, so such a word counts for
+  nothing.
 
 ## Rules that must always hold
 1. Matched words keep their order, and each is matched at most once.
@@ -45,8 +46,8 @@
 - Captions from before the first Ctrl-P are ignored, and so is what a followed file held by then.
   While a file is followed, typed text is ignored too.
 - If the file to follow is there but can't be read when the meter is opened, it says so and exits.
-  If that happens later, only the start is refused, and never a pause, a resume or a finish. The file
-  isn't read after a finish, so if it couldn't be read then, the screen goes on saying so.
+  If that happens later, only the start is refused, and never a pause, a resume or a finish. The
+  file isn't read after a finish, so if it couldn't be read then, the screen goes on saying so.
 - The clock runs on after the last word, so that the captioner can finish. It stands still
   while the meter is suspended by Ctrl-Z.
 - A followed file is read every 50 ms and before each key, and should only be added to. If it gets

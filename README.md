@@ -37,9 +37,10 @@ sound, but each word appears as it's spoken, so you can try it by typing along.
 
 To take captions from other software, follow a file that it adds to. A backspace or DEL byte in the
 file erases one character. Cutting or rewriting the file erases nothing, and the screen warns of it.
-If that happens after the first Ctrl-P, reports and the summary at quitting have a warning just
-after the totals, with the program's time when it was first noticed. The first Ctrl-P is refused
-while the file can't be read, so that a warm-up in it isn't scored. It doesn't have to exist yet.
+If that happens between the first Ctrl-P and any finish, reports and the summary at quitting have a
+warning just after the totals, with the program's time when it was first noticed. The first Ctrl-P
+is refused while the file can't be read, so that a warm-up in it isn't scored. It doesn't have to
+exist yet.
 
     tmp/main examples/forecast.txt --follow live.txt --allowed 3s --out reports
     printf 'Good evenign\b\bng ' >> live.txt      # in another terminal, after Ctrl-P
@@ -47,6 +48,7 @@ while the file can't be read, so that a warm-up in it isn't scored. It doesn't h
 | Key | What it does |
 |-|-|
 | Ctrl-P | Starts, pauses and resumes the clock |
+| Ctrl-X | Finishes a paused session where it stands, for a final verdict. This can't be undone |
 | ← → | Chooses a difference. Page Up and Page Down move by ten, Home goes to the first, and Esc goes back to the present |
 | Ctrl-N | Chooses the next ungraded difference, going round to the first |
 | Ctrl-G | Grades the chosen difference as minor, then standard, then serious, and then makes it ungraded again |
@@ -101,9 +103,23 @@ end takes it as excused.
 The verdict is "pass" if the low end reaches the mark, which is 98% unless `--pass` sets another.
 It's "fail" if the high end is below the mark, and otherwise "undecided". So the trainer can stop
 grading once there's a verdict, unless it says "so far", which means that some of the script is
-unspoken or not yet due. Once the followed file has been rewritten, it's always "undecided".
+unspoken or not yet due, and the session isn't finished. Once the followed file has been rewritten,
+it's always "undecided".
 
 "Costliest errors" lists the graded differences that cost the most, up to `--passages` of them.
+
+## Finishing early
+To score just part of a program, pause and press Ctrl-X. The screen says FINISHED, a pass or a fail
+has no "so far", and reports and the summary begin "Finished at" in place of "Played". Finishing
+saves nothing, so press Ctrl-S for a report.
+
+Words that were dropped count as missing if they had the allowed delay before the pause. More recent
+ones with no caption count for nothing, like the rest of the script, even if the captioner had
+passed over them. Captions that came during the pause are kept, so let the captioner catch up first.
+
+From then on, only grading and excusing change the report. Captions and backspaces are ignored, and
+a followed file is no longer read, so it can be reused or removed. An earlier warning stays, and so
+does its "undecided".
 
 ## What's proved
 These hold after every key and every tick of the clock:
@@ -118,9 +134,10 @@ These hold after every key and every tick of the clock:
 - **Missing words.** No word is called missing until the allowed delay has passed, and none is still
   left waiting after that. The differences have every error once, and no word that's matched or
   waiting.
-- **Totals.** They count each judgment once, as what it is. So they have every match, and never more
-  missing words than have had the allowed delay. The count of late words, and the latest, mean and
-  worst delay, are those of the words that have a delay.
+- **Totals.** They count each judgment once, as what it is, except that a finished session has no
+  words not yet due. So they have every match, and never more missing words than have had the
+  allowed delay. The count of late words, and the latest, mean and worst delay, are those of the
+  words that have a delay.
 - **Grades and excuses.** An error has a grade, or is excused, just when that's the latest ruling
   still in force on each of its words. None is left whose captioned words are now gone or different.
   Giving one changes no match and no delay.
@@ -131,16 +148,19 @@ These hold after every key and every tick of the clock:
 - **Costliest errors.** Those that are picked are graded and in order of cost, there are as many as
   the limit allows, and none that's left out cost more. Writing them in a report is only tested.
 - **Pauses.** Pausing stops the program's time, and resuming doesn't make up for the pause.
-  Otherwise it keeps pace with the clock.
+  Otherwise it keeps pace with the clock, until the session is finished.
+- **Finishing.** A session can be finished just while it's paused, and that changes no match, delay,
+  grade or difference. After it, only grading and excusing change the session that a report is made
+  from. That no other key grades or excuses is only tested.
 - **Passages.** They're those of the words as they now stand, and each has the longest delay of its
   words. The worst are listed worst first, and no word outside them has a longer delay than a
   passage that's listed. The list is only short if no other passage has a delay. Words that were
   reworded, dropped, too late to be matched, or late and alone have no delay, and don't count here.
 - **Reports.** A report lists just the worst passages, in that order, and ends with the text that's
   left. A save writes that report, and only succeeds once its file has been written.
-- **Rewrites.** Once a read after the start says that the followed file was rewritten, the session
-  keeps the first such time, and the totals of every report and summary end with the warning.
-  Noticing a rewrite is only tested.
+- **Rewrites.** Once a read between the start and any finish says that the followed file was
+  rewritten, the session keeps the first such time, and the totals of every report and summary end
+  with the warning. Noticing a rewrite is only tested.
 
 The compiler checks that the program only reads files and makes new ones, so a save never replaces
 one.
@@ -160,11 +180,11 @@ readings, and end at the values that the screen draws and at the report's list o
 - Which errors make one difference, how many passages that's in, the counts of each grade, when a
   verdict is "so far", and that the earlier of two equally costly errors comes first.
 - How the screen and the report word and draw what's proved, including the label beside each total,
-  the text of each passage and which differences are called mistimed.
+  "Finished at", the text of each passage and which differences are called mistimed.
 - Reading scripts with or without end times, options and followed files, and what each key does,
-  including when Ctrl-P is refused.
-- On the built program: that the clock stands still under Ctrl-Z, and that it follows and scores
-  30,000 words, which is about three hours of speech.
+  including when Ctrl-P or Ctrl-X is refused.
+- On the built program: that the clock stands still under Ctrl-Z, and that it follows, scores and
+  finishes 30,000 words, which is about three hours of speech.
 
 Each key takes longer as a session grows, and that time counts in the delay. It was measured at 4 ms
 after 10,000 words and 26 ms after 30,000, when a burst of ten keys looks a quarter of a second late.

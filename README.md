@@ -122,51 +122,53 @@ a followed file is no longer read, so it can be reused or removed. An earlier wa
 does its "undecided".
 
 ## What's proved
+The proofs start from the script's words, and from the characters, commands and clock readings that
+reach the session. They end at the values that the screen and reports show. So a caption's time is
+when the meter got to it, which can be later than it was typed, and nothing is proved of captions
+that the meter never read.
+
 These hold after every key and every tick of the clock:
-- **Words.** A backspace removes the last character. The captioned words are all the words of the
-  text that's left, each of them whole, with its own characters and the time of its last letter. So
-  erased text never counts, and no word is lost or cut short.
+- **Words.** A backspace removes the last character. The captioned words are just the words of the
+  text that's left, each of them whole, with the time of its last letter. So erased text never
+  counts, and no word of that text is lost or cut short.
 - **Matches.** Matched words keep their order, and each word that has been spoken or captioned is
-  judged once. Only the last captioned word can be put off, for under 2 s, and not once a space has
-  followed it or the trainer has paused. The words that are called matched are just those that the
-  alignment paired. Each pair has the same spelling, and its delay is the time between the two, or
-  zero if the caption came first. It has no delay just when it's both late and alone.
+  judged once. Only the last captioned word can wait to be judged, for under 2 s, and not once a
+  space has followed it or the trainer has paused. A matched word has the same spelling on both
+  sides, and its delay is the time between the two, or zero if the caption came first. It has no
+  delay just when it's both late and alone.
 - **Missing words.** No word is called missing until the allowed delay has passed, and none is still
-  left waiting after that. The differences have every error once, and no word that's matched or
-  waiting.
-- **Totals.** They count each judgment once, as what it is, except that a finished session has no
-  words not yet due. So they have every match, and never more missing words than have had the
-  allowed delay. The count of late words, and the latest, mean and worst delay, are those of the
-  words that have a delay.
-- **Grades and excuses.** An error has a grade, or is excused, just when that's the latest ruling
-  still in force on each of its words. None is left whose captioned words are now gone or different.
-  Giving one changes no match and no delay.
+  "not yet due" after that. The differences have every error once, and no word that's matched or
+  not yet due.
+- **Totals.** Each match and error is counted once, as what it is, or as excused. So is each word
+  that's not yet due, until a finish leaves those out. The count of late words, and the latest, mean
+  and worst delay, are those of the words that have a delay.
+- **Grades and excuses.** An error's grade or excuse is the latest one that its words still have.
+  None is kept once the captioned words that it was given for are gone or different. Giving one
+  changes no match and no delay.
 - **The score.** Given the differences and how many passages each is in, N and both ends of the
   range are as described above. There's only a pass or a fail if the range calls for it, and never
-  after a rewrite. Any grades or excuses on the ungraded differences can only narrow the range, so
-  they overturn no pass or fail. That grading them leaves the same differences is only tested.
+  after the meter has noticed a rewrite. Grading or excusing the ungraded differences can only
+  narrow the range, so it overturns no pass or fail. That the differences stay the same as they're
+  graded, and that a pass or a fail is given whenever it's due, are only tested.
 - **Costliest errors.** Those that are picked are graded and in order of cost, there are as many as
   the limit allows, and none that's left out cost more. Writing them in a report is only tested.
 - **Pauses.** Pausing stops the program's time, and resuming doesn't make up for the pause.
-  Otherwise it keeps pace with the clock, until the session is finished.
+  Otherwise it keeps pace with the clock, from the start until any finish.
 - **Finishing.** A session can be finished just while it's paused, and that changes no match, delay,
-  grade or difference. After it, only grading and excusing change the session that a report is made
-  from. That no other key grades or excuses is only tested.
-- **Passages.** They're those of the words as they now stand, and each has the longest delay of its
-  words. The worst are listed worst first, and no word outside them has a longer delay than a
-  passage that's listed. The list is only short if no other passage has a delay. Words that were
-  reworded, dropped, too late to be matched, or late and alone have no delay, and don't count here.
-- **Reports.** A report lists just the worst passages, in that order, and ends with the text that's
-  left. A save writes that report, and only succeeds once its file has been written.
-- **Rewrites.** Once a read between the start and any finish says that the followed file was
-  rewritten, the session keeps the first such time, and the totals of every report and summary end
-  with the warning. Noticing a rewrite is only tested.
+  grade or difference. After it, only grading and excusing change what a report is made from. That
+  only Ctrl-G and Ctrl-E grade and excuse is only tested.
+- **Passages.** Each has the longest delay of its words as they now stand. The worst are listed
+  worst first, and no word outside them has a longer delay than a passage that's listed. The list is
+  only short if no other passage has a delay. Words that were reworded, dropped, too late to be
+  matched, or late and alone have no delay, and don't count here.
+- **Reports.** A report lists just the worst passages, in that order, and ends with the final
+  captions. A save writes that report, and only succeeds once its file has been written.
+- **Rewrites.** Once the meter notices, between the start and any finish, that the followed file was
+  rewritten, every report and summary warns of it, with the first such time. Noticing is only
+  tested. A file that's just removed or can't be read isn't a rewrite, so only the screen says so.
 
 The compiler checks that the program only reads files and makes new ones, so a save never replaces
 one.
-
-The proofs are about calls that return. They start from the script's words, the keys and the clock's
-readings, and end at the values that the screen draws and at the report's list of passages.
 
 ## What's only tested
 - That the matches are the best ones, that their words are near enough in time, and that any are
@@ -186,11 +188,14 @@ readings, and end at the values that the screen draws and at the report's list o
 - On the built program: that the clock stands still under Ctrl-Z, and that it follows, scores and
   finishes 30,000 words, which is about three hours of speech.
 
-Each key takes longer as a session grows, and that time counts in the delay. It was measured at 4 ms
-after 10,000 words and 26 ms after 30,000, when a burst of ten keys looks a quarter of a second late.
+Each key takes longer as a session grows, and that time counts in the delay, with no warning. Typing
+at 200 words a minute was timed rightly after 20,000 words. After 30,000, the meter fell further and
+further behind, and within half a minute showed a delay of 1 s as 10 s. A followed file was still
+timed rightly then.
 
-Indexes, that a word has a letter, and that the clock never goes back are checked at run time. If a
-check fails, that one key or tick is undone, and the screen says so.
+It isn't proved that every key and tick completes. Indexes, that a word has a letter, and that the
+clock never goes back are checked at run time. If a check fails, that one key or tick is undone, and
+the screen says so.
 
 ## Where things are
 | In src/ | What it has |

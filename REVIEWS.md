@@ -67,3 +67,87 @@ has script T and `--allowed 2s --pass 90`, and ends with a pause and Ctrl-X.
    the second column, and perfect captions then scored "0.00% to 100.00%". Two stray words side by
    side put a dropped sentence first, "6.1s behind". A sentence that came after the grace was left
    out of "Furthest behind".
+
+## 2027-01-07, at 3d0bd57
+A second review of the same code, which looked where the first didn't. I ran the built program in
+real time, on a pseudo-terminal and in tmux. I tried sentence ends, signs and spaces in several
+languages, Ctrl-Z with and without a shell, signals, and the same captions twice in a followed file.
+I found no bug with folders moved or made mid-session, links pointed elsewhere, a save that fails
+partway, keys sent with Ctrl-S, extreme options and times, control characters in a script,
+resizing, or a terminal that isn't read for 90 s.
+
+The first review's bug 1 came back, at up to 15.5 s. But its input squeezes all 30,000 words into
+the 34 s in which a word can be matched. When I let a word repeat only within its own block of 110,
+about 34 s of real speech, the worst delay was 1.1s, and memory was 73 MB in place of 529 MB. So a
+real three hours may not show it, and README.md may overstate it. I didn't run for three hours.
+
+Words below are 0.1 s apart, and script T is as above. To "finish and grade" is to press Ctrl-P,
+Ctrl-X, Home and then Ctrl-G three times, which makes the first difference serious.
+
+### Bugs
+**1. Many sentence ends are missed, so dropped sentences cost too little, and a fail passes.**
+- Input: `--pass 90`. From 0.2, the script is "皆さん こんばんは ニュース の 時間 です。 今夜 は 寒く
+  なる でしょう。 市長 が 今日 話しました。 大きな 嵐 が 来ます。 家 に いて ください。". The first two
+  sentences are captioned at 2.0. Finish and grade at 7.5.
+- Right answer: the omission costs 3.00, for "72.72%, fail", as it does with "." in place of "。".
+  NOTES.md says that a passage ends with a sentence once it has 4 words, and README.md allows
+  Japanese with spaces.
+- What it did: it cost 1.00, for "90.90%, pass", and "Furthest behind" had all five sentences as one.
+- English has it too, if the mark follows a space, as in French or a tokenized script. With "Good
+  evening to you. Here is the news for this cold night." captioned, dropping "Did the mayor speak ?
+  Is a storm coming ? Stay in your homes !" gave "91.66%, pass". Without those spaces it's "75.00%,
+  fail". Sentences that end in ` .`, `.»`, `.“`, `؟`, `।` or `…` are missed too, though `...` isn't.
+
+**2. "Mr." or "U.S." ends a passage mid-sentence, so one error costs double, and a pass fails.**
+- Input: `--pass 90`. From 0.2, the script is "Good evening to you. The mayor spoke with Mr. Smith
+  about the storm today.". It's captioned at 2.0, with "Mrs. Jones" for "Mr. Smith". Finish and
+  grade at 7.5.
+- Right answer: the error is in one sentence, so it costs 1.00, for "92.85%, pass". That's what it
+  gives if the script has "Mr Smith". No sentence, gap or 30th word ends a passage there.
+- What it did: it cost 2.00, for "85.71%, fail", and "The mayor spoke with Mr." was ranked as a
+  passage. "city council" for "U.S. Senate" did the same.
+
+**3. A followed file that's deleted and made afresh with the same beginning loses captions, with no
+warning.**
+- Input: script T, `--allowed 2s --pass 90 --follow live.txt`. The file holds a warm-up, "Good
+  evening to you. ". It's deleted at 0.3, and the screen says that it's gone. Writing "Good evening
+  to you. " makes it afresh at 1.5, and "The mayor spoke today. " is added at 2.0. Finish and grade
+  at 5.5.
+- Right answer: a warning and "undecided", as when the warm-up is "warm up ". NOTES.md says that
+  deleting the file and making it afresh counts as a rewrite.
+- What it did: the first sentence was skipped and called missing, for "75.00%, fail", and neither
+  the screen nor the report warned of a rewrite. It's the same if the file is deleted just before
+  the start. The new file's first write has to begin with all of the old one, so this is rare.
+
+**4. With no shell to suspend to, each Ctrl-Z takes a second off every later delay.**
+- Input: run the meter as tmux's own command, as in `tmux new-session 'tmp/main s.txt --allowed
+  2s'`. The script has "Good evening to you." from 0.2, captioned at 1.0, and "The mayor spoke
+  today." from 6.0, captioned at 8.8. Press Ctrl-Z at 2.0, as a typist might for undo.
+- Right answer: 4 late and 2.9s worst, as without the key. The clock should only stand still while
+  the meter is suspended, and here it can't be, and goes on with no `fg`.
+- What it did: 0 late and 1.9s worst, with no warning. Under `setsid -c`, three presses showed the
+  second sentence as "0.0s behind".
+
+**5. A minus sign after a currency sign or a colon is lost, so the wrong amount is matched.**
+- Input: from 0.2, the script is "The balance is $-5 today. Tonight's low:-5 degrees.". The captions
+  at 2.0 are "The balance is 5 today. Tonight's low: 5 degrees. ".
+- Right answer: two errors. NOTES.md says that a minus sign that begins a number is part of it, and
+  that "-5" and "$5" aren't "5".
+- What it did: "100.00%, pass", and the report quotes the speech as "The balance is 5 today.". The
+  correct captions "-$5" and "low: -5" were called changed.
+
+### For the owner to decide
+1. **Ctrl-Z in a shell spoils the session, unless the program being captioned is stopped too.** The
+   clock stands still, as NOTES.md says, and then runs again with no warning in the report. After
+   3 s away, all 12 later words of a followed file, each about 0.5 s behind, were "mistimed", for
+   "25.00% to 100.00%". The keys in README.md don't list Ctrl-Z.
+2. **Ctrl-C quits at once,** with the summary but no report, so the differences and the final
+   captions are lost. It's beside Ctrl-X, and a typist may press it to copy.
+3. **Symbols around a word are dropped like punctuation.** "A-" matches "A+", "C#" matches "C++",
+   ">5" matches "<5" and "€ 5" matches "$ 5". A match can't be graded.
+4. **Some right captions are errors.** A soft hyphen in the script gives what looks like "changed:
+   coming -> coming". Turkish "ILIK" isn't "ılık", and "Hi,there" is one word.
+5. **Keys that erase more than a character don't.** Ctrl-W and Ctrl-U do nothing, and Alt-Backspace
+   erases one character, so "oops", Ctrl-W and "x" leave "oopsx".
+6. **More of what aligners write is taken as speech.** One line with a start, an end and no word, as
+   for a silence, makes every end time a word. A confidence column and "<sil>" are words too.

@@ -1,10 +1,7 @@
 # Notes
 
 ## Open questions
-- Should a word that the captioner has already passed over count as missing at Ctrl-X, if its
-  allowed delay hasn't run out? The ticket on finishing says that what was dropped counts as
-  missing, but rule 3 forbids that for recent speech. Rule 3 is kept, so such a word counts for
-  nothing.
+None.
 
 ## Rules that must always hold
 1. Matched words keep their order, and each is matched at most once.

@@ -790,3 +790,44 @@ test "finishing after the whole program changes only the report's opening" {
   expect accuracy_in(reports[0]).starts_with("Accuracy: 100.00%, pass. 12 words")
   expect reports[1] == "Finished at" + reports[0].trim_prefix("Played")
 }
+
+// The words, and any lone marks, are each on a line of their own, 0.1s apart from 0.2s.
+fn script_saying(text: Str) -> List<u8> {
+  var lines = ""
+  for at, word in text.words().list() { lines.add("{(at + 2) / 10}.{(at + 2) % 10} {word}\n") }
+  lines.into_bytes()
+}
+
+const grade_serious = home + ctrl_g + ctrl_g + ctrl_g
+
+// The report once the session is finished, and its first difference is serious.
+fn final_report(said: Str, captions: Str) -> Text {
+  pause_after(captions)
+  Fs.files["news.txt"] = script_saying(said)
+  press_at(6s, ctrl_x + grade_serious + ctrl_s)
+  saved_reports()[0]
+}
+
+// What was said in each passage of "Furthest behind".
+fn passages_in(text: Str) -> List<Text> {
+  text.lines().filter_map(line => line.strip_prefix("   Said:      ").map(said => copy said))
+}
+
+test "an error across a title or initials is in one passage, and costs its weight once" {
+  (name, captioned, expected) = each(
+    ("Mr. Smith", "Mrs. Jones", "92.85%, pass"),
+    ("the U.S. Senate", "the city council", "93.33%, pass"),
+    ("John F. Kennedy", "John Paul Jones", "93.33%, pass"),
+  )
+
+  said = "Good evening to you. The mayor spoke with {name} about the storm today."
+  saved = final_report(each(said, said.upper_ascii()), said.replace(name, captioned))
+  expect costliest_in(saved)[0].starts_with("1.00 ") and outcome_in(saved) == expected
+  expect passages_in(saved).size == 2
+}
+
+test "a sentence that ends in initials runs on, and other abbreviations end one" {
+  (country, passages) = each(("U.S.", 1), ("USA.", 2))
+  said = "They flew to the {country} It was cold there."
+  expect passages_in(final_report(said, said)).size == passages
+}

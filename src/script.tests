@@ -100,3 +100,77 @@ test "only start times have to be in order" {
   expect timed_words("1 9 a\n2 3 b") == [("a", 1s), ("b", 2s)]
   expect Script.parse("2 3 a\n1 4 b") fails :bad_line(2, :out_of_order)
 }
+
+// The rest of this file writes scripts whose sentences are known, and looks for their passages.
+
+// Takes the words, each with its marks and whether it ends a sentence. They're all spoken at once.
+fn expect_passages(speech: [(Text, Bool)]) {
+  var expected: List<Bool> = [false], length = 0
+  for (_, is_last) in speech {
+    length += 1
+    is_break = (is_last and length >= 4) or length == 30
+    expected.push(is_break)
+    if is_break { length = 0 }
+  }
+
+  lines = speech.map(((text, _)) => text).join(" ").lines() + ["end"]
+  expect Script.parse(lines.map(line => "1 {line}\n").join("")).breaks_before == expected
+}
+
+type Letter = u8 where 'a' <= it <= 'z'
+type Title = mr | mrs | ms | dr | prof | st
+
+// Each of these is a little like a title or initials.
+table Lookalike | text: Str {
+  plural        | "drs"
+  longer        | "first"
+  ordinal       | "1st"
+  no_stops      | "usa"
+  two_letters   | "ph.d"
+  ends_in_two   | "b.sc"
+  contraction   | "don't"
+  joined        | "q&a"
+  accented      | "é"
+  digit         | "5"
+  other         | "etc"
+}
+
+type Stem = title(Title) | initials(Letter, List<Letter>) | lookalike(Lookalike)
+
+fn Stem.spelled(self, capitals: u8) -> Text {
+  text: Text = match self {
+    :title(title) => title.name
+    :initials(first, rest) => ([first] + rest).map(letter => "{Char(letter)}").join(".")
+    :lookalike(lookalike) => lookalike.text
+  }
+
+  var spelled = ""
+  for at, char in text.char_list() {
+    spelled.push_char(if (capitals >> (at % 8)) & 1 == 1 { unicode.upper_char(char) } else { char })
+  }
+
+  spelled
+}
+
+table Around | before: Str | after: Str {
+  nothing    | ""          | ""
+  quotes     | "\""        | "\""
+  nested     | "(“"        | "”)"
+}
+
+type Stop = bare | full_stop | question | ellipsis
+
+test "a full stop ends a sentence just when it isn't that of a title or initials" (
+  speech: [(Stem, u8, Stop, Around); 12],
+) {
+  expect_passages(speech.map(((stem, capitals, stop, around)) => {
+    (marks, is_last): (Str, Bool) = match stop {
+      :bare => ("", false)
+      :full_stop => (".", stem is :lookalike(_))
+      :question => (".?", true)
+      :ellipsis => ("...", true)
+    }
+
+    ("{around.before}{stem.spelled(capitals)}{marks}{around.after}", is_last)
+  }))
+}

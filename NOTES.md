@@ -72,8 +72,10 @@ None.
 - `--pass` takes only digits and a point with one or two after it, so not "98%", "+98", "1e2" or
   "98.120". It's shown without trailing zeros.
 - Keys that arrive together do just what they would have done one at a time.
-- A passage ends with a sentence once it has 4 words, at a gap of 2 s between words, or at 30 words.
-  One in which no word has a delay isn't ranked, so a report has it only among the differences.
+- A title or initials have to be a whole word, so "1st.", "Q&A." and "Ph.D." end a sentence. So does
+  another mark after their full stop, as in "U.S.?".
+- A passage in which no word has a delay isn't ranked, so a report has it only among the
+  differences.
 - A passage only has the words that have been spoken so far, so its first word isn't alone until the
   second is spoken. An added word between two matched neighbors doesn't make them alone.
 - Delays are shown rounded up to a tenth of a second.

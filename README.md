@@ -70,6 +70,12 @@ Words are parted by spaces, dashes and ellipses, which are "…" or two or more 
 or Japanese needs spaces between its words, in the script and in the captions. An amount has to be
 written as the script has it, so "$50" isn't "50 dollars", though the trainer can excuse that.
 
+A *passage* ends with a sentence once it has 4 words, at a gap of 2 s between words, or at 30 words.
+No sentence ends at the full stop of Mr., Mrs., Ms., Dr., Prof. or St., in any case, or of initials.
+Those are one or more single letters from A to Z, each with its full stop, as in "F.", "U.S." and
+"a.m.". So a sentence that really ends so runs on, and other abbreviations, such as "Gov.", still
+end one.
+
 A matched word is *alone* if its passage has other spoken words, and neither of those next to it in
 the passage is matched. It may have been meant for some other word, as when "The mayor spoke" is
 dropped and "A storm" is captioned "The storm". So if it would be late, it's still matched but has
@@ -200,7 +206,7 @@ the screen says so.
 ## Where things are
 | In src/ | What it has |
 |-|-|
-| words, script, captions | Reading the script's words and where its passages end, and captions with backspaces |
+| words, sentences, script, captions | Reading the script's words and where its passages end, and captions with backspaces |
 | timing, alignment, review | Matching words, and saying what became of each |
 | grades, rulings, passages, tally, accuracy | The trainer's grades and excuses, and what's worked out from all that |
 | stopwatch, session | One session, with no input or output |

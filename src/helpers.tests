@@ -68,7 +68,7 @@ pub type Turn = write(Writing) | wait | give(Place, Grade)
 
 // It has three passages, and its first words are already missing.
 pub fn under_way() -> Session {
-  var session = started("a b d c. b e a c. f a b")
+  var session = started("a b d c! b e a c! f a b")
   session.tick(7500ms)
   session
 }

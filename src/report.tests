@@ -183,7 +183,7 @@ test "a difference is mistimed just when it has the same words in the same order
 }
 
 test "the costliest errors are the graded ones, by cost and then by time, up to the limit" {
-  var session = started("a b c d e f g h i j k l. m n o p")
+  var session = started("a b c d e f g h i j k l! m n o p")
   type_at(edit session, 20s, "b d f h j k n o p ")
   for at, grade in [Grade.minor, :serious, :excused, :minor, :ungraded, :standard] {
     session.set_grade(session.differences[at], grade)
@@ -191,7 +191,7 @@ test "the costliest errors are the graded ones, by cost and then by time, up to 
 
   listed = [
     "1.00 0:03 missing: c (serious)\n",
-    "1.00 0:12 missing: l. m (standard)\n",
+    "1.00 0:12 missing: l! m (standard)\n",
     "0.25 0:01 missing: a (minor)\n",
     "0.25 0:07 missing: g (minor)\n",
   ]

@@ -1,5 +1,5 @@
 // The reference script: every word that's spoken, and when.
-import unicode
+import ./sentences
 import ./words { Word }
 
 // The words are in the order of their times, and there's at least one.
@@ -106,7 +106,7 @@ fn parse_time(stamp: Str) -> Duration? {
   Duration.checked_from_micros(try (try seconds.checked_mul(1_000_000)).checked_add(micros))
 }
 
-// A very short sentence joins the next, which also keeps "Dr." with its name at the start of one.
+// A very short sentence joins the next.
 const min_words = 4
 
 // These divide a script that has no punctuation.
@@ -130,10 +130,5 @@ fn ends_passage(so_far: [Word], next: Word) -> Bool {
   last = so_far.last() else return false
   so_far.size >= max_words
     or next.time - last.time >= long_silence
-    or (so_far.size >= min_words and ends_sentence(last.text))
-}
-
-fn ends_sentence(text: Str) -> Bool {
-  bare = unicode.trim_where(text, char => char is '"' | '\'' | '”' | '’' | ')' | ']')
-  bare.ends_with(".") or bare.ends_with("?") or bare.ends_with("!")
+    or (so_far.size >= min_words and sentences.ends_with(last.text))
 }

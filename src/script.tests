@@ -1,3 +1,5 @@
+import unicode
+
 test "a script has a time and a word on each line" {
   script = Script.parse("\u{feff}# The news\r\n0.5 Good\r\n\r\n  1\tevening,  \r\n1:02.25 New York")
   expect script.words.map(word => word.text) == ["Good", "evening,", "New", "York"]

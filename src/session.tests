@@ -108,7 +108,7 @@ test "a finished session takes no time, captions, backspaces or rewrite, and can
 
 table Sound | said: Str | typed: Str {
   a         | "A"       | "a "
-  b         | "b."      | "B, "
+  b         | "b!"      | "B, "
   ab        | "ab"      | "ab "
   half      | "a"       | "a"  // This runs into whatever is typed next.
 }
@@ -122,7 +122,7 @@ type Timed { text: Text, time: Int }
 
 const short_limits = Limits { allowed: 2s, grace: 3s }
 
-const punctuation = ascii_set(",.")
+const punctuation = ascii_set(",!")
 
 fn key_of(text: Str) -> Text { text.trim_chars(punctuation).lower_ascii() }
 

@@ -255,7 +255,7 @@ test "the score and the ungraded differences are kept up to date" {
 }
 
 test "the chosen difference's grade and cost are shown, with every key" {
-  var rig = Rig.new("a b c d. e f")
+  var rig = Rig.new("a b c d! e f")
   _ = rig.press(6s, "a b c f ")
   expect not rig.press(9s, ctrl_p).text().contains("chosen")
   for (keys, chosen, excuse) in [
@@ -360,8 +360,8 @@ table Press | keys: Str {
 }
 
 test "it makes no difference how long a pause is" (presses: [(Press, Bool); 20]) {
-  var brief = Rig.new("a b a c. b b a c. a b", (40, 16))
-  var long = Rig.new("a b a c. b b a c. a b", (40, 16))
+  var brief = Rig.new("a b a c! b b a c! a b", (40, 16))
+  var long = Rig.new("a b a c! b b a c! a b", (40, 16))
   for (press, waits) in presses {
     wait = if waits { 1500ms } else { 0s }
     is_paused = long.app.session.stopwatch.phase is :paused
@@ -372,7 +372,7 @@ test "it makes no difference how long a pause is" (presses: [(Press, Bool); 20])
 }
 
 test "whatever is pressed, every word is counted once" (presses: [(Press, Bool); 30]) {
-  var rig = Rig.new("a b a c. b b a c. a b", (40, 16))
+  var rig = Rig.new("a b a c! b b a c! a b", (40, 16))
   for (press, waits) in presses {
     _ = rig.press(if waits { 1500ms } else { 0s }, press.keys)
     expect rig.app.session.entries.all(entry => entry.kind.is_error or entry.grade is :ungraded)
@@ -390,7 +390,7 @@ test "after a finish, only grading and excusing change the report" (
   earlier: [(Press, Bool); 20],
   later: [(Press, Bool); 12],
 ) {
-  var rig = Rig.new("a b a c. b b a c. a b", (40, 16))
+  var rig = Rig.new("a b a c! b b a c! a b", (40, 16))
   for (press, waits) in earlier {
     _ = rig.press(if waits { 1500ms } else { 0s }, press.keys)
   }

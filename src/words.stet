@@ -141,7 +141,7 @@ pub fn words_at(text: Str, time: Duration) -> List<Word> {
 
 // Letters, digits and the accents that combine with them. A variation selector is a mark too, but
 // it only styles a symbol.
-fn is_spoken(char: Char) -> Bool {
+pub fn is_spoken(char: Char) -> Bool {
   unicode.category(char).label[0] is 'L' | 'N' | 'M' and not unicode.is_default_ignorable(char)
 }
 

@@ -831,3 +831,20 @@ test "a sentence that ends in initials runs on, and other abbreviations end one"
   said = "They flew to the {country} It was cold there."
   expect passages_in(final_report(said, said)).size == passages
 }
+
+test "three dropped sentences cost three times the weight, however they end" {
+  heard = "Good evening to you. Here is the news for this cold night. "
+  (asking, telling) = each((" ?", " !"), ("…", "…"), (".»", ".»"), (" .", " ."))
+  dropped = "Did the mayor speak{asking} Is a storm coming{asking} Stay in your homes{telling}"
+  saved = final_report(heard + dropped, heard)
+  expect saved.contains("12 missing") and costliest_in(saved)[0].starts_with("3.00 ")
+  expect outcome_in(saved) == "75.00%, fail"
+}
+
+test "Japanese sentences are passages" {
+  heard: List<Text> = ["皆さん こんばんは ニュース の 時間 です。", "今夜 は 寒く なる でしょう。"]
+  dropped = " 市長 が 今日 話しました。 大きな 嵐 が 来ます。 家 に いて ください。"
+  saved = final_report(heard.join(" ") + dropped, heard.join(" "))
+  expect costliest_in(saved)[0].starts_with("3.00 ") and outcome_in(saved) == "72.72%, fail"
+  expect passages_in(saved) == heard
+}

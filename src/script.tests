@@ -176,3 +176,47 @@ test "a full stop ends a sentence just when it isn't that of a title or initials
     ("{around.before}{stem.spelled(capitals)}{marks}{around.after}", is_last)
   }))
 }
+
+fn parted(marks: Str) -> List<Text> { marks.words().map(mark => copy mark) }
+
+// The last two are the Greek question mark, and the Arabic one with a mark for its direction.
+const end_marks =
+  parted(". ? ! ?! .. ... … ⋯ 。 ｡ ． ？ ！ ؟ ۔ । ॥ ։ ። ፧ ။ ។ ། ‼ ‽ \u{37e} ؟\u{200f}")
+
+const closing_marks = parted("\" ' ” ’ “ ‘ » « › ‹ \u{ff02} 」 』 ) ] } > ） 】 》")
+const other_marks = parted(", ; : 、 ， ، - — ♪ >> % ¿ ¡ ., ?\", .; .-")
+
+table Space | text: Str {
+  touching  | ""
+  usual     | " "
+  no_break  | "\u{202f}"
+  new_line  | "\n"
+}
+
+// What can begin a word without ending the sentence before it.
+table Opening | text: Str {
+  letters     | "so"
+  quoted      | "«so"
+  asked       | "¿so"
+  decimal     | ".5"
+}
+
+// A number picks one of the marks, however many there are.
+type Marked { opening: Opening, space: Space, is_last: Bool, mark: u8, closing: List<(Space, u8)> }
+
+fn Marked.text(self) -> Text {
+  marks = if @is_last { end_marks } else { other_marks }
+  closing = @closing.map(((space, mark)) => space.text + closing_marks[mark % closing_marks.size])
+  @opening.text + @space.text + marks[@mark % marks.size] + closing.join("")
+}
+
+test "a sentence ends just at an end mark, however it's spaced, quoted or bracketed" (
+  speech: [Marked; 12],
+) {
+  expect_passages(speech.map(word => (word.text(), word.is_last)))
+}
+
+test "each end mark ends a sentence, even after a title" {
+  marks = each(Space.all).text + each(end_marks) + each("", "”)")
+  expect_passages([("a", false), ("b", false), ("c", false), (each("so", "Mr.") + marks, true)])
+}

@@ -73,7 +73,10 @@ None.
   "98.120". It's shown without trailing zeros.
 - Keys that arrive together do just what they would have done one at a time.
 - A title or initials have to be a whole word, so "1st.", "Q&A." and "Ph.D." end a sentence. So does
-  another mark after their full stop, as in "U.S.?".
+  another mark after their full stop, as in "U.S.?", or a full stop after a space, as in "Mr .".
+- A sentence goes on if a comma, colon, semicolon or dash is joined to its end mark, as in "etc.,"
+  or "Calif.-based". No sentence ends inside a word, or at a full stop that begins one, as in ".5".
+  After a word with Greek letters, ";" is a question mark.
 - A passage in which no word has a delay isn't ranked, so a report has it only among the
   differences.
 - A passage only has the words that have been spoken so far, so its first word isn't alone until the

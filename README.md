@@ -71,6 +71,10 @@ or Japanese needs spaces between its words, in the script and in the captions. A
 written as the script has it, so "$50" isn't "50 dollars", though the trainer can excuse that.
 
 A *passage* ends with a sentence once it has 4 words, at a gap of 2 s between words, or at 30 words.
+An ellipsis ends a sentence, and so does a full stop, question mark or exclamation mark of any
+writing system, such as 。？！؟ and ।. It does so whatever quotation marks or closing brackets follow,
+and even after a space or on its own line of the script.
+
 No sentence ends at the full stop of Mr., Mrs., Ms., Dr., Prof. or St., in any case, or of initials.
 Those are one or more single letters from A to Z, each with its full stop, as in "F.", "U.S." and
 "a.m.". So a sentence that really ends so runs on, and other abbreviations, such as "Gov.", still

@@ -40,6 +40,7 @@ pub fn Script.parse(text: Str) -> Script {
   lines = plain.lines()
   has_end_times = lines.all(line => is_skipped(line) or has_end_time(line))
   var spoken = List<Word>(), latest = 0s
+  var gaps: List<Text> = [""]  // what comes before each word, and after the last one so far
   for index, line in lines {
     invariant is_in_order(spoken) and every word in spoken { word.time <= latest }
 
@@ -51,10 +52,13 @@ pub fn Script.parse(text: Str) -> Script {
     if time < latest { fail ScriptError.bad_line(index + 1, :out_of_order) }
     latest = time
     spoken.append(words.words_at(said, time))
+    in_line = words.gaps_in(said)
+    gaps[gaps.size - 1].add("\n{in_line[0]}")
+    gaps.extend(in_line[1..])
   }
 
   if spoken.is_empty() { fail ScriptError.empty }
-  breaks_before = find_breaks(spoken)
+  breaks_before = find_breaks(spoken, gaps)
   Script { words: spoken, breaks_before }
 }
 
@@ -113,12 +117,13 @@ const min_words = 4
 const max_words = 30
 const long_silence = 2s
 
-fn find_breaks(spoken: [Word]) -> List<Bool> {
+fn find_breaks(spoken: [Word], gaps: [Text]) -> List<Bool> {
+  require gaps.size == spoken.size + 1
   claim result.size == spoken.size
 
   var breaks = List<Bool>(), start = 0
   for at, word in spoken {
-    is_break = ends_passage(spoken[start..at], word)
+    is_break = ends_passage(spoken[start..at], gaps[at], word)
     breaks.push(is_break)
     if is_break { start = at }
   }
@@ -126,9 +131,9 @@ fn find_breaks(spoken: [Word]) -> List<Bool> {
   breaks
 }
 
-fn ends_passage(so_far: [Word], next: Word) -> Bool {
+fn ends_passage(so_far: [Word], gap: Str, next: Word) -> Bool {
   last = so_far.last() else return false
   so_far.size >= max_words
     or next.time - last.time >= long_silence
-    or (so_far.size >= min_words and sentences.ends_with(last.text))
+    or (so_far.size >= min_words and sentences.end_between(last.text, gap, next.text))
 }

@@ -220,3 +220,18 @@ test "each end mark ends a sentence, even after a title" {
   marks = each(Space.all).text + each(end_marks) + each("", "”)")
   expect_passages([("a", false), ("b", false), ("c", false), (each("so", "Mr.") + marks, true)])
 }
+
+test "a mark can be joined to the next word, and a semicolon only asks in Greek" {
+  (text, is_break) = each(
+    ("so ?Is", true),
+    ("so 。家", true),
+    ("so ...and", true),
+    ("so…(and", true),
+    ("so .NET", false),
+    ("πού; Εδώ", true),
+    ("πού ;» Εδώ", true),
+    ("so; Εδώ", false),
+  )
+
+  expect Script.parse("0 ?\n1 a b c {text}").breaks_before == [false, false, false, false, is_break]
+}

@@ -848,3 +848,66 @@ test "Japanese sentences are passages" {
   expect costliest_in(saved)[0].starts_with("3.00 ") and outcome_in(saved) == "72.72%, fail"
   expect passages_in(saved) == heard
 }
+
+const first_sentence = "Good evening to you. "
+const second_sentence = "The mayor spoke today. "
+const unread_warning = "Warning: the caption file couldn't be read."
+
+type FileChange = add(Str) | delete | move_away | move_back | deny | allow
+
+// The times count from the start of the session.
+fn change_captions(changes: [(Duration, FileChange)]) {
+  var now = -1s
+  for (time, change) in changes {
+    _ = tasks.sleep(time - now)
+    now = time
+    match change {
+      :add(text) => Fs.files.get_or_insert("live.txt", []).extend(text)
+      :delete => io.remove("live.txt")
+      :move_away => io.rename("live.txt", "moved.txt")
+      :move_back => io.rename("moved.txt", "live.txt")
+      :deny => Fs.denied = ["live.txt"]
+      :allow => Fs.denied = []
+    }
+  }
+}
+
+// The trainer saves at 5s, pauses at 5.5s, and then finishes, presses the keys and saves at 6s. The
+// last of the three reports is saved at 8s.
+fn reports_after(changes: [(Duration, FileChange)], keys: Str = "") -> List<Text> {
+  start_sample("--follow live.txt")
+  press_at(5s, ctrl_s)
+  press_at(5500ms, ctrl_p)
+  press_at(6s, ctrl_x + keys + ctrl_s)
+  press_at(8s, ctrl_s)
+  tasks.all(() => saved_reports(), () => change_captions(changes)).0
+}
+
+fn warnings_in(text: Str) -> List<Text> {
+  text.lines().filter(line => line.starts_with("Warning")).map(line => copy line)
+}
+
+test "a session whose caption file was moved away warns of it and is undecided, for good" {
+  reports = reports_after(
+    [(1s, :add(first_sentence)), (1500ms, :move_away), (7s, :move_back)],
+    grade_serious,
+  )
+
+  expect reports[0].lines()[4] == unread_warning and reports[2] == reports[1]
+  for text in [reports[1], printed()] {
+    expect text.contains("4 matched (0 late), 4 missing")
+      and outcome_in(text) == "75.00%, undecided"
+    expect text.lines()[4] == unread_warning and warnings_in(text).size == 1
+  }
+}
+
+test "a caption file that can be read again leaves no warning" {
+  saved = reports_after([
+    (1s, :add(first_sentence)),
+    (1500ms, :deny),
+    (2s, :allow),
+    (2500ms, :add(second_sentence)),
+  ])[1]
+
+  expect saved.starts_with(finished_totals) and warnings_in(saved).is_empty()
+}

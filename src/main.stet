@@ -69,6 +69,11 @@ fn follow(edit state: App, path: Path) {
     state.session.rewritten_at is not none
   }
 
+  // No score passes or fails once a read has failed in the session.
+  claim if Feed.read failed io.Error and state.session.stopwatch.phase is not :ready {
+    every score: accuracy.Accuracy { state.session.verdict(score) is :undecided }
+  }
+
   claim if old state.session.stopwatch.phase is :finished { identical(state, old state) }
 
   if state.session.is_finished() { return }

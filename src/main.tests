@@ -6,6 +6,7 @@ import tasks
 import unix { FakeTerminal }
 import extra/tui
 import ./helpers { greeting }
+import ./stopwatch { Phase }
 import ./wording
 
 const ctrl_e = "\x05"
@@ -863,7 +864,7 @@ fn change_captions(changes: [(Duration, FileChange)]) {
     now = time
     match change {
       :add(text) => Fs.files.get_or_insert("live.txt", []).extend(text)
-      :delete => io.remove("live.txt")
+      :delete => _ = Fs.files.swap_remove("live.txt")
       :move_away => io.rename("live.txt", "moved.txt")
       :move_back => io.rename("moved.txt", "live.txt")
       :deny => Fs.denied = ["live.txt"]
@@ -910,4 +911,64 @@ test "a caption file that can be read again leaves no warning" {
   ])[1]
 
   expect saved.starts_with(finished_totals) and warnings_in(saved).is_empty()
+}
+
+// Ctrl-P, Ctrl-X, or a change to the caption file. `block` denies access to it, or allows it again.
+type Incident = pause | finish | write | delete | block
+
+// What the trainer and the caption file have been through.
+type History { phase: Phase = :ready, file: Text? = none, is_blocked: Bool = false }
+
+fn History.apply(edit self, incident: Incident) {
+  if @phase is :finished { return }
+  match incident {
+    :pause if @phase is :running => @phase = :paused
+    :pause => if @phase is :paused or not @is_blocked { @phase = :running }
+    :finish => if @phase is :paused { @phase = :finished }
+    :write => @file = (@file else "") + "Good "
+    :delete => @file = none
+    :block => @is_blocked = not @is_blocked
+  }
+}
+
+fn History.is_unread(self) -> Bool { @phase is not :ready and (@file is none or @is_blocked) }
+
+// One thing happens each second, and then a report is saved. Any score is enough to pass.
+fn reports_through(incidents: [Incident]) -> List<Text> {
+  run_as_written()
+  follow_greeting()
+  Env.arguments.push("--pass=0")
+  var changes = List<(Duration, FileChange)>(), is_blocked = false
+  for at, incident in incidents {
+    time = 1s * at
+    press_at(time + 500ms, ctrl_s)
+    match incident {
+      :pause => press_at(time, ctrl_p)
+      :finish => press_at(time, ctrl_x)
+      :write => changes.push((time + 200ms, :add("Good ")))
+      :delete => changes.push((time + 200ms, :delete))
+      :block => {
+        is_blocked = not is_blocked
+        changes.push((time + 200ms, if is_blocked { :deny } else { :allow }))
+      }
+    }
+  }
+
+  tasks.all(() => saved_reports(1s * incidents.size), () => change_captions(changes)).0
+}
+
+test "there's a warning and no verdict just while the caption file is unread, or was at the finish" (
+  incidents: [Incident; 10],
+) {
+  var history = History {}
+  reports = reports_through(incidents)
+  for at, incident in incidents {
+    history.apply(incident)
+    warnings = warnings_in(reports[at])
+    expect (warnings.last() == unread_warning) == history.is_unread()
+    expect accuracy_in(reports[at]).contains("no words")
+      or outcome_in(reports[at]).contains(if warnings.is_empty() { "pass" } else { "undecided" })
+  }
+
+  expect warnings_in(printed()).has(unread_warning) == history.is_unread()
 }

@@ -19,6 +19,8 @@ None.
 12. Grading changes no match and no delay.
 13. Once a session is finished, only grading and excusing change its report.
 14. Finishing changes no match, delay or grade.
+15. There's no pass or fail while the followed file is missing or can't be read, or if it was so at
+    the finish.
 
 ## Other rules
 - Case, and punctuation around a word, don't matter. Accents and punctuation inside it do, so "were"
@@ -45,6 +47,7 @@ None.
 - If the file to follow is there but can't be read when the meter is opened, it says so and exits.
   If that happens later, only the start is refused, and never a pause, a resume or a finish. The
   file isn't read after a finish, so if it couldn't be read then, the screen goes on saying so.
+- Captions that were written while the file couldn't be read arrive when it's read again.
 - The clock runs on after the last word, so that the captioner can finish. It stands still
   while the meter is suspended by Ctrl-Z.
 - A followed file is read every 50 ms and before each key, and should only be added to. If it gets

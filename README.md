@@ -42,6 +42,10 @@ warning just after the totals, with the program's time when it was first noticed
 is refused while the file can't be read, so that a warm-up in it isn't scored. It doesn't have to
 exist yet.
 
+After the start, while the file is missing or can't be read, reports and the summary warn of that
+too, and the verdict is "undecided". Both last until it's read again. If it's unread at Ctrl-X, the
+session still finishes, and they stay for good.
+
     tmp/main examples/forecast.txt --follow live.txt --allowed 3s --out reports
     printf 'Good evenign\b\bng ' >> live.txt      # in another terminal, after Ctrl-P
 
@@ -114,7 +118,7 @@ The verdict is "pass" if the low end reaches the mark, which is 98% unless `--pa
 It's "fail" if the high end is below the mark, and otherwise "undecided". So the trainer can stop
 grading once there's a verdict, unless it says "so far", which means that some of the script is
 unspoken or not yet due, and the session isn't finished. Once the followed file has been rewritten,
-it's always "undecided".
+or while it's missing or can't be read, it's always "undecided".
 
 "Costliest errors" lists the graded differences that cost the most, up to `--passages` of them.
 
@@ -175,7 +179,11 @@ These hold after every key and every tick of the clock:
   captions. A save writes that report, and only succeeds once its file has been written.
 - **Rewrites.** Once the meter notices, between the start and any finish, that the followed file was
   rewritten, every report and summary warns of it, with the first such time. Noticing is only
-  tested. A file that's just removed or can't be read isn't a rewrite, so only the screen says so.
+  tested.
+- **Unread files.** After the start, while the last read of the followed file failed, there's no pass
+  or fail, and every report and summary warns of it. A read that works ends that, and after a finish
+  nothing does. That the file is read before each key, and that a read fails when the file is
+  missing or unreadable, are only tested.
 
 The compiler checks that the program only reads files and makes new ones, so a save never replaces
 one.

@@ -74,6 +74,11 @@ fn follow(edit state: App, path: Path) {
     every score: accuracy.Accuracy { state.session.verdict(score) is :undecided }
   }
 
+  // A failed read is remembered just until one works.
+  claim if Feed.read called {
+    state.session.last_read_failed == (Feed.read failed io.Error)
+  }
+
   claim if old state.session.stopwatch.phase is :finished { identical(state, old state) }
 
   if state.session.is_finished() { return }
@@ -89,9 +94,11 @@ fn follow(edit state: App, path: Path) {
       }
     }
 
-    return
+    []
   }
 
+  has_failed = state.feed_problem is not none
+  if has_failed != state.session.last_read_failed { state.session.note_read(has_failed) }
   if not keys.is_empty() { state.session.receive(keys, ui.elapsed()) }
 }
 

@@ -702,7 +702,8 @@ test "a session can be finished while its file can't be read, and the screen goe
     block_captions(:denied, 2s)
   })
 
-  expect saved.starts_with(finished_totals) and last_screen().contains("Can't follow")
+  expect saved.starts_with(finished_totals.replace("%, pass", "%, undecided"))
+  expect warnings_in(saved) == [unread_warning] and last_screen().contains("Can't follow")
 }
 
 // What the screen shows at each of these times, which count from the start of the session.

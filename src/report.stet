@@ -62,9 +62,12 @@ fn written_in(session: Session, entries: [Entry]) -> Text {
 }
 
 fn totals(session: Session) -> Text {
+  spec is_unread = session.last_read_failed and session.stopwatch.phase is not :ready
+  spec last = if is_unread { "Warning: the caption file couldn't be read.\n" } else { "" }
+  claim result.ends_with(last)
   claim if session.rewritten_at is some(time) {
     result.ends_with(
-      "Warning: the caption file was cut or rewritten, first at {wording.clock(time)}.\n"
+      "Warning: the caption file was cut or rewritten, first at {wording.clock(time)}.\n" + last
     )
   }
 
@@ -87,6 +90,7 @@ fn totals(session: Session) -> Text {
     text.add("Warning: the caption file was cut or rewritten, first at {wording.clock(time)}.\n")
   }
 
+  if session.has_unread_file() { text.add("Warning: the caption file couldn't be read.\n") }
   text
 }
 

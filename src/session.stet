@@ -23,6 +23,8 @@ pub type Session {
   rulings: Rulings,
   // The program's time when a followed file was first found to have been cut or rewritten.
   pub readonly rewritten_at: Duration? = none,
+  // Whether a followed file was missing or unreadable at the last try.
+  pub readonly last_read_failed: Bool = false,
   // These follow from the fields above, by `refresh`.
   pub readonly entries: List<Entry> = [],
   pub readonly passages: List<Passage> = [],
@@ -67,8 +69,9 @@ pub type Session {
   claim every method except [toggle_pause, finish] { @stopwatch.phase == old @stopwatch.phase }
   claim every method except [receive] { @captions == old @captions }
 
-  // Nothing else records a rewrite, or forgets one.
+  // Nothing else records a rewrite or a failed read, or forgets one.
   claim every method except [note_rewrite] { @rewritten_at == old @rewritten_at }
+  claim every method except [note_read] { @last_read_failed == old @last_read_failed }
 
   // Once it's finished, only grading and excusing change anything that a report could be made from.
   claim every method except [set_grade, toggle_excuse] {
@@ -213,6 +216,21 @@ pub fn Session.note_rewrite(edit self, clock: Duration) {
   if @is_under_way() and @rewritten_at is none { @rewritten_at = @stopwatch.time }
 }
 
+// Records whether the captions' file could be read. After the finish, that no longer matters.
+pub fn Session.note_read(edit self, has_failed: Bool) {
+  claim @stopwatch == old @stopwatch
+  claim @last_read_failed
+    == if @stopwatch.phase is :finished { old @last_read_failed } else { has_failed }
+
+  if not @is_finished() { @last_read_failed = has_failed }
+  @refresh()
+}
+
+// Whether there may be captions that the meter couldn't read. None count before the start.
+pub fn Session.has_unread_file(self) -> Bool {
+  @last_read_failed and @stopwatch.phase is not :ready
+}
+
 // Takes one of `differences`.
 pub fn Session.set_grade(edit self, difference: Difference, grade: Grade) {
   claim @stopwatch == old @stopwatch
@@ -244,11 +262,14 @@ pub fn Session.tally(self) -> Tally {
 
 pub fn Session.score(self) -> Accuracy? { Accuracy.of(@entries, @differences) }
 
-// Takes the session's `score`. What a rewrite put in the captions' file was never scored.
+// Takes the session's `score`. What a rewrite put in the captions' file was never scored, and nor
+// was what couldn't be read.
 pub fn Session.verdict(self, score: Accuracy) -> Verdict {
   claim result is :undecided or (@rewritten_at is none and result == score.verdict(@pass_mark))
+  claim if @last_read_failed and @stopwatch.phase is not :ready { result is :undecided }
 
-  if @rewritten_at is none { score.verdict(@pass_mark) } else { :undecided }
+  if @rewritten_at is not none or @has_unread_file() { return :undecided }
+  score.verdict(@pass_mark)
 }
 
 // Whether any word of the script is unspoken or not yet due, and can still be scored.

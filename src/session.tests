@@ -91,11 +91,12 @@ test "a finished session takes no time, captions, backspaces or rewrite, and can
   session.toggle_pause(6s)
   session.finish()
   before = copy session
-  match each(0..5) {
+  match each(0..6) {
     0 => type_at(edit session, 7s, "d ")
     1 => type_at(edit session, 7s, "<<<<<<")
     2 => session.note_rewrite(7s)
     3 => session.toggle_pause(7s)
+    4 => session.note_read(has_failed: true)
     else => session.finish()
   }
 

@@ -914,6 +914,24 @@ test "a caption file that can be read again leaves no warning" {
   expect saved.starts_with(finished_totals) and warnings_in(saved).is_empty()
 }
 
+// The final report, if the file is made afresh at 1.5s.
+fn after_deleting(warm_up: Str, time: Duration) -> Text {
+  Fs.files["live.txt"] = copy warm_up.bytes
+  reports_after([(time, :delete), (1500ms, :add(first_sentence)), (2s, :add(second_sentence))])[1]
+}
+
+test "deleting a warm-up before the start costs nothing" {
+  saved = after_deleting(each("warm up ", first_sentence), -500ms)
+  expect saved.starts_with(finished_totals) and warnings_in(saved).is_empty()
+}
+
+test "a warm-up that's deleted in the session comes back as a rewrite, however it begins" {
+  saved = after_deleting(each("warm up ", first_sentence), 300ms)
+  expect saved.contains("4 matched (0 late), 4 missing")
+  expect outcome_in(saved) == "75.00% to 100.00%, undecided"
+  expect warnings_in(saved) == ["Warning: the caption file was cut or rewritten, first at 0:01."]
+}
+
 // Ctrl-P, Ctrl-X, or a change to the caption file. `block` denies access to it, or allows it again.
 type Incident = pause | finish | write | delete | block
 

@@ -935,8 +935,16 @@ test "a warm-up that's deleted in the session comes back as a rewrite, however i
 // Ctrl-P, Ctrl-X, or a change to the caption file. `block` denies access to it, or allows it again.
 type Incident = pause | finish | write | delete | block
 
-// What the trainer and the caption file have been through.
-type History { phase: Phase = :ready, file: Text? = none, is_blocked: Bool = false }
+// What the trainer and the caption file have been through, and what should come of it.
+type History {
+  phase: Phase = :ready,
+  file: Text? = none,
+  is_blocked: Bool = false,
+  known: Text = "",        // what the file held when it could last be read
+  was_gone: Bool = false,  // since then
+  is_rewritten: Bool = false,
+  captions: Text = "",
+}
 
 fn History.apply(edit self, incident: Incident) {
   if @phase is :finished { return }
@@ -948,32 +956,49 @@ fn History.apply(edit self, incident: Incident) {
     :delete => @file = none
     :block => @is_blocked = not @is_blocked
   }
+
+  if not @is_blocked { @look_at_file() }
+}
+
+fn History.look_at_file(edit self) {
+  if @phase is :ready {
+    @known = @file else ""
+  } else if @file is some(text) {
+    match text.strip_prefix(@known) {
+      some(added) if not @was_gone or @known.is_empty() => @captions.add(added)
+      else => @is_rewritten = true
+    }
+
+    (@known, @was_gone) = (text, false)
+  } else {
+    @was_gone = true
+  }
 }
 
 fn History.is_unread(self) -> Bool { @phase is not :ready and (@file is none or @is_blocked) }
 
-// One thing happens each second, and then a report is saved. Any score is enough to pass.
+// After each incident a report is saved, which reads the file. Any score is enough to pass.
 fn reports_through(incidents: [Incident]) -> List<Text> {
   run_as_written()
   follow_greeting()
   Env.arguments.push("--pass=0")
   var changes = List<(Duration, FileChange)>(), is_blocked = false
   for at, incident in incidents {
-    time = 1s * at
-    press_at(time + 500ms, ctrl_s)
+    time = 30ms * at
+    press_at(time + 20ms, ctrl_s)
     match incident {
       :pause => press_at(time, ctrl_p)
       :finish => press_at(time, ctrl_x)
-      :write => changes.push((time + 200ms, :add("Good ")))
-      :delete => changes.push((time + 200ms, :delete))
+      :write => changes.push((time + 10ms, :add("Good ")))
+      :delete => changes.push((time + 10ms, :delete))
       :block => {
         is_blocked = not is_blocked
-        changes.push((time + 200ms, if is_blocked { :deny } else { :allow }))
+        changes.push((time + 10ms, if is_blocked { :deny } else { :allow }))
       }
     }
   }
 
-  tasks.all(() => saved_reports(1s * incidents.size), () => change_captions(changes)).0
+  tasks.all(() => saved_reports(30ms * incidents.size), () => change_captions(changes)).0
 }
 
 test "there's a warning and no verdict just while the caption file is unread, or was at the finish" (
@@ -990,4 +1015,26 @@ test "there's a warning and no verdict just while the caption file is unread, or
   }
 
   expect warnings_in(printed()).has(unread_warning) == history.is_unread()
+}
+
+fn expect_captions_through(incidents: [Incident]) {
+  var history = History {}
+  reports = reports_through(incidents)
+  for at, incident in incidents {
+    history.apply(incident)
+    expect reports[at].ends_with("Final captions\n{history.captions}\n")
+    expect reports[at].contains("was cut or rewritten") == history.is_rewritten
+  }
+}
+
+test "a report has just the session's captions, and warns of a rewrite just if some were skipped" (
+  incidents: [Incident; 10],
+) {
+  expect_captions_through(incidents)
+}
+
+test "so it is after any four changes to the file, wherever the start comes among them" {
+  var incidents = List.filled_by(4, _ => each(Incident.write, :delete, :block))
+  incidents.insert(each(0..4), :pause)
+  expect_captions_through(incidents + [:write])
 }

@@ -21,6 +21,7 @@ None.
 14. Finishing changes no match, delay or grade.
 15. There's no pass or fail while the followed file is missing or can't be read, or if it was so at
     the finish.
+16. Deleting the followed file before the start costs the captioner nothing.
 
 ## Other rules
 - Case, and punctuation around a word, don't matter. Accents and punctuation inside it do, so "were"
@@ -53,8 +54,9 @@ None.
 - A followed file is read every 50 ms and before each key, and should only be added to. If it gets
   shorter or is rewritten, the screen says so, no words are erased, and it's followed from its new
   end, so what the rewrite put there is skipped. Of what it held when the meter was opened, only the
-  last 4 KB is watched for that. Deleting it and making it afresh counts as a rewrite, at the time
-  when the new one is read.
+  last 4 KB is watched for that. The return of a file that was gone is a rewrite at the time when
+  it's read, even if it was only moved away and back. One that was empty when it went is just read
+  from its start.
 - A grade or an excuse covers one run of errors as it stood then. It's withdrawn if the captioned
   words that it was given for are erased or respelled, even if they're put back at once. If later
   captions have split the run, it's withdrawn from every piece that still has it.

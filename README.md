@@ -46,6 +46,11 @@ After the start, while the file is missing or can't be read, reports and the sum
 too, and the verdict is "undecided". Both last until it's read again. If it's unread at Ctrl-X, the
 session still finishes, and they stay for good.
 
+A file that's seen to be gone before the start is as though it had never been there, so a warm-up
+can be deleted. If one that held text is seen to be gone during the session, its return is a
+rewrite, whatever it then holds. A file that's replaced between two reads, which are 50 ms apart, is
+known only by its text. If it begins as the old one did, the rest is taken to have been added.
+
     tmp/main examples/forecast.txt --follow live.txt --allowed 3s --out reports
     printf 'Good evenign\b\bng ' >> live.txt      # in another terminal, after Ctrl-P
 

@@ -9,6 +9,7 @@ pub type Feed {
   seen: List<u8> = [],
   pending: List<u8> = [],
   ends_in_return: Bool = false,
+  is_lost: Bool = false,  // whether the file that held `seen` has been found to be gone
 }
 
 // The file has been changed in some other way than by adding to it.
@@ -17,18 +18,26 @@ pub type FileRewritten {}
 // A file may hold years of old captions, so only this much of their end is watched for changes.
 const watched_bytes = 4096
 
+// For a file that has never been there.
+pub fn Feed.new() -> Feed { Feed {} }
+
 // Skips what the file already holds. It doesn't have to exist yet.
 pub fn Feed.open(path: Path) -> Feed {
-  file = io.open(path) catch io.Error { reason: :missing, .. } { return Feed {} }
+  file = io.open(path) catch io.Error { reason: :missing, .. } { return Feed.new() }
   Feed.at_end_of(file, watched_from: file.size())
 }
 
-// Returns the keys that have been added since the last call. If the file has been rewritten, this
-// fails, and the next call goes on from its new end.
+// Returns the keys that have been added since the last call. If the file has been rewritten, or
+// is back after it went with text in it, this fails, and the next call goes on from its new end.
 pub fn Feed.read(edit self, path: Path) -> List<Char> {
+  file = io.open(path) catch e {
+    if e.reason is :missing and not @seen.is_empty() { @is_lost = true }
+    fail e
+  }
+
   // The file is read just once, so that no later failure can hide a rewrite that has been seen.
-  latest = Feed.at_end_of(io.open(path), watched_from: @start)
-  if latest.start != @start or not latest.seen.starts_with(@seen) {
+  latest = Feed.at_end_of(file, watched_from: @start)
+  if @is_lost or latest.start != @start or not latest.seen.starts_with(@seen) {
     self = latest
     fail FileRewritten {}
   }

@@ -19,6 +19,27 @@ test "a file that comes later is read from its start" {
   expect feed.read("live.txt") == ['a']
 }
 
+test "a file that went with text in it is reported when it's back, whatever it holds" {
+  append("abc".repeat(each(1, 2000)))
+  var feed = Feed.open("live.txt")
+  before = io.read_text("live.txt")
+  io.remove("live.txt")
+  expect feed.read("live.txt") fails io.Error { reason: :missing, .. }
+  append(each("", before, before + "d"))
+  expect feed.read("live.txt") fails FileRewritten {}
+  append("z")
+  expect feed.read("live.txt") == ['z']
+}
+
+test "an empty file can go and come back, and is then read from its start" {
+  append("")
+  var feed = Feed.open("live.txt")
+  io.remove("live.txt")
+  expect feed.read("live.txt") fails io.Error { reason: :missing, .. }
+  append("a")
+  expect feed.read("live.txt") == ['a']
+}
+
 test "a file that shrinks is reported, and followed from its new end" {
   append("abc")
   var feed = Feed.open("live.txt")

@@ -86,7 +86,14 @@ fn follow(edit state: App, path: Path) {
   state.feed_problem = none
   keys = source.read(path) catch e {
     match e {
-      io.Error(error) => state.feed_problem = error
+      io.Error(error) => {
+        // A file that's gone before the start held only a warm-up.
+        if error.reason is :missing and state.session.stopwatch.phase is :ready {
+          source = Feed.new()
+        }
+
+        state.feed_problem = error
+      }
       feed.FileRewritten(_) => {
         state.session.note_rewrite(ui.elapsed())
         state.notice =

@@ -312,20 +312,21 @@ test "the clock doesn't start while the caption file can't be read, so no warm-u
 
 type Obstacle = denied | folder | device | link_loop
 
-// Keeps the caption file from being read for this long, and then puts it back as it was.
+// Keeps the caption file from being read for this long, and then puts it back as it was. Nothing
+// waits for a sync, or the meter could find the name missing meanwhile.
 fn block_captions(obstacle: Obstacle, time: Duration) {
-  io.rename("live.txt", "kept.txt")
+  io.rename("live.txt", "kept.txt", durable: false)
   match obstacle {
     :denied => Fs.denied = ["live.txt"]
-    :folder => io.make_folders("live.txt")
+    :folder => io.make_folders("live.txt", durable: false)
     :device => file_details.make_symlink("/dev/null", "live.txt")
     :link_loop => file_details.make_symlink("live.txt", "live.txt")
   }
 
   _ = tasks.sleep(time)
   Fs.denied = []
-  io.remove("live.txt")
-  io.rename("kept.txt", "live.txt")
+  io.remove("live.txt", durable: false)
+  io.rename("kept.txt", "live.txt", durable: false)
 }
 
 test "whatever keeps the caption file from being read, only the start is refused" {

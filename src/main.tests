@@ -417,6 +417,23 @@ test "it says so if the captions can't be followed" {
   expect main() == 1 and Log.lines.any(line => line.contains("can't follow the captions"))
 }
 
+test "it refuses to open if --out names a file" {
+  run_as_written()
+  Env.arguments = ["news.txt", "--out", "news.txt"]
+  Stdin.after(1s, ctrl_q)
+  expect main() == 1 and Stdout.out.is_empty()
+  expect Log.lines.any(line => line.contains(`can't save reports: "news.txt": it isn't a folder`))
+}
+
+test "the folders for reports are only made by a save" {
+  run_as_written()
+  Env.arguments = ["news.txt", "--out", "new/june"]
+  saves = each(false, true)
+  Stdin.after(1s, if saves { ctrl_s + ctrl_q } else { ctrl_q })
+  expect main() == 0 and io.exists("new") == saves
+  expect io.exists("new/june/caption-report-1.txt") == saves
+}
+
 test "it says so if there's no terminal" {
   Terminal.attached = false
   expect main() == 1 and Log.lines.any(line => line.contains("can't use the terminal"))

@@ -87,4 +87,8 @@ None.
 - A passage only has the words that have been spoken so far, so its first word isn't alone until the
   second is spoken. An added word between two matched neighbors doesn't make them alone.
 - Delays are shown rounded up to a tenth of a second.
+- The meter also refuses to open if `--out` is below a file, is a link to nothing or can't be looked
+  at.
+- A script or a followed file that's reached by a link inside the `--out` folder can only be read if
+  the link stays in that folder or the working folder.
 - Quitting saves nothing.

@@ -54,6 +54,10 @@ known only by its text. If it begins as the old one did, the rest is taken to ha
     tmp/main examples/forecast.txt --follow live.txt --allowed 3s --out reports
     printf 'Good evenign\b\bng ' >> live.txt      # in another terminal, after Ctrl-P
 
+Reports are saved in the working folder, or in the one that `--out` names, which is made at the first
+Ctrl-S. That folder, the script and the followed file can each be reached by a link. The meter
+refuses to open if `--out` names a file, but only a save shows whether the folder can be written.
+
 | Key | What it does |
 |-|-|
 | Ctrl-P | Starts, pauses and resumes the clock |

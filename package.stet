@@ -2,5 +2,7 @@ stet 55 sha384:26ddffcae810c9e652173bd82c143449b901fbec22662ef3d37be99e9c436ea6b
 
 // All that this program may access. If its code needs more, stet check says what to add.
 limits src/main.stet
-  may read $1, $--follow
-  may edit $--out, .
+  // With ".", a script or a followed file in --out can be a link to the rest of the working folder.
+  may read $1, $--follow, .
+  // A link can't lead out of a folder that may be edited, so "." isn't listed here.
+  may edit $--out, caption-report-*.txt

@@ -162,6 +162,12 @@ fn main() -> u8 {
     }
   }
 
+  if options.out is some(folder) {
+    report_files.check_folder(folder.path()) catch e {
+      return io.report(1, "captionmeter: can't save reports: {e}")
+    }
+  }
+
   report_folder: Path = if options.out is some(folder) { folder.path() } else { "." }
   ending = run_on_screen(edit state, followed, report_folder) catch e {
     return io.report(1, "captionmeter: can't use the terminal: {e}")

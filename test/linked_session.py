@@ -13,6 +13,7 @@ LINKS = {
     "reports": "../outside",
     "chain": "reports",
     "here/deep": "../../outside",
+    "here/up": "../script.txt",
     "../beside": "outside",
     "file": "../outside/script.txt",
     "dangling": "../nowhere",
@@ -46,7 +47,7 @@ def open_meter(*arguments):
 
 def finish_and_save(program, folder):
     program.press("\x10\x18\x13")
-    program.wait_for("aved")
+    program.wait_for("Saved")
     program.quit()
     assert "2 matched" in Path(folder, "caption-report-1.txt").read_text(), folder
 
@@ -60,13 +61,17 @@ for out in [None] + [place + below for place in places for below in ["", "/", "/
     finish_and_save(program, out or ".")
 
 # The script and the captions can be reached by links too.
-for script, follow in [("file", "reports/live.txt"), ("reports/script.txt", "here/deep/live.txt")]:
+for script, follow, out in [
+    ("file", "reports/live.txt", "reports"),
+    ("reports/script.txt", "here/deep/live.txt", "reports"),
+    ("here/up", "inner/live.txt", "here"),
+]:
     enter_new_folder()
-    program = open_meter(script, "--follow", follow, "--out", "reports")
+    program = open_meter(script, "--follow", follow, "--out", out)
     program.press("\x10")
     program.wait_for("LIVE")
     Path(follow).write_text("Good evening ")
-    finish_and_save(program, "reports")
+    finish_and_save(program, out)
 
 # Where there can't be a folder, it says so before it takes the terminal.
 for out in ["script.txt", "script.txt/june", "file", "file/june", "dangling", "loop", "/dev/null"]:

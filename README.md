@@ -54,8 +54,8 @@ known only by its text. If it begins as the old one did, the rest is taken to ha
     tmp/main examples/forecast.txt --follow live.txt --allowed 3s --out reports
     printf 'Good evenign\b\bng ' >> live.txt      # in another terminal, after Ctrl-P
 
-Reports are saved in the working folder, or in the one that `--out` names, which is made at the first
-Ctrl-S. That folder, the script and the followed file can each be reached by a link. The meter
+Reports are saved in the working folder, or in the one that `--out` names, which is made at the
+first Ctrl-S. That folder, the script and the followed file can each be reached by a link. The meter
 refuses to open if `--out` names a file, but only a save shows whether the folder can be written.
 
 | Key | What it does |
@@ -189,10 +189,10 @@ These hold after every key and every tick of the clock:
 - **Rewrites.** Once the meter notices, between the start and any finish, that the followed file was
   rewritten, every report and summary warns of it, with the first such time. Noticing is only
   tested.
-- **Unread files.** After the start, while the last read of the followed file failed, there's no pass
-  or fail, and every report and summary warns of it. A read that works ends that, and after a finish
-  nothing does. That the file is read before each key, and that a read fails when the file is
-  missing or unreadable, are only tested.
+- **Unread files.** After the start, while the last read of the followed file failed, there's no
+  pass or fail, and every report and summary warns of it. If that's so at a finish, it stays so.
+  That the file is read before each key, that a read fails when it's missing or unreadable, and that
+  the warning goes once it's read again, are only tested.
 
 The compiler checks that the program only reads files and makes new ones, so a save never replaces
 one.
@@ -202,7 +202,7 @@ one.
   found at all. They're compared with a search through every alignment of small random sessions, and
   their number with a plain model of longer ones.
 - Which characters are letters, dashes, ellipses or a number's signs, which spellings count as the
-  same, where passages begin and end, and which unmatched words are paired as changed.
+  same, where sentences and passages end, and which unmatched words are paired as changed.
 - That Ctrl-G and Ctrl-E give a grade or an excuse and take it back, for the chosen difference and
   no other, and that one is withdrawn when its words are erased and put back, but not while they're
   left alone. Random keys are given in groups and one at a time, and have to leave the same session.
@@ -212,8 +212,11 @@ one.
   "Finished at", the text of each passage and which differences are called mistimed.
 - Reading scripts with or without end times, options and followed files, and what each key does,
   including when Ctrl-P or Ctrl-X is refused.
-- On the built program: that the clock stands still under Ctrl-Z, and that it follows, scores and
-  finishes 30,000 words, which is about three hours of speech.
+- That deleting the followed file before the start costs nothing, and that its return after a later
+  deletion is a rewrite. Random writes, deletions and denials are compared with a plain model.
+- On the built program: that reports are saved through links, that the clock stands still under
+  Ctrl-Z, and that it follows, scores and finishes 30,000 words, which is about three hours of
+  speech.
 
 Each key takes longer as a session grows, and that time counts in the delay, with no warning. Typing
 at 200 words a minute was timed rightly after 20,000 words. After 30,000, the meter fell further and

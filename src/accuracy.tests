@@ -1,5 +1,5 @@
 import ./grades { Grade }
-import ./helpers { Turn, limits, play, script_of, started, type_at, under_way }
+import ./testing/sessions { Turn, limits, play, script_of, started, type_at, under_way }
 import ./report
 import ./session { Session }
 

@@ -1,4 +1,4 @@
-import ./helpers { captions_at, limits, script_of }
+import ./testing/sessions { captions_at, limits, script_of }
 
 // Returns the position in the script of each word that's matched.
 fn matched(said: Str, captioned: Str, time: Duration) -> List<Int> {

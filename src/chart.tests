@@ -1,4 +1,4 @@
-import ./helpers { started, type_at }
+import ./testing/sessions { started, type_at }
 
 fn drawn(session: Session, size: (Int, Int), focus: Duration?) -> List<Text> {
   var frame = Frame.new(size)

@@ -5,18 +5,12 @@ import system { FakeDisk, FakeEnv, FakeLog, FakeStdin, FakeStdout }
 import tasks
 import unix { FakeTerminal }
 import extra/tui
-import ./helpers { greeting }
+import ./testing/sessions { greeting }
 import ./stopwatch { Phase }
+import ./testing/keys {
+  backspace, ctrl_c, ctrl_e, ctrl_g, ctrl_n, ctrl_p, ctrl_q, ctrl_s, ctrl_x, home,
+}
 import ./wording
-
-const ctrl_e = "\x05"
-const ctrl_g = "\x07"
-const ctrl_n = "\x0e"
-const ctrl_p = "\x10"
-const ctrl_q = "\x11"
-const ctrl_s = "\x13"
-const ctrl_x = "\x18"
-const home = "\x1b[H"
 
 fn disk_with_script() -> FakeDisk {
   var disk = FakeDisk.new()
@@ -41,9 +35,9 @@ fn last_screen() -> Text {
 
 test "captions are timed from Ctrl-P, Ctrl-Q quits, and the terminal is put back" {
   run_as_written()  // If the key were lost, the program would rightly keep running.
-  Stdin.after(10s, "\x10")
+  Stdin.after(10s, ctrl_p)
   Stdin.after(13s, "good ")
-  Stdin.after(14s, "\x11")
+  Stdin.after(14s, ctrl_q)
   expect main() == 0 and Terminal.mode is :normal
   expect last_screen().contains("delay 2.0s")
   expect Stdout.out.contains("1. At 0:01, 2.0s behind")
@@ -52,10 +46,10 @@ test "captions are timed from Ctrl-P, Ctrl-Q quits, and the terminal is put back
 test "Ctrl-S saves a new report each time" {
   run_as_written()
   Env.arguments = ["news.txt", "--out", "reports"]
-  Stdin.after(1s, "\x10")
-  Stdin.after(7s, "good morning \x13")
-  Stdin.after(8s, "\x7f".repeat(8) + "evening \x13")
-  Stdin.after(9s, "\x11")
+  Stdin.after(1s, ctrl_p)
+  Stdin.after(7s, "good morning " + ctrl_s)
+  Stdin.after(8s, backspace.repeat(8) + "evening " + ctrl_s)
+  Stdin.after(9s, ctrl_q)
   expect main() == 0 and last_screen().contains("Saved as caption-report-2.txt.")
   expect io.read_text("reports/caption-report-1.txt").contains("evening -> morning")
   expect io.read_text("reports/caption-report-2.txt").ends_with("Final captions\ngood evening \n")
@@ -64,9 +58,9 @@ test "Ctrl-S saves a new report each time" {
 test "a save that fails is reported, and the passages are still printed at the end" {
   run_as_written()
   Fs.free_bytes = 0
-  Stdin.after(1s, "\x10")
-  Stdin.after(7s, "good evening \x13")
-  Stdin.after(8s, "\x11")
+  Stdin.after(1s, ctrl_p)
+  Stdin.after(7s, "good evening " + ctrl_s)
+  Stdin.after(8s, ctrl_q)
   expect main() == 0 and last_screen().contains("Not saved: ")
   expect Stdout.out.contains("1. At 0:01, 5.0s behind") and Fs.files.size == 1
 }
@@ -80,9 +74,9 @@ test "captions are followed in a file while another program writes it" {
   run_as_written()
   Env.arguments = ["news.txt", "--follow", "live.txt"]
   Fs.files["live.txt"] = copy "good evening from yesterday ".bytes
-  Stdin.after(1s, "\x10")
+  Stdin.after(1s, ctrl_p)
   Stdin.after(2s, "stray keys")
-  Stdin.after(20s, "\x13\x11")
+  Stdin.after(20s, ctrl_s + ctrl_q)
   (code, _) = tasks.all(
     () => main(),
     () => {
@@ -99,8 +93,8 @@ test "captions are followed in a file while another program writes it" {
 test "a followed file is up to date at each key, however lately it was written" {
   run_as_written()
   Env.arguments = ["news.txt", "--follow", "live.txt"]
-  Stdin.after(1020ms, "\x10")
-  Stdin.after(5020ms, "\x13\x11")
+  Stdin.after(1020ms, ctrl_p)
+  Stdin.after(5020ms, ctrl_s + ctrl_q)
   (code, _) = tasks.all(
     () => main(),
     () => {
@@ -118,9 +112,9 @@ test "an excuse is withdrawn when a followed file erases its word and writes it 
   run_as_written()
   Env.arguments = ["news.txt", "--follow", "live.txt"]
   Fs.files["news.txt"] = copy "1 one\n2 two\n3 three\n4 four\n".bytes
-  Stdin.after(1s, "\x10")
-  Stdin.after(7s, "\x1b[H\x05\x13")
-  Stdin.after(9s, "\x13\x11")
+  Stdin.after(1s, ctrl_p)
+  Stdin.after(7s, home + ctrl_e + ctrl_s)
+  Stdin.after(9s, ctrl_s + ctrl_q)
   (code, _) = tasks.all(
     () => main(),
     () => {
@@ -137,7 +131,7 @@ test "an excuse is withdrawn when a followed file erases its word and writes it 
 test "the screen says so while the caption file isn't there" {
   run_as_written()
   Env.arguments = ["news.txt", "--follow", "live.txt"]
-  Stdin.after(1s, "\x11")
+  Stdin.after(1s, ctrl_q)
   expect main() == 0 and last_screen().contains("Can't follow the captions")
   expect last_screen().contains("^Q quit")
 }
@@ -145,8 +139,8 @@ test "the screen says so while the caption file isn't there" {
 test "a caption file that's emptied doesn't take the session's words with it" {
   run_as_written()
   Env.arguments = ["news.txt", "--follow", "live.txt"]
-  Stdin.after(1s, "\x10")
-  Stdin.after(6s, "\x11")
+  Stdin.after(1s, ctrl_p)
+  Stdin.after(6s, ctrl_q)
   (code, _) = tasks.all(
     () => main(),
     () => {
@@ -165,8 +159,8 @@ test "a caption file that's rewritten isn't taken for one that was added to" {
   run_as_written()
   Env.arguments = ["news.txt", "--follow", "live.txt"]
   Fs.files["live.txt"] = copy "testing ".bytes
-  Stdin.after(1s, "\x10")
-  Stdin.after(6s, "\x11")
+  Stdin.after(1s, ctrl_p)
+  Stdin.after(6s, ctrl_q)
   (code, _) = tasks.all(
     () => main(),
     () => {
@@ -196,8 +190,8 @@ fn printed() -> Text { (Stdout.out.cut_bytes("\x1b[?1049l").1 else []).utf8_loss
 test "the report and the summary say when the caption file was first rewritten" {
   run_as_written()
   follow_greeting()
-  Stdin.after(1s, "\x10")
-  Stdin.after(5s, "\x13\x11")
+  Stdin.after(1s, ctrl_p)
+  Stdin.after(5s, ctrl_s + ctrl_q)
   (code, _) = tasks.all(
     () => main(),
     () => {
@@ -219,8 +213,8 @@ test "a caption file that's only rewritten before the start gets no warning" {
   run_as_written()
   follow_greeting()
   Fs.files["live.txt"] = copy "testing ".bytes
-  Stdin.after(1020ms, "\x10")
-  Stdin.after(5s, "\x13\x11")
+  Stdin.after(1020ms, ctrl_p)
+  Stdin.after(5s, ctrl_s + ctrl_q)
   (code, _) = tasks.all(() => main(), () => rewrite_captions_after(each(500ms, 1010ms), "Hello "))
   expect code == 0 and not (io.read_text("caption-report-1.txt") + printed()).contains("Warning")
 }
@@ -240,11 +234,11 @@ test "every report from a session's first rewrite on has the warning, and no oth
     if is_running { time += 1s }
     match happening {
       :pause => {
-        Stdin.after(1s * (at + 1), "\x10")
+        Stdin.after(1s * (at + 1), ctrl_p)
         (is_started, is_running) = (true, not is_running)
       }
       :save => {
-        Stdin.after(1s * (at + 1), "\x13")
+        Stdin.after(1s * (at + 1), ctrl_s)
         in_reports.push(warnings)
       }
       :cut | :rewrite if is_started and warnings.is_empty() => warnings.push(
@@ -254,7 +248,7 @@ test "every report from a session's first rewrite on has the warning, and no oth
     }
   }
 
-  Stdin.after(10s, "\x11")
+  Stdin.after(10s, ctrl_q)
   (code, _) = tasks.all(
     () => main(),
     () => {
@@ -290,9 +284,9 @@ fn after_totals(text: Str) -> List<Text> {
 test "the clock doesn't start while the caption file can't be read, so no warm-up is scored" {
   run_as_written()
   follow_greeting()
-  Stdin.after(2s, "\x10")
-  Stdin.after(4s, "\x10")
-  Stdin.after(6500ms, "\x11")
+  Stdin.after(2s, ctrl_p)
+  Stdin.after(4s, ctrl_p)
+  Stdin.after(6500ms, ctrl_q)
   (code, _) = tasks.all(
     () => main(),
     () => {
@@ -333,8 +327,8 @@ test "whatever keeps the caption file from being read, only the start is refused
   run_as_written()
   follow_greeting()
   obstacle = each(Obstacle.all)
-  for second in [2, 4, 6, 8] { Stdin.after(1s * second, "\x10") }
-  Stdin.after(10s, "\x13\x11")
+  for second in [2, 4, 6, 8] { Stdin.after(1s * second, ctrl_p) }
+  Stdin.after(10s, ctrl_s + ctrl_q)
   (code, _) = tasks.all(
     () => main(),
     () => {
@@ -356,17 +350,17 @@ test "whatever keeps the caption file from being read, only the start is refused
 test "the allowed delay can be chosen" {
   run_as_written()
   Env.arguments = ["news.txt", "--allowed", "1.5s"]
-  Stdin.after(1s, "\x10")
-  Stdin.after(5s, "\x11")
+  Stdin.after(1s, ctrl_p)
+  Stdin.after(5s, ctrl_q)
   expect main() == 0 and last_screen().contains("2 missing")
 }
 
 test "the grace can be chosen" {
   run_as_written()
   Env.arguments = ["news.txt", "--grace", "1.5s"]
-  Stdin.after(1s, "\x10")
+  Stdin.after(1s, ctrl_p)
   Stdin.after(8s, "good evening ")
-  Stdin.after(10s, "\x11")
+  Stdin.after(10s, ctrl_q)
   expect main() == 0 and last_screen().contains("1 matched (0 late)  3 missing  0 changed  1 added")
 }
 
@@ -374,10 +368,10 @@ test "the number of passages can be chosen, and the worst are the ones that are 
   run_as_written()
   Env.arguments = ["news.txt", "--passages", "2"]
   Fs.files["news.txt"] = copy "1 One\n5 Two\n9 Three\n".bytes
-  Stdin.after(1s, "\x10")
+  Stdin.after(1s, ctrl_p)
   Stdin.after(4s, "one ")
   Stdin.after(7s, "two ")
-  Stdin.after(13s, "three \x13\x11")
+  Stdin.after(13s, "three " + ctrl_s + ctrl_q)
   expect main() == 0
   for text in [io.read_text("caption-report-1.txt"), Stdout.out.utf8_lossy()] {
     expect text.contains("1. At 0:09, 3.0s behind") and text.contains("2. At 0:01, 2.0s behind")
@@ -393,7 +387,7 @@ test "a negative delay is refused" {
 
 test "Ctrl-C isn't a success" {
   run_as_written()
-  Stdin.after(1s, "\x03")
+  Stdin.after(1s, ctrl_c)
   expect main() == 130
 }
 
@@ -592,7 +586,7 @@ test "added words cost once, and aren't among the words that are scored" {
 test "a grade is withdrawn when its word is erased and written again" {
   reports = graded(perfect.replace("there", "their"), [
     home + ctrl_g,
-    "\x7f".repeat(7) + "their. ",
+    backspace.repeat(7) + "their. ",
     home + ctrl_e,
   ])
 
@@ -778,7 +772,7 @@ test "a finish keeps the captions that came during the pause" {
 test "a grade outlasts a finish, and any backspaces that come after it" {
   pause_after(two_sentences.replace("mayor", "major"))
   press_at(6s, home + ctrl_g + ctrl_s + ctrl_x + ctrl_s)
-  press_at(7s, "\x7f".repeat(20) + "um " + ctrl_p)
+  press_at(7s, backspace.repeat(20) + "um " + ctrl_p)
   press_at(13s, ctrl_x)
   press_at(16s, ctrl_s)
   (reports, screens) = tasks.all(() => saved_reports(17s), () => screens_at([8s, 12500ms, 14s]))

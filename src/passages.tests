@@ -1,4 +1,4 @@
-import ./helpers { limits, started, type_at }
+import ./testing/sessions { limits, started, type_at }
 import ./script { Script }
 import ./session { Session }
 import ./tally { Delays }

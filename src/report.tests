@@ -1,5 +1,5 @@
 import ./grades { Grade }
-import ./helpers {
+import ./testing/sessions {
   Turn, bulletin, greeted, greeting, limits, play, started, type_at, under_way,
   with_distinct_totals,
 }

@@ -1,4 +1,4 @@
-import ./helpers { captions_at, limits, script_of }
+import ./testing/sessions { captions_at, limits, script_of }
 
 // Writes the entries as in "same old>new -missing +added waiting?".
 fn reviewed(said: Str, written: Str, written_at: Duration, now: Duration) -> Text {

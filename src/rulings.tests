@@ -1,4 +1,4 @@
-import ./helpers { Turn, limits, play, started, type_at, under_way }
+import ./testing/sessions { Turn, limits, play, started, type_at, under_way }
 import ./session { Session }
 import ./tally { Tally }
 

@@ -1,4 +1,4 @@
-import ./helpers { Turn, limits, play, script_of, started, type_at, under_way }
+import ./testing/sessions { Turn, limits, play, script_of, started, type_at, under_way }
 import ./tally { Delays, Tally }
 
 test "words are counted, with their delays" {

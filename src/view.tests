@@ -1,20 +1,11 @@
 // These tests run the view with no terminal.
-import ./helpers { limits, script_of, with_distinct_totals }
+import ./testing/sessions { limits, script_of, with_distinct_totals }
 import ./script { Script }
+import ./testing/keys {
+  backspace, ctrl_e, ctrl_g, ctrl_n, ctrl_p, ctrl_x, escape, home, left, page_down, page_up, right,
+  up,
+}
 import ./timing { Limits }
-
-const ctrl_p = "\x10"
-const ctrl_e = "\x05"
-const ctrl_g = "\x07"
-const ctrl_n = "\x0e"
-const ctrl_x = "\x18"
-const up = "\x1b[A"
-const right = "\x1b[C"
-const left = "\x1b[D"
-const home = "\x1b[H"
-const page_up = "\x1b[5~"
-const page_down = "\x1b[6~"
-const escape = "\x1b"
 
 type Rig { app: App, terminal: ui.Session }
 
@@ -307,7 +298,7 @@ test "the selection stays on its words as the session goes on, until they're mat
   expect selected_words(rig.press(3s, "")) == ""
   expect selected_words(rig.press(0s, left)) == "b ·"
   expect selected_words(rig.press(9s, "e ")) == "b ·"
-  expect selected_words(rig.press(0s, "\x7f".repeat(4) + "b c ")) == ""
+  expect selected_words(rig.press(0s, backspace.repeat(4) + "b c ")) == ""
 }
 
 test "the transcript and the chart go back to the selection" {
@@ -347,7 +338,7 @@ table Press | keys: Str {
   a         | "a "
   b         | "b"
   stop      | ". "
-  erase     | "\x7f\x7f"
+  erase     | backspace + backspace
   pause     | ctrl_p
   excuse    | ctrl_e
   grade     | ctrl_g

@@ -1,8 +1,8 @@
-import ./grades { Grade }
-import ./script { Script }
-import ./session { Session }
-import ./timing { Limits }
-import ./words { Word }
+import ../grades { Grade }
+import ../script { Script }
+import ../session { Session }
+import ../timing { Limits }
+import ../words { Word }
 
 pub const limits = Limits { allowed: 4s, grace: 30s }
 

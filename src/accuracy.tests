@@ -1,24 +1,23 @@
 import ./grades { Grade }
-import ./testing/sessions { Turn, limits, play, script_of, started, type_at, under_way }
 import ./report
 import ./session { Session }
+import ./testing/scripts { word_a_second }
+import ./testing/sessions { Turn, play, started, started_on, type_at, under_way }
 
 fn outcome_of(session: Session) -> Text {
   report.outcome(session, session.score() else panic("there are words to score"))
 }
 
 test "the score is rounded down, and a verdict turns exactly at the mark" {
-  (pass_mark, verdict): (Percent, Str) = each((66.66, "pass"), (66.67, "fail"))
-  var session = Session.new(script_of("a b c"), limits, pass_mark)
-  session.toggle_pause(0s)
+  (mark, verdict): (Percent, Str) = each((66.66, "pass"), (66.67, "fail"))
+  var session = started_on(word_a_second("a b c"), pass_mark: mark)
   type_at(edit session, 3s, "a x c ")
   session.set_grade(session.differences[0], :serious)
   expect outcome_of(session) == "66.66%, {verdict}"
 }
 
 test "a high end that's just at the mark isn't a fail" {
-  var session = Session.new(script_of("a b"), limits, 100)
-  session.toggle_pause(0s)
+  var session = started_on(word_a_second("a b"), pass_mark: 100)
   type_at(edit session, 3s, "a x ")
   expect outcome_of(session) == "50.00% to 100.00%, undecided"
 }

@@ -1,8 +1,8 @@
-import ./testing/sessions { captions_at, limits, script_of }
+import ./testing/sessions { captions_at, script_of, usual_limits }
 
 // Returns the position in the script of each word that's matched.
 fn matched(said: Str, captioned: Str, time: Duration) -> List<Int> {
-  var alignment = Alignment.new(script_of(said), limits)
+  var alignment = Alignment.new(script_of(said), usual_limits)
   alignment.follow(captions_at(captioned, time))
   alignment.matches().map(pair => pair.spoken)
 }
@@ -36,7 +36,7 @@ test "a caption can't be long before or long after its word" {
 }
 
 test "erasing a word takes its match back" {
-  var alignment = Alignment.new(script_of("one two three"), limits)
+  var alignment = Alignment.new(script_of("one two three"), usual_limits)
   alignment.follow(captions_at("three", 4s))
   alignment.follow(captions_at("one two", 5s))
   expect alignment.matches()

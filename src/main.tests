@@ -5,10 +5,12 @@ import system { FakeDisk, FakeEnv, FakeLog, FakeStdin, FakeStdout }
 import tasks
 import unix { FakeTerminal }
 import extra/tui
-import ./testing/sessions { greeting }
 import ./stopwatch { Phase }
 import ./testing/keys {
   backspace, ctrl_c, ctrl_e, ctrl_g, ctrl_n, ctrl_p, ctrl_q, ctrl_s, ctrl_x, home,
+}
+import ./testing/scripts {
+  bulletin, first_sentence, greeting, lines_saying, second_sentence, two_sentences,
 }
 import ./wording
 
@@ -433,9 +435,7 @@ test "it says so if there's no terminal" {
   expect main() == 1 and Log.lines.any(line => line.contains("can't use the terminal"))
 }
 
-const four_sentences = greeting
-  + "1.0 The\n1.1 mayor\n1.2 spoke\n1.3 today.\n2.0 A\n2.1 storm\n2.2 is\n2.3 coming.\n"
-  + "3.0 Stay\n3.1 safe\n3.2 out\n3.3 there.\n"
+const four_sentences = bulletin(storm_at: 2s) + lines_saying("Stay safe out there.", from: 3s)
 
 const perfect =
   "Good evening to you. The mayor spoke today. A storm is coming. Stay safe out there. "
@@ -640,11 +640,6 @@ test "once the caption file has been rewritten, neither a pass nor a fail is giv
   }
 }
 
-const late_storm = greeting
-  + "1.0 The\n1.1 mayor\n1.2 spoke\n1.3 today.\n20.0 A\n20.1 storm\n20.2 is\n20.3 coming.\n"
-
-const two_sentences = "Good evening to you. The mayor spoke today. "
-
 const finished_totals = """
   Finished at 0:05 of 0:20, with 2.0s of delay allowed.
   Words: 8 matched (0 late), 0 missing, 0 changed, 0 added, 0 excused, 0 not yet due.
@@ -654,7 +649,7 @@ const finished_totals = """
 
 fn start_sample(options: Str = "") {
   start_scoring("--allowed 2s --pass 90 {options}")
-  Fs.files["news.txt"] = copy late_storm.bytes
+  Fs.files["news.txt"] = bulletin(storm_at: 20s).into_bytes()
 }
 
 // The captions come through the file at 2s. The trainer pauses at 5.5s, finishes and saves.
@@ -805,19 +800,12 @@ test "finishing after the whole program changes only the report's opening" {
   expect reports[1] == "Finished at" + reports[0].trim_prefix("Played")
 }
 
-// The words, and any lone marks, are each on a line of their own, 0.1s apart from 0.2s.
-fn script_saying(text: Str) -> List<u8> {
-  var lines = ""
-  for at, word in text.words().list() { lines.add("{(at + 2) / 10}.{(at + 2) % 10} {word}\n") }
-  lines.into_bytes()
-}
-
 const grade_serious = home + ctrl_g + ctrl_g + ctrl_g
 
 // The report once the session is finished, and its first difference is serious.
 fn final_report(said: Str, captions: Str) -> Text {
   pause_after(captions)
-  Fs.files["news.txt"] = script_saying(said)
+  Fs.files["news.txt"] = lines_saying(said).into_bytes()
   press_at(6s, ctrl_x + grade_serious + ctrl_s)
   saved_reports()[0]
 }
@@ -863,8 +851,6 @@ test "Japanese sentences are passages" {
   expect passages_in(saved) == heard
 }
 
-const first_sentence = "Good evening to you. "
-const second_sentence = "The mayor spoke today. "
 const unread_warning = "Warning: the caption file couldn't be read."
 
 type FileChange = add(Str) | delete | move_away | move_back | deny | allow

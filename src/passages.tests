@@ -1,7 +1,6 @@
-import ./testing/sessions { limits, started, type_at }
-import ./script { Script }
 import ./session { Session }
 import ./tally { Delays }
+import ./testing/sessions { started, started_on, type_at }
 import ./timing { Limits }
 
 test "a passage is a sentence, with its longest delay" {
@@ -16,8 +15,7 @@ test "a passage is a sentence, with its longest delay" {
 }
 
 test "with no punctuation, a passage ends at a silence or at 30 words" {
-  var session = Session.new(Script.parse("1 a\n3 b\n" + "4 c\n".repeat(30)), limits)
-  session.toggle_pause(0s)
+  var session = started_on("1 a\n3 b\n" + "4 c\n".repeat(30))
   session.tick(5s)
   expect session.passages.map(passage => passage.end) == [1, 31, 32]
 }
@@ -70,9 +68,8 @@ test "a late word that's alone has no delay, and every other matched word has it
     lines.add("{ms / 1000}.{ms % 1000} w{at}{if ends_sentence { "." } else { "" }}\n")
   }
 
-  var session = Session.new(Script.parse(lines), Limits { allowed: 500ms * allowed, grace: 30s })
+  var session = started_on(lines, Limits { allowed: 500ms * allowed, grace: 30s })
   var clock = 0s
-  session.toggle_pause(clock)
   for at, (wait, step) in steps {
     clock += 500ms * wait
     type_at(edit session, clock, match step {

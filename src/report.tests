@@ -1,9 +1,8 @@
 import ./grades { Grade }
+import ./testing/scripts { bulletin, greeting, letter_sentences }
 import ./testing/sessions {
-  Turn, bulletin, greeted, greeting, limits, play, started, type_at, under_way,
-  with_distinct_totals,
+  Turn, greeted, play, started, started_on, type_at, under_way, with_distinct_totals,
 }
-import ./script { Script }
 import ./timing { Limits }
 
 test "a report has the totals, the worst passages, the differences and the captions" {
@@ -83,7 +82,7 @@ fn matched_and_late(session: Session) -> (Int, Int) {
 }
 
 test "a stray word doesn't put a dropped sentence among the furthest behind" {
-  var session = greeted(bulletin)
+  var session = greeted(bulletin(storm_at: 6s))
   type_at(edit session, 7s, "The storm is coming. ")
   session.tick(9s)
   text = summary(session, 5)
@@ -92,7 +91,7 @@ test "a stray word doesn't put a dropped sentence among the furthest behind" {
 }
 
 test "a late word has its delay just while a neighbor is matched" {
-  var session = greeted(bulletin)
+  var session = greeted(bulletin(storm_at: 6s))
   type_at(edit session, 7s, "The ")
   expect matched_and_late(session) == (5, 0) and ranking(session) == ["1. At 0:00, 0.8s behind"]
   type_at(edit session, 7500ms, "mayor ")
@@ -102,7 +101,7 @@ test "a late word has its delay just while a neighbor is matched" {
 }
 
 test "a word that's alone keeps its delay if it isn't late" {
-  var session = greeted(bulletin)
+  var session = greeted(bulletin(storm_at: 6s))
   type_at(edit session, 3s, "The ")
   expect matched_and_late(session) == (5, 0) and ranking(session)[0] == "1. At 0:01, 2.0s behind"
 }
@@ -114,9 +113,8 @@ test "a word that's a passage by itself isn't alone" {
 }
 
 test "a script with end times is scored by its start times" {
-  script = Script.parse("0.2 0.5 Good\n0.5 0.9 evening\n0.9 1.2 all.\n")
-  var session = Session.new(script, Limits { allowed: 2s, grace: 30s })
-  session.toggle_pause(0s)
+  var session =
+    started_on("0.2 0.5 Good\n0.5 0.9 evening\n0.9 1.2 all.\n", Limits { allowed: 2s, grace: 30s })
   type_at(edit session, 1300ms, "Good evening all. ")
   session.tick(9s)
   expect matched_and_late(session) == (3, 0) and session.differences.is_empty()
@@ -124,9 +122,8 @@ test "a script with end times is scored by its start times" {
 }
 
 test "an ellipsis doesn't join two words, and the captions are still as they were typed" {
-  script = Script.parse("0.2 Well,\n0.3 maybe\n0.4 not\n0.5 today.\n")
-  var session = Session.new(script, Limits { allowed: 2s, grace: 30s })
-  session.toggle_pause(0s)
+  var session =
+    started_on("0.2 Well,\n0.3 maybe\n0.4 not\n0.5 today.\n", Limits { allowed: 2s, grace: 30s })
   type_at(edit session, 1s, "Well...maybe not…today. ")
   session.tick(9s)
   expect matched_and_late(session) == (4, 0)
@@ -144,7 +141,7 @@ test "a sentence that comes after the grace is mistimed, unless it's reworded to
     ("the mayor talked today ", "0:01 changed: The mayor spoke today. -> the mayor talked today\n"),
   )
 
-  var session = greeted(bulletin, allowed: 1s, grace: 1s)
+  var session = greeted(bulletin(storm_at: 6s), allowed: 1s, grace: 1s)
   type_at(edit session, 4s, keys)
   session.tick(4500ms)
   expect differences_in(session) == [expected]
@@ -169,8 +166,7 @@ test "a difference is mistimed just when it has the same words in the same order
   spellings = Spelling.all.map(spelling => List.filled(1, spelling))
   runs = spellings + spellings.flat_map(first => spellings.map(second => first + second))
   (said, written) = (runs[each(0..runs.size)], runs[each(0..runs.size)])
-  var session = Session.new(Script.parse("100 {quoted(said)}"), limits)
-  session.toggle_pause(0s)
+  var session = started_on("100 {quoted(said)}")
   type_at(edit session, each(0s, 200s), quoted(written))  // too early to match, or too late
   session.tick(300s)
   what = if said.map(spelling => spelling.word) == written.map(spelling => spelling.word) {
@@ -183,7 +179,7 @@ test "a difference is mistimed just when it has the same words in the same order
 }
 
 test "the costliest errors are the graded ones, by cost and then by time, up to the limit" {
-  var session = started("a b c d e f g h i j k l! m n o p")
+  var session = started(letter_sentences(["a b c d e f g h i j k l", "m n o p"]))
   type_at(edit session, 20s, "b d f h j k n o p ")
   for at, grade in [Grade.minor, :serious, :excused, :minor, :ungraded, :standard] {
     session.set_grade(session.differences[at], grade)
@@ -214,7 +210,7 @@ test "a word is only missing from a finished session if it had the allowed delay
     (7s, 4, "75.00% to 100.00%, undecided"),
   )
 
-  var session = greeted(bulletin)
+  var session = greeted(bulletin(storm_at: 6s))
   finish_at(edit session, time)
   lines = summary(session, 0).lines().map(line => copy line)
   expect lines[0] == "Finished at 0:0{min(time.seconds(), 6)} of 0:06, with 2.0s of delay allowed."
@@ -224,7 +220,7 @@ test "a word is only missing from a finished session if it had the allowed delay
 }
 
 test "a recent word that the captioner has passed over isn't called missing at the finish" {
-  var session = greeted(bulletin)
+  var session = greeted(bulletin(storm_at: 6s))
   type_at(edit session, 2s, "The spoke today. ")
   finish_at(edit session, 2500ms)
   text = full(session, 5)

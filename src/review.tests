@@ -1,8 +1,8 @@
-import ./testing/sessions { captions_at, limits, script_of }
+import ./testing/sessions { captions_at, script_of, usual_limits }
 
 // Writes the entries as in "same old>new -missing +added waiting?".
 fn reviewed(said: Str, written: Str, written_at: Duration, now: Duration) -> Text {
-  var aligned = Alignment.new(script_of(said), limits)
+  var aligned = Alignment.new(script_of(said), usual_limits)
   aligned.follow(captions_at(written, written_at))
   spoken = aligned.script.words
   entries(aligned, now)

@@ -1,6 +1,6 @@
-import ./testing/sessions { Turn, limits, play, started, type_at, under_way }
 import ./session { Session }
 import ./tally { Tally }
+import ./testing/sessions { Turn, play, started, type_at, under_way }
 
 // "very big" has become "huge", and "so" is missing.
 fn paraphrased() -> Session {

@@ -1,5 +1,7 @@
-import ./testing/sessions { Turn, limits, play, script_of, started, type_at, under_way }
 import ./tally { Delays, Tally }
+import ./testing/sessions {
+  Turn, play, script_of, started, started_on, type_at, under_way, usual_limits,
+}
 
 test "words are counted, with their delays" {
   var session = started("so we have a big storm here now")
@@ -18,7 +20,7 @@ test "words are counted, with their delays" {
 }
 
 test "nothing happens before the start" {
-  var session = Session.new(script_of("a b"), limits)
+  var session = Session.new(script_of("a b"), usual_limits)
   type_at(edit session, 1m, "testing ")
   session.toggle_pause(2m)
   type_at(edit session, 2m + 1500ms, "a ")
@@ -65,7 +67,7 @@ test "a word is matched without waiting for a space" {
 }
 
 test "only a paused session can be finished" {
-  var session = each(Session.new(script_of("a b"), limits), started("a b"))
+  var session = each(Session.new(script_of("a b"), usual_limits), started("a b"))
   before = copy session
   session.finish()
   expect session == before
@@ -107,6 +109,7 @@ test "a finished session takes no time, captions, backspaces or rewrite, and can
 // The rest of this file compares whole sessions with a plain model, which starts again from the
 // text that's left after every action.
 
+// The script has "b!" since "b." would be an initial, which ends no sentence.
 table Sound | said: Str | typed: Str {
   a         | "A"       | "a "
   b         | "b!"      | "B, "
@@ -161,9 +164,8 @@ test "a session has the words and the matches of a plain model" (
     spoken.push(Timed { text: key_of(sound.said), time })
   }
 
-  var session = Session.new(Script.parse(lines), short_limits), chars = List<Timed>()
+  var session = started_on(lines, short_limits), chars = List<Timed>()
   var clock = 0s, now = 0, is_running = true
-  session.toggle_pause(clock)
   for (wait, action) in actions {
     clock += 1s * wait
     if is_running { now += wait }

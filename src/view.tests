@@ -1,21 +1,22 @@
 // These tests run the view with no terminal.
-import ./testing/sessions { limits, script_of, with_distinct_totals }
 import ./script { Script }
 import ./testing/keys {
   backspace, ctrl_e, ctrl_g, ctrl_n, ctrl_p, ctrl_x, escape, home, left, page_down, page_up, right,
   up,
 }
+import ./testing/scripts { letter_sentences }
+import ./testing/sessions { script_of, usual_limits, with_distinct_totals }
 import ./timing { Limits }
 
 type Rig { app: App, terminal: ui.Session }
 
+fn Rig.showing(take session: Session, size: (Int, Int) = (80, 24)) -> Rig {
+  Rig { app: App { session, passage_count: 5 }, terminal: ui.Session.new(size) }
+}
+
 // The session has just been started.
 fn Rig.new(said: Str, size: (Int, Int) = (80, 24)) -> Rig {
-  var rig = Rig {
-    app: App { session: Session.new(script_of(said), limits), passage_count: 5 },
-    terminal: ui.Session.new(size),
-  }
-
+  var rig = Rig.showing(Session.new(script_of(said), usual_limits), size)
   _ = rig.press(0s, ctrl_p)
   rig
 }
@@ -38,11 +39,7 @@ test "the top lines have the time, the delays and the counts" {
 }
 
 test "each total is under its own name" {
-  var rig = Rig {
-    app: App { session: with_distinct_totals(), passage_count: 5 },
-    terminal: ui.Session.new((80, 24)),
-  }
-
+  var rig = Rig.showing(with_distinct_totals())
   expect rig.press(0s, "").text().lines()[1].trim()
     == "7 matched (1 late)  3 missing  2 changed  4 added  5 excused"
 }
@@ -72,11 +69,7 @@ test "Ctrl-X is offered just while paused, and finishes the session" {
 }
 
 test "Ctrl-X only says to pause first, before the start or while the clock runs" {
-  var rig = Rig {
-    app: App { session: Session.new(script_of("a b c"), limits), passage_count: 5 },
-    terminal: ui.Session.new((80, 24)),
-  }
-
+  var rig = Rig.showing(Session.new(script_of("a b c"), usual_limits))
   for phase in ["READY", "LIVE"] {
     screen = rig.press(1s, ctrl_x).text()
     expect screen.contains(phase) and screen.contains("pause first")
@@ -99,11 +92,7 @@ test "once it's finished, Ctrl-P and Ctrl-X only say so, and the trainer can go 
 
 test "the first row fits in 80 columns when a long session with long delays is finished" {
   script = Script.parse("3600 a\n3601 b\n7000 c")
-  var rig = Rig {
-    app: App { session: Session.new(script, limits), passage_count: 5 },
-    terminal: ui.Session.new((80, 24)),
-  }
-
+  var rig = Rig.showing(Session.new(script, usual_limits))
   _ = rig.press(0s, ctrl_p)
   expect rig.press(3620s, "a b " + ctrl_p + ctrl_x).text().lines()[0].trim()
     == "FINISHED  1:00:20 / 1:56:40  delay 19.0s  mean 19.5s  worst 20.0s  allowed 4.0s"
@@ -246,7 +235,7 @@ test "the score and the ungraded differences are kept up to date" {
 }
 
 test "the chosen difference's grade and cost are shown, with every key" {
-  var rig = Rig.new("a b c d! e f")
+  var rig = Rig.new(letter_sentences(["a b c d", "e f"]))
   _ = rig.press(6s, "a b c f ")
   expect not rig.press(9s, ctrl_p).text().contains("chosen")
   for (keys, chosen, excuse) in [
@@ -325,11 +314,7 @@ test "a screen of any size can be drawn" (columns: u8, rows: u8, keys: Text) {
 test "the longest and shortest times can be drawn" {
   script = Script.parse(each("0 a", "0 a\n1152921504606 b"))
   extremes = Limits { allowed: each(0s, forever), grace: each(0s, forever) }
-  var rig = Rig {
-    app: App { session: Session.new(script, extremes), passage_count: 5 },
-    terminal: ui.Session.new((80, 24)),
-  }
-
+  var rig = Rig.showing(Session.new(script, extremes))
   expect rig.press(0s, ctrl_p + "a ").text().contains("1 matched")
   expect rig.press(1000h, "x " + up + left).text().contains("1 matched")
 }
@@ -350,9 +335,13 @@ table Press | keys: Str {
   zoom      | up
 }
 
+fn small_rig() -> Rig {
+  Rig.new(letter_sentences(["a b a c", "b b a c", "a b"]), (40, 16))
+}
+
 test "it makes no difference how long a pause is" (presses: [(Press, Bool); 20]) {
-  var brief = Rig.new("a b a c! b b a c! a b", (40, 16))
-  var long = Rig.new("a b a c! b b a c! a b", (40, 16))
+  var brief = small_rig()
+  var long = small_rig()
   for (press, waits) in presses {
     wait = if waits { 1500ms } else { 0s }
     is_paused = long.app.session.stopwatch.phase is :paused
@@ -363,7 +352,7 @@ test "it makes no difference how long a pause is" (presses: [(Press, Bool); 20])
 }
 
 test "whatever is pressed, every word is counted once" (presses: [(Press, Bool); 30]) {
-  var rig = Rig.new("a b a c! b b a c! a b", (40, 16))
+  var rig = small_rig()
   for (press, waits) in presses {
     _ = rig.press(if waits { 1500ms } else { 0s }, press.keys)
     expect rig.app.session.entries.all(entry => entry.kind.is_error or entry.grade is :ungraded)
@@ -381,7 +370,7 @@ test "after a finish, only grading and excusing change the report" (
   earlier: [(Press, Bool); 20],
   later: [(Press, Bool); 12],
 ) {
-  var rig = Rig.new("a b a c! b b a c! a b", (40, 16))
+  var rig = small_rig()
   for (press, waits) in earlier {
     _ = rig.press(if waits { 1500ms } else { 0s }, press.keys)
   }

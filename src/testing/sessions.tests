@@ -1,26 +1,30 @@
+// Sessions for tests, and what can be done to them.
+import ../accuracy { Percent }
 import ../grades { Grade }
 import ../script { Script }
 import ../session { Session }
 import ../timing { Limits }
 import ../words { Word }
+import ./scripts { first_sentence, letter_sentences, word_a_second }
 
-pub const limits = Limits { allowed: 4s, grace: 30s }
+pub const usual_limits = Limits { allowed: 4s, grace: 30s }
 
-// The first word is spoken at 1s, and the others follow a second apart.
-pub fn script_of(text: Str) -> Script {
-  var lines = ""
-  for at, word in text.words().list() { lines.add("{at + 1} {word}\n") }
-  Script.parse(lines)
-}
+pub fn script_of(said: Str) -> Script { Script.parse(word_a_second(said)) }
 
 pub fn captions_at(text: Str, time: Duration) -> List<Word> { words.words_at(text, time) }
 
-// A session that was started when the clock read 0s.
-pub fn started(said: Str) -> Session {
-  var session = Session.new(script_of(said), limits)
+// A session on a script with these lines, which was started when the clock read 0s.
+pub fn started_on(
+  lines: Str,
+  limits: Limits = usual_limits,
+  pass_mark: Percent = accuracy.usual_pass_mark,
+) -> Session {
+  var session = Session.new(Script.parse(lines), limits, pass_mark)
   session.toggle_pause(0s)
   session
 }
+
+pub fn started(said: Str) -> Session { started_on(word_a_second(said)) }
 
 // A < stands for a backspace.
 pub fn type_at(edit session: Session, clock: Duration, keys: Str) {
@@ -39,16 +43,10 @@ pub fn with_distinct_totals() -> Session {
   session
 }
 
-pub const greeting = "0.2 Good\n0.3 evening\n0.4 to\n0.5 you.\n"
-
-pub const bulletin =
-  greeting + "1.0 The\n1.1 mayor\n1.2 spoke\n1.3 today.\n6.0 A\n6.1 storm\n6.2 is\n6.3 coming.\n"
-
 // A session on a script that begins with the greeting, which has been captioned at 1s.
 pub fn greeted(lines: Str, allowed: Duration = 2s, grace: Duration = 30s) -> Session {
-  var session = Session.new(Script.parse(lines), Limits { allowed, grace })
-  session.toggle_pause(0s)
-  type_at(edit session, 1s, "Good evening to you. ")
+  var session = started_on(lines, Limits { allowed, grace })
+  type_at(edit session, 1s, first_sentence)
   session
 }
 
@@ -68,7 +66,7 @@ pub type Turn = write(Writing) | wait | give(Place, Grade)
 
 // It has three passages, and its first words are already missing.
 pub fn under_way() -> Session {
-  var session = started("a b d c! b e a c! f a b")
+  var session = started(letter_sentences(["a b d c", "b e a c", "f a b"]))
   session.tick(7500ms)
   session
 }

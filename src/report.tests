@@ -1,4 +1,5 @@
 import ./grades { Grade }
+import ./testing/reports { report_of }
 import ./testing/scripts { bulletin, greeting, letter_sentences }
 import ./testing/sessions {
   Turn, greeted, play, started, started_on, type_at, under_way, with_distinct_totals,
@@ -44,37 +45,28 @@ test "a report has the totals, the worst passages, the differences and the capti
 test "a wrong amount is a difference, and is quoted with its signs" {
   var session = started("Lows of -5 tonight, $50 fines, .5 inches and 9% more.")
   type_at(edit session, 10s, "Lows of 5 tonight, £50 fines, 5 inches and 9 more. ")
-  expect session.differences.map(difference => describe(session, difference)) == [
-    "0:03 changed: -5 -> 5\n",
-    "0:05 changed: $50 -> £50\n",
-    "0:07 changed: .5 -> 5\n",
-    "0:10 changed: 9% -> 9\n",
+  expect report_of(session).differences == [
+    "0:03 changed: -5 -> 5",
+    "0:05 changed: $50 -> £50",
+    "0:07 changed: .5 -> 5",
+    "0:10 changed: 9% -> 9",
   ]
 }
 
 test "each total is under its own name" {
-  expect summary(with_distinct_totals(), 0).lines()[1]
-    == "Words: 7 matched (1 late), 3 missing, 2 changed, 4 added, 5 excused, 0 not yet due."
+  expect report_of(with_distinct_totals()).words
+    == "7 matched (1 late), 3 missing, 2 changed, 4 added, 5 excused, 0 not yet due."
 }
 
 test "a report of nothing says so" {
-  text = full(started("a"), 5)
-  expect text.contains("Furthest behind\nNone.") and text.contains("Differences\nNone.")
-  expect text.contains("Costliest errors\nNone.")
+  saved = report_of(started("a"))
+  expect saved.passages == [] and saved.costliest == [] and saved.differences == []
 }
 
 test "a script can't put control characters in a report" {
   var session = started("a\x1b[2Jb c")
   type_at(edit session, 3s, "c")
   expect not full(session, 5).contains("\x1b")
-}
-
-// The headings under "Furthest behind".
-fn ranking(session: Session) -> List<Text> {
-  summary(session, 5)
-    .lines()
-    .filter(line => line.ends_with(" behind") and line.contains(". At "))
-    .map(line => copy line)
 }
 
 fn matched_and_late(session: Session) -> (Int, Int) {
@@ -87,29 +79,34 @@ test "a stray word doesn't put a dropped sentence among the furthest behind" {
   session.tick(9s)
   text = summary(session, 5)
   expect text.contains("8 matched (0 late), 4 missing") and text.contains("0.8s mean, 0.9s worst")
-  expect ranking(session) == ["1. At 0:06, 0.9s behind", "2. At 0:00, 0.8s behind"]
+  expect report_of(session).ranking() == ["1. At 0:06, 0.9s behind", "2. At 0:00, 0.8s behind"]
 }
 
 test "a late word has its delay just while a neighbor is matched" {
   var session = greeted(bulletin(storm_at: 6s))
   type_at(edit session, 7s, "The ")
-  expect matched_and_late(session) == (5, 0) and ranking(session) == ["1. At 0:00, 0.8s behind"]
+  expect matched_and_late(session) == (5, 0)
+    and report_of(session).ranking() == ["1. At 0:00, 0.8s behind"]
   type_at(edit session, 7500ms, "mayor ")
-  expect matched_and_late(session) == (6, 2) and ranking(session)[0] == "1. At 0:01, 6.4s behind"
+  expect matched_and_late(session) == (6, 2)
+    and report_of(session).ranking()[0] == "1. At 0:01, 6.4s behind"
   type_at(edit session, 8s, "<<<<<<spoke ")
-  expect matched_and_late(session) == (6, 0) and ranking(session) == ["1. At 0:00, 0.8s behind"]
+  expect matched_and_late(session) == (6, 0)
+    and report_of(session).ranking() == ["1. At 0:00, 0.8s behind"]
 }
 
 test "a word that's alone keeps its delay if it isn't late" {
   var session = greeted(bulletin(storm_at: 6s))
   type_at(edit session, 3s, "The ")
-  expect matched_and_late(session) == (5, 0) and ranking(session)[0] == "1. At 0:01, 2.0s behind"
+  expect matched_and_late(session) == (5, 0)
+    and report_of(session).ranking()[0] == "1. At 0:01, 2.0s behind"
 }
 
 test "a word that's a passage by itself isn't alone" {
   var session = greeted(greeting + "3.0 Yes.\n")
   type_at(edit session, 8s, "Yes. ")
-  expect matched_and_late(session) == (5, 1) and ranking(session)[0] == "1. At 0:03, 5.0s behind"
+  expect matched_and_late(session) == (5, 1)
+    and report_of(session).ranking()[0] == "1. At 0:03, 5.0s behind"
 }
 
 test "a script with end times is scored by its start times" {
@@ -127,29 +124,25 @@ test "an ellipsis doesn't join two words, and the captions are still as they wer
   type_at(edit session, 1s, "Well...maybe not…today. ")
   session.tick(9s)
   expect matched_and_late(session) == (4, 0)
-  expect full(session, 5)
-    .ends_with("Differences\nNone.\n\nFinal captions\nWell...maybe not…today. \n")
-}
-
-fn differences_in(session: Session) -> List<Text> {
-  session.differences.map(difference => describe(session, difference))
+  saved = report_of(session)
+  expect saved.differences == [] and saved.captions == "Well...maybe not…today. "
 }
 
 test "a sentence that comes after the grace is mistimed, unless it's reworded too" {
   (keys, expected) = each(
-    ("the mayor spoke today ", "0:01 mistimed: The mayor spoke today.\n"),
-    ("the mayor talked today ", "0:01 changed: The mayor spoke today. -> the mayor talked today\n"),
+    ("the mayor spoke today ", "0:01 mistimed: The mayor spoke today."),
+    ("the mayor talked today ", "0:01 changed: The mayor spoke today. -> the mayor talked today"),
   )
 
   var session = greeted(bulletin(storm_at: 6s), allowed: 1s, grace: 1s)
   type_at(edit session, 4s, keys)
   session.tick(4500ms)
-  expect differences_in(session) == [expected]
+  expect report_of(session).differences == [expected]
   expect summary(session, 5).contains("4 matched (0 late), 4 missing, 0 changed, 4 added")
-  expect ranking(session) == ["1. At 0:00, 0.8s behind"]
+  expect report_of(session).ranking() == ["1. At 0:00, 0.8s behind"]
 
   session.toggle_excuse(session.differences[0])
-  expect differences_in(session) == [expected.replace("\n", " (excused)\n")]
+  expect report_of(session).differences == ["{expected} (excused)"]
 }
 
 // Spellings that have the same `word` would match.
@@ -175,7 +168,7 @@ test "a difference is mistimed just when it has the same words in the same order
     "changed: {quoted(said)} -> {quoted(written)}"
   }
 
-  expect differences_in(session) == ["1:40 {what}\n"]
+  expect report_of(session).differences == ["1:40 {what}"]
 }
 
 test "the costliest errors are the graded ones, by cost and then by time, up to the limit" {
@@ -185,16 +178,15 @@ test "the costliest errors are the graded ones, by cost and then by time, up to 
     session.set_grade(session.differences[at], grade)
   }
 
-  listed = [
-    "1.00 0:03 missing: c (serious)\n",
-    "1.00 0:12 missing: l! m (standard)\n",
-    "0.25 0:01 missing: a (minor)\n",
-    "0.25 0:07 missing: g (minor)\n",
+  listed: List<Text> = [
+    "1.00 0:03 missing: c (serious)",
+    "1.00 0:12 missing: l! m (standard)",
+    "0.25 0:01 missing: a (minor)",
+    "0.25 0:07 missing: g (minor)",
   ]
 
   count = each(0..=5)
-  expect summary(session, count).cut_text("\n\nCostliest errors\n").1
-    == if count == 0 { "None.\n" } else { listed.first_items(count).join("") }
+  expect report_of(session, count).costliest == listed.first_items(count)
 }
 
 fn finish_at(edit session: Session, clock: Duration) {
@@ -212,30 +204,30 @@ test "a word is only missing from a finished session if it had the allowed delay
 
   var session = greeted(bulletin(storm_at: 6s))
   finish_at(edit session, time)
-  lines = summary(session, 0).lines().map(line => copy line)
-  expect lines[0] == "Finished at 0:0{min(time.seconds(), 6)} of 0:06, with 2.0s of delay allowed."
-  expect lines[1]
-    == "Words: 4 matched (0 late), {missing} missing, 0 changed, 0 added, 0 excused, 0 not yet due."
-  expect lines[2].starts_with("Accuracy: {expected}. 4 words,")
+  saved = report_of(session)
+  expect saved.opening
+    == "Finished at 0:0{min(time.seconds(), 6)} of 0:06, with 2.0s of delay allowed."
+  expect saved.words
+    == "4 matched (0 late), {missing} missing, 0 changed, 0 added, 0 excused, 0 not yet due."
+  expect saved.accuracy.starts_with("{expected}. 4 words,")
 }
 
 test "a recent word that the captioner has passed over isn't called missing at the finish" {
   var session = greeted(bulletin(storm_at: 6s))
   type_at(edit session, 2s, "The spoke today. ")
   finish_at(edit session, 2500ms)
-  text = full(session, 5)
-  expect text.contains(
-    "7 matched (0 late), 0 missing, 0 changed, 0 added, 0 excused, 0 not yet due"
-  )
-  expect text.contains("100.00%, pass. 7 words") and text.contains("Differences\nNone.")
+  saved = report_of(session)
+  expect saved.words
+    == "7 matched (0 late), 0 missing, 0 changed, 0 added, 0 excused, 0 not yet due."
+  expect saved.accuracy.starts_with("100.00%, pass. 7 words") and saved.differences == []
 }
 
 test "a late word that's alone gets no delay from a finish, though its neighbor counts for nothing" {
   var session = started("one two three")
   type_at(edit session, 5500ms, "one ")
   finish_at(edit session, 5500ms)
-  text = full(session, 5)
-  expect text.contains("1 matched (0 late), 0 missing") and text.contains("Furthest behind\nNone.")
+  saved = report_of(session)
+  expect saved.words.starts_with("1 matched (0 late), 0 missing") and saved.passages == []
 }
 
 test "finishing changes a report only in its opening, what's not yet due and its so far" (

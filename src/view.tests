@@ -4,6 +4,7 @@ import ./testing/keys {
   backspace, ctrl_e, ctrl_g, ctrl_n, ctrl_p, ctrl_x, escape, home, left, page_down, page_up, right,
   up,
 }
+import ./testing/reports { report_of }
 import ./testing/scripts { letter_sentences }
 import ./testing/sessions { script_of, usual_limits, with_distinct_totals }
 import ./timing { Limits }
@@ -185,12 +186,6 @@ test "Page Up and Page Down move by ten differences" {
   expect selected_words(rig.press(0s, right + page_up)) == "w3 ··"
 }
 
-// What the report says of each difference.
-fn Rig.differences(self) -> List<Text> {
-  listing = report.full(@app.session, 5).cut_text("Differences\n").1 else panic("it has a list")
-  listing.cut_text("\n\n").0.lines().map(line => copy line)
-}
-
 test "Ctrl-G goes round the grades, and a grade and an excuse replace each other" {
   var rig = Rig.new("a big storm")
   _ = rig.press(4s, "a huge storm " + home)
@@ -206,7 +201,7 @@ test "Ctrl-G goes round the grades, and a grade and an excuse replace each other
     (ctrl_e, ""),
   ] {
     screen = rig.press(0s, key).text()
-    expect rig.differences() == ["0:02 changed: big -> huge{note}"]
+    expect report_of(rig.app.session).differences == ["0:02 changed: big -> huge{note}"]
     expect screen.contains(if note == " (excused)" { "0 changed" } else { "1 changed" })
   }
 }

@@ -6,9 +6,7 @@ import tasks
 import unix { FakeTerminal }
 import extra/tui
 import ./stopwatch { Phase }
-import ./testing/keys {
-  backspace, ctrl_c, ctrl_e, ctrl_g, ctrl_n, ctrl_p, ctrl_q, ctrl_s, ctrl_x, home,
-}
+import ./testing/keys { backspace, ctrl_e, ctrl_g, ctrl_n, ctrl_p, ctrl_q, ctrl_s, ctrl_x, home }
 import ./testing/scripts {
   bulletin, first_sentence, greeting, lines_saying, second_sentence, two_sentences,
 }
@@ -33,38 +31,6 @@ fn last_screen() -> Text {
   var pane = tui.Pane.new(80, 24, 0)
   _ = pane.push(Stdout.out.cut_bytes("\x1b[?1049l").0)
   pane.frame(0).text()
-}
-
-test "captions are timed from Ctrl-P, Ctrl-Q quits, and the terminal is put back" {
-  run_as_written()  // If the key were lost, the program would rightly keep running.
-  Stdin.after(10s, ctrl_p)
-  Stdin.after(13s, "good ")
-  Stdin.after(14s, ctrl_q)
-  expect main() == 0 and Terminal.mode is :normal
-  expect last_screen().contains("delay 2.0s")
-  expect Stdout.out.contains("1. At 0:01, 2.0s behind")
-}
-
-test "Ctrl-S saves a new report each time" {
-  run_as_written()
-  Env.arguments = ["news.txt", "--out", "reports"]
-  Stdin.after(1s, ctrl_p)
-  Stdin.after(7s, "good morning " + ctrl_s)
-  Stdin.after(8s, backspace.repeat(8) + "evening " + ctrl_s)
-  Stdin.after(9s, ctrl_q)
-  expect main() == 0 and last_screen().contains("Saved as caption-report-2.txt.")
-  expect io.read_text("reports/caption-report-1.txt").contains("evening -> morning")
-  expect io.read_text("reports/caption-report-2.txt").ends_with("Final captions\ngood evening \n")
-}
-
-test "a save that fails is reported, and the passages are still printed at the end" {
-  run_as_written()
-  Fs.free_bytes = 0
-  Stdin.after(1s, ctrl_p)
-  Stdin.after(7s, "good evening " + ctrl_s)
-  Stdin.after(8s, ctrl_q)
-  expect main() == 0 and last_screen().contains("Not saved: ")
-  expect Stdout.out.contains("1. At 0:01, 5.0s behind") and Fs.files.size == 1
 }
 
 fn write_captions_after(wait: Duration, text: Str) {
@@ -349,92 +315,6 @@ test "whatever keeps the caption file from being read, only the start is refused
   expect code == 0 and saved.ends_with("Final captions\nGood \n") and not saved.contains("Warning")
 }
 
-test "the allowed delay can be chosen" {
-  run_as_written()
-  Env.arguments = ["news.txt", "--allowed", "1.5s"]
-  Stdin.after(1s, ctrl_p)
-  Stdin.after(5s, ctrl_q)
-  expect main() == 0 and last_screen().contains("2 missing")
-}
-
-test "the grace can be chosen" {
-  run_as_written()
-  Env.arguments = ["news.txt", "--grace", "1.5s"]
-  Stdin.after(1s, ctrl_p)
-  Stdin.after(8s, "good evening ")
-  Stdin.after(10s, ctrl_q)
-  expect main() == 0 and last_screen().contains("1 matched (0 late)  3 missing  0 changed  1 added")
-}
-
-test "the number of passages can be chosen, and the worst are the ones that are kept" {
-  run_as_written()
-  Env.arguments = ["news.txt", "--passages", "2"]
-  Fs.files["news.txt"] = copy "1 One\n5 Two\n9 Three\n".bytes
-  Stdin.after(1s, ctrl_p)
-  Stdin.after(4s, "one ")
-  Stdin.after(7s, "two ")
-  Stdin.after(13s, "three " + ctrl_s + ctrl_q)
-  expect main() == 0
-  for text in [io.read_text("caption-report-1.txt"), Stdout.out.utf8_lossy()] {
-    expect text.contains("1. At 0:09, 3.0s behind") and text.contains("2. At 0:01, 2.0s behind")
-    expect not text.contains("3. At")
-  }
-}
-
-test "a negative delay is refused" {
-  run_as_written()
-  Env.arguments = ["news.txt", each("--allowed=-1s", "--grace=-1s")]
-  expect main() == 2
-}
-
-test "Ctrl-C isn't a success" {
-  run_as_written()
-  Stdin.after(1s, ctrl_c)
-  expect main() == 130
-}
-
-test "the terminal is put back after SIGTERM" {
-  run_as_written()
-  Signals.after(1s, :term)
-  _ = main()
-  expect Terminal.mode is :normal and Signals.exit_signal == :term
-}
-
-test "it says what's wrong with a script" {
-  run_as_written()
-  Fs.files["news.txt"] = copy "2 Good\n1 evening\n".bytes
-  expect main() == 1 and Log.lines.any(line => line.contains("line 2: the time is earlier"))
-}
-
-test "it says so if the captions can't be followed" {
-  run_as_written()
-  io.make_folders("live")
-  Env.arguments = ["news.txt", "--follow", "live"]
-  expect main() == 1 and Log.lines.any(line => line.contains("can't follow the captions"))
-}
-
-test "it refuses to open if --out names a file" {
-  run_as_written()
-  Env.arguments = ["news.txt", "--out", "news.txt"]
-  Stdin.after(1s, ctrl_q)
-  expect main() == 1 and Stdout.out.is_empty()
-  expect Log.lines.any(line => line.contains(`can't save reports: "news.txt": it isn't a folder`))
-}
-
-test "the folders for reports are only made by a save" {
-  run_as_written()
-  Env.arguments = ["news.txt", "--out", "new/june"]
-  saves = each(false, true)
-  Stdin.after(1s, if saves { ctrl_s + ctrl_q } else { ctrl_q })
-  expect main() == 0 and io.exists("new") == saves
-  expect io.exists("new/june/caption-report-1.txt") == saves
-}
-
-test "it says so if there's no terminal" {
-  Terminal.attached = false
-  expect main() == 1 and Log.lines.any(line => line.contains("can't use the terminal"))
-}
-
 const four_sentences = bulletin(storm_at: 2s) + lines_saying("Stay safe out there.", from: 3s)
 
 const perfect =
@@ -488,29 +368,6 @@ test "perfect captions pass at any mark" {
   }
 
   expect last_screen().contains("Nothing is ungraded.")
-}
-
-test "any other pass mark is refused before the screen opens" {
-  run_as_written()
-  mark = each(
-    "101",
-    "98.125",
-    "high",
-    "100.01",
-    "-1",
-    "-0",
-    "+98",
-    "1e2",
-    "98%",
-    "98.120",
-    "98.",
-    ".",
-    "",
-    "9.8.7",
-  )
-  Env.arguments = ["news.txt", "--pass={mark}"]
-  expect main() == 2 and Stdout.out.is_empty()
-  expect Log.lines.any(line => line.contains("--pass") and line.contains("from 0 to 100"))
 }
 
 // The captions come at 3.5s. At 8s a report is saved, and another after each of the steps.

@@ -30,3 +30,5 @@ pub const greeting = lines_saying(first_sentence)
 pub fn bulletin(storm_at: Duration) -> Text {
   greeting + lines_saying(second_sentence, from: 1s) + lines_saying(third_sentence, from: storm_at)
 }
+
+pub const welcome = word_a_second("Good evening and welcome.")

@@ -1,0 +1,91 @@
+// The one way to run the whole program in a test, on a fake terminal and disk. The tests are in
+// end_to_end/, and each of its files says `with main` to get these fakes.
+//
+// Every time counts from the moment at which a session is usually started, so Ctrl-P is pressed at
+// 0s. Until a pause, that's the program's own time. It's simulated, so waiting costs nothing.
+import sockets { FakeSignals }
+import system { FakeDisk, FakeEnv, FakeLog, FakeStdin, FakeStdout }
+import tasks
+import unix { FakeTerminal }
+import extra/tui
+import ./testing/reports { Report }
+
+with Env = FakeEnv { vars: Map(), arguments: [] },
+  Fs, Disk, FileInfo, FileControl = FakeDisk.new(),
+  Log = FakeLog.new(),
+  Signals = FakeSignals.new(),
+  Stdin = FakeStdin { input: [], stays_open: true },
+  Stdout, Console = FakeStdout.new(),
+  Terminal = FakeTerminal.new()
+
+// The usual command lines.
+pub const typing = "news.txt --allowed 2s --pass 90"
+
+// The program while it runs. Each of its methods first waits until the time that it's given.
+pub type Meter { zero: MonotonicTime }
+
+// What the program left behind. The reports are those in the working folder, oldest first.
+pub data Run { reports: List<Report>, summary: Report?, last_screen: Text }
+
+// For what both of them have to say.
+pub fn Run.last_report_and_summary(self) -> List<Report> {
+  [@reports[@reports.size - 1], @summary else panic("a session that was started has a summary")]
+}
+
+// Opens the meter, with `script` in news.txt and any `warm_up` in live.txt, and calls `act`, which
+// has to make it quit. It has to exit with `exit_code`, and put the terminal back.
+pub fn run_meter(
+  command_line: Str,
+  script: Str,
+  warm_up: Str? = none,
+  opened_at: Duration = -1s,
+  exit_code: u8 = 0,
+  act: fn(Meter) fails io.Error,
+) -> Run {
+  // If a key were lost, the program would rightly keep running. With no terminal it needs none, so
+  // that run can be tried with faults and damaged input.
+  if Terminal.attached { run_as_written() }
+
+  for argument in command_line.words() { Env.arguments.push(argument) }
+  Fs.files["news.txt"] = copy script.bytes
+  if warm_up is some(text) { Fs.files["live.txt"] = copy text.bytes }
+
+  meter = Meter { zero: Clock.monotonic() - opened_at }
+  (_, code) = tasks.all(() => act(meter), () => main())
+  expect code == exit_code and Terminal.mode is :normal
+
+  var saved = List<Report>()
+  while Fs.files.get("caption-report-{saved.size + 1}.txt") is some(file) {
+    saved.push(Report.of(file.utf8_lossy()))
+  }
+
+  printed = (Stdout.out.cut_bytes(leave_screen).1 else []).utf8_lossy()
+  summary: Report? = if printed.is_empty() { none } else { Report.of(printed) }
+  Run { reports: saved, summary, last_screen: screen_now() }
+}
+
+// The keys arrive together.
+pub fn Meter.press(self, time: Duration, keys: Str) {
+  @wait_until(time)
+  Stdin.after(0s, keys)
+}
+
+pub fn Meter.screen(self, time: Duration) -> Text {
+  @wait_until(time)
+  screen_now()
+}
+
+fn Meter.wait_until(self, time: Duration) {
+  wait = @zero + time - Clock.monotonic()
+  expect wait >= 0s
+  if wait > 0s { _ = tasks.sleep(wait) }
+}
+
+const leave_screen = "\x1b[?1049l"
+
+// What the terminal shows, or showed just before the program left its screen.
+fn screen_now() -> Text {
+  var pane = tui.Pane.new(Terminal.columns, Terminal.rows, 0)
+  _ = pane.push(Stdout.out.cut_bytes(leave_screen).0)
+  pane.frame(0).text()
+}

@@ -27,6 +27,8 @@ pub type Meter { zero: MonotonicTime }
 // What the program left behind. The reports are those in the working folder, oldest first.
 pub data Run { reports: List<Report>, summary: Report?, last_screen: Text }
 
+pub fn Run.outcomes(self) -> List<Text> { @reports.map(saved => saved.outcome()) }
+
 // For what both of them have to say.
 pub fn Run.last_report_and_summary(self) -> List<Report> {
   [@reports[@reports.size - 1], @summary else panic("a session that was started has a summary")]

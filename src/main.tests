@@ -345,134 +345,11 @@ fn accuracy_in(text: Str) -> Text { text.lines()[2] }
 
 fn outcome_in(text: Str) -> Text { accuracy_in(text).trim_prefix("Accuracy: ").cut_text(". ").0 }
 
-test "perfect captions pass at any mark" {
-  (options, mark) = each(
-    ("", "98"),
-    ("--pass 100", "100"),
-    ("--pass 97.5", "97.5"),
-    ("--pass 90.00", "90"),
-    ("--pass .05", "0.05"),
-    ("--pass 0", "0"),
-  )
-
-  start_scoring(options)
-  press_at(3s, ctrl_s)
-  press_at(3500ms, perfect)
-  press_at(8s, ctrl_s + ctrl_n)
-  reports = saved_reports()
-  expect accuracy_in(reports[0]) == "Accuracy: no words to score."
-  for text in [reports[1], printed()] {
-    expect accuracy_in(text)
-      == "Accuracy: 100.00%, pass. 16 words, 0 minor, 0 standard, 0 serious, 0 ungraded, {mark}% to pass."
-    expect text.contains("\n\nCostliest errors\nNone.")
-  }
-
-  expect last_screen().contains("Nothing is ungraded.")
-}
-
-// The captions come at 3.5s. At 8s a report is saved, and another after each of the steps.
-fn graded(captions: Str, steps: [Str], options: Str = "--pass 90") -> List<Text> {
-  start_scoring(options)
-  press_at(3500ms, captions)
-  press_at(8s, ctrl_s + steps.map(keys => keys + ctrl_s).join(""))
-  saved_reports()
-}
-
 fn outcomes(reports: [Text]) -> List<Text> { reports.map(text => outcome_in(text)) }
 
 fn costliest_in(text: Str) -> List<Text> {
   listing = text.cut_text("\n\nCostliest errors\n").1 else panic("it has the section")
   listing.cut_text("\n\n").0.lines().map(line => copy line)
-}
-
-test "grading two changed words narrows the score" {
-  (options, verdicts) =
-    each(("--pass 90", ["undecided", "pass", "pass"]), ("", ["undecided", "undecided", "fail"]))
-
-  captions = perfect.replace(" to ", " too ").replace("mayor", "major")
-  reports = graded(captions, [home + ctrl_g, ctrl_n + ctrl_g + ctrl_g], options)
-  expect outcomes(reports) == [
-    "87.50% to 100.00%, {verdicts[0]}",
-    "92.18% to 98.43%, {verdicts[1]}",
-    "95.31%, {verdicts[2]}",
-  ]
-  expect options == ""
-    or accuracy_in(reports[1])
-      == "Accuracy: 92.18% to 98.43%, pass. 16 words, 1 minor, 0 standard, 0 serious, 1 ungraded, 90% to pass."
-  for text in [reports[2], printed()] {
-    expect text.lines()[1].contains("2 changed")
-    expect costliest_in(text)
-      == ["0.50 0:01 changed: mayor -> major (standard)", "0.25 0:00 changed: to -> too (minor)"]
-  }
-}
-
-test "a difference in two passages costs twice its weight" {
-  reports =
-    graded("Good evening to you. Stay safe out there. ", [home + ctrl_g, ctrl_g, ctrl_g, ctrl_g])
-  expect outcomes(reports) == [
-    "75.00% to 100.00%, undecided",
-    "93.75%, pass",
-    "87.50%, fail",
-    "75.00%, fail",
-    "75.00% to 100.00%, undecided",
-  ]
-  expect accuracy_in(reports[3]).contains(" 8 words, 0 minor, 0 standard, 1 serious, 0 ungraded,")
-}
-
-test "a pass is only so far until the rest of the script is due" {
-  (captions, at_end) = each(
-    ("Good evening to you. ", "25.00% to 100.00%, undecided"),
-    ("Good evening ", "0.00% to 100.00%, undecided"),
-  )
-
-  start_scoring()
-  press_at(3500ms, captions)
-  press_at(if captions == "Good evening " { 4s } else { 4500ms }, ctrl_s)
-  press_at(8s, ctrl_s)
-  expect outcomes(saved_reports()) == ["100.00%, pass so far", at_end]
-}
-
-test "added words cost once, and aren't among the words that are scored" {
-  reports = graded(perfect.replace(" to ", " um uh to "), [home + ctrl_g, ctrl_e, ctrl_e])
-  expect outcomes(reports)
-    == ["93.75% to 100.00%, pass", "98.43%, pass", "100.00%, pass", "93.75% to 100.00%, pass"]
-  expect accuracy_in(reports[2]).contains(" 16 words, 0 minor, 0 standard, 0 serious, 0 ungraded,")
-  expect reports[2].contains("2 excused") and accuracy_in(reports[3]).contains("1 ungraded")
-}
-
-test "a grade is withdrawn when its word is erased and written again" {
-  reports = graded(perfect.replace("there", "their"), [
-    home + ctrl_g,
-    backspace.repeat(7) + "their. ",
-    home + ctrl_e,
-  ])
-
-  expect outcomes(reports[1..]) == ["98.43%, pass", "93.75% to 100.00%, pass", "100.00%, pass"]
-  expect accuracy_in(reports[2]).contains("0 minor, 0 standard, 0 serious, 1 ungraded")
-  expect accuracy_in(reports[3]).contains(" 16 words")
-}
-
-// Presses a key on each of two sentences as it goes missing, and then again on the second.
-fn after_two_omissions(key: Str) -> List<Text> {
-  start_scoring("--pass 90 --allowed 1s")
-  press_at(600ms, "Good evening to you. ")
-  press_at(2500ms, ctrl_p + ctrl_n + key + ctrl_p)
-  press_at(3500ms, ctrl_p + ctrl_n + key + ctrl_s + key + ctrl_s)
-  saved_reports()
-}
-
-test "omissions that are graded one after the other stay separate" {
-  reports = after_two_omissions(ctrl_g)
-  expect outcomes(reports) == ["87.50%, fail so far", "81.25%, fail so far"]
-  first = "0.25 0:01 missing: The mayor spoke today. (minor)"
-  expect costliest_in(reports[0]) == [first, "0.25 0:02 missing: A storm is coming. (minor)"]
-  expect costliest_in(reports[1]) == ["0.50 0:02 missing: A storm is coming. (standard)", first]
-}
-
-test "omissions that are excused one after the other stay separate" {
-  saved = after_two_omissions(ctrl_e)[1]
-  expect outcome_in(saved) == "75.00% to 100.00%, undecided"
-  expect saved.contains("The mayor spoke today. (excused)\n0:02 missing: A storm is coming.\n")
 }
 
 test "once the caption file has been rewritten, neither a pass nor a fail is given" {

@@ -22,7 +22,9 @@ pub fn letter_sentences(sentences: [Str]) -> Text { sentences.join("! ") }
 pub const first_sentence = "Good evening to you. "
 pub const second_sentence = "The mayor spoke today. "
 pub const third_sentence = "A storm is coming. "
+const fourth_sentence = "Stay safe out there. "
 pub const two_sentences = first_sentence + second_sentence
+pub const four_sentences = two_sentences + third_sentence + fourth_sentence
 
 pub const greeting = lines_saying(first_sentence)
 
@@ -30,5 +32,7 @@ pub const greeting = lines_saying(first_sentence)
 pub fn bulletin(storm_at: Duration) -> Text {
   greeting + lines_saying(second_sentence, from: 1s) + lines_saying(third_sentence, from: storm_at)
 }
+
+pub const whole_bulletin = bulletin(storm_at: 2s) + lines_saying(fourth_sentence, from: 3s)
 
 pub const welcome = word_a_second("Good evening and welcome.")

@@ -6,7 +6,7 @@ import tasks
 import unix { FakeTerminal }
 import extra/tui
 import ./stopwatch { Phase }
-import ./testing/keys { backspace, ctrl_e, ctrl_g, ctrl_n, ctrl_p, ctrl_q, ctrl_s, ctrl_x, home }
+import ./testing/keys { ctrl_e, ctrl_g, ctrl_n, ctrl_p, ctrl_q, ctrl_s, ctrl_x, home }
 import ./testing/scripts {
   bulletin, first_sentence, greeting, lines_saying, second_sentence, two_sentences,
 }
@@ -345,13 +345,6 @@ fn accuracy_in(text: Str) -> Text { text.lines()[2] }
 
 fn outcome_in(text: Str) -> Text { accuracy_in(text).trim_prefix("Accuracy: ").cut_text(". ").0 }
 
-fn outcomes(reports: [Text]) -> List<Text> { reports.map(text => outcome_in(text)) }
-
-fn costliest_in(text: Str) -> List<Text> {
-  listing = text.cut_text("\n\nCostliest errors\n").1 else panic("it has the section")
-  listing.cut_text("\n\n").0.lines().map(line => copy line)
-}
-
 test "once the caption file has been rewritten, neither a pass nor a fail is given" {
   (captions, keys, expected) = each(
     (perfect, "", "100.00%, undecided"),
@@ -447,143 +440,7 @@ test "a session can be finished while its file can't be read, and the screen goe
   expect warnings_in(saved) == [unread_warning] and last_screen().contains("Can't follow")
 }
 
-// What the screen shows at each of these times, which count from the start of the session.
-fn screens_at(times: [Duration]) -> List<Text> {
-  var screens = List<Text>(), now = -1s
-  for time in times {
-    _ = tasks.sleep(time - now)
-    screens.push(last_screen())
-    now = time
-  }
-
-  screens
-}
-
-// The captions are typed at 2s, and the trainer pauses at 5.5s.
-fn pause_after(captions: Str) {
-  start_sample()
-  press_at(2s, captions)
-  press_at(5500ms, ctrl_p)
-}
-
-fn differences_in(text: Str) -> Text {
-  (text.cut_text("\n\nDifferences\n").1 else panic("it has the section")).cut_text("\n\n").0
-}
-
-test "a finish makes the verdict final, and saves nothing by itself" {
-  pause_after(two_sentences)
-  press_at(6s, ctrl_x)
-  press_at(8s, ctrl_s)
-  (reports, screens) = tasks.all(() => saved_reports(), () => screens_at([5800ms, 7s]))
-  expect screens[0].contains("PAUSED") and screens[0].contains("100.00%, pass so far")
-  expect screens[1].contains("FINISHED") and screens[1].contains("100.00%, pass  0 ungraded")
-  expect reports.size == 1 and reports[0].starts_with(finished_totals)
-  expect printed().starts_with(finished_totals)
-}
-
-test "what was dropped before a finish is missing, and can be graded after it" {
-  pause_after("Good evening to you. The mayor ")
-  press_at(6s, ctrl_x + ctrl_s + home + (ctrl_g + ctrl_s).repeat(3))
-  reports = saved_reports()
-  expect reports[0].contains("6 matched (0 late), 2 missing")
-  expect differences_in(reports[0]) == "0:01 missing: spoke today."
-  expect outcomes(reports)
-    == ["83.33% to 100.00%, undecided", "95.83%, pass", "91.66%, pass", "83.33%, fail"]
-}
-
-test "a finish keeps the captions that came during the pause" {
-  pause_after("Good evening to you. The mayor ")
-  press_at(6s, "spoke today. " + ctrl_x + ctrl_s)
-  saved = saved_reports()[0]
-  expect saved.contains("8 matched (2 late)") and outcome_in(saved) == "100.00%, pass"
-}
-
-test "a grade outlasts a finish, and any backspaces that come after it" {
-  pause_after(two_sentences.replace("mayor", "major"))
-  press_at(6s, home + ctrl_g + ctrl_s + ctrl_x + ctrl_s)
-  press_at(7s, backspace.repeat(20) + "um " + ctrl_p)
-  press_at(13s, ctrl_x)
-  press_at(16s, ctrl_s)
-  (reports, screens) = tasks.all(() => saved_reports(17s), () => screens_at([8s, 12500ms, 14s]))
-  expect screens.map(screen => screen.contains("The session is finished.")) == [true, false, true]
-  expect outcomes(reports[..2]) == ["96.87%, pass so far", "96.87%, pass"]
-  expect reports[2] == reports[1]
-  expect differences_in(reports[2]) == "0:01 changed: mayor -> major (minor)"
-}
-
-test "a session isn't finished by a Ctrl-X from before its pause" {
-  Stdin.after(200ms, ctrl_x)
-  start_sample()
-  press_at(2s, two_sentences)
-  press_at(3s, ctrl_x)
-  press_at(5500ms, ctrl_p + ctrl_s)
-  (reports, screens) = tasks.all(() => saved_reports(), () => screens_at([-500ms, 2500ms, 3500ms]))
-  expect screens.map(screen => screen.contains("pause first")) == [true, false, true]
-  expect reports[0].starts_with("Played 0:05 of 0:20")
-  expect outcome_in(reports[0]) == "100.00%, pass so far"
-}
-
-test "finishing after the whole program changes only the report's opening" {
-  start_sample()
-  press_at(2s, two_sentences)
-  press_at(20500ms, "A storm is coming. ")
-  press_at(23s, ctrl_p + ctrl_s + ctrl_x + ctrl_s)
-  reports = saved_reports(24s)
-  expect reports[0].starts_with("Played 0:20 of 0:20")
-  expect accuracy_in(reports[0]).starts_with("Accuracy: 100.00%, pass. 12 words")
-  expect reports[1] == "Finished at" + reports[0].trim_prefix("Played")
-}
-
 const grade_serious = home + ctrl_g + ctrl_g + ctrl_g
-
-// The report once the session is finished, and its first difference is serious.
-fn final_report(said: Str, captions: Str) -> Text {
-  pause_after(captions)
-  Fs.files["news.txt"] = lines_saying(said).into_bytes()
-  press_at(6s, ctrl_x + grade_serious + ctrl_s)
-  saved_reports()[0]
-}
-
-// What was said in each passage of "Furthest behind".
-fn passages_in(text: Str) -> List<Text> {
-  text.lines().filter_map(line => line.strip_prefix("   Said:      ").map(said => copy said))
-}
-
-test "an error across a title or initials is in one passage, and costs its weight once" {
-  (name, captioned, expected) = each(
-    ("Mr. Smith", "Mrs. Jones", "92.85%, pass"),
-    ("the U.S. Senate", "the city council", "93.33%, pass"),
-    ("John F. Kennedy", "John Paul Jones", "93.33%, pass"),
-  )
-
-  said = "Good evening to you. The mayor spoke with {name} about the storm today."
-  saved = final_report(each(said, said.upper_ascii()), said.replace(name, captioned))
-  expect costliest_in(saved)[0].starts_with("1.00 ") and outcome_in(saved) == expected
-  expect passages_in(saved).size == 2
-}
-
-test "a sentence that ends in initials runs on, and other abbreviations end one" {
-  (country, passages) = each(("U.S.", 1), ("USA.", 2))
-  said = "They flew to the {country} It was cold there."
-  expect passages_in(final_report(said, said)).size == passages
-}
-
-test "three dropped sentences cost three times the weight, however they end" {
-  heard = "Good evening to you. Here is the news for this cold night. "
-  (asking, telling) = each((" ?", " !"), ("…", "…"), (".»", ".»"), (" .", " ."))
-  dropped = "Did the mayor speak{asking} Is a storm coming{asking} Stay in your homes{telling}"
-  saved = final_report(heard + dropped, heard)
-  expect saved.contains("12 missing") and costliest_in(saved)[0].starts_with("3.00 ")
-  expect outcome_in(saved) == "75.00%, fail"
-}
-
-test "Japanese sentences are passages" {
-  heard: List<Text> = ["皆さん こんばんは ニュース の 時間 です。", "今夜 は 寒く なる でしょう。"]
-  dropped = " 市長 が 今日 話しました。 大きな 嵐 が 来ます。 家 に いて ください。"
-  saved = final_report(heard.join(" ") + dropped, heard.join(" "))
-  expect costliest_in(saved)[0].starts_with("3.00 ") and outcome_in(saved) == "72.72%, fail"
-  expect passages_in(saved) == heard
-}
 
 const unread_warning = "Warning: the caption file couldn't be read."
 

@@ -16,3 +16,6 @@ pub const left = "\x1b[D"
 pub const home = "\x1b[H"
 pub const page_up = "\x1b[5~"
 pub const page_down = "\x1b[6~"
+
+// Chooses the first difference, and takes it from ungraded to serious.
+pub const make_first_serious = home + ctrl_g + ctrl_g + ctrl_g

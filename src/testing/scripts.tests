@@ -33,6 +33,17 @@ pub fn bulletin(storm_at: Duration) -> Text {
   greeting + lines_saying(second_sentence, from: 1s) + lines_saying(third_sentence, from: storm_at)
 }
 
+// Its last sentence is still a long way off when most tests end.
+pub const late_storm = bulletin(storm_at: 20s)
+
+// How a report on that begins, if two sentences are captioned in time and it's finished at 5.5s.
+pub const finished_totals = """
+  Finished at 0:05 of 0:20, with 2.0s of delay allowed.
+  Words: 8 matched (0 late), 0 missing, 0 changed, 0 added, 0 excused, 0 not yet due.
+  Accuracy: 100.00%, pass. 8 words, 0 minor, 0 standard, 0 serious, 0 ungraded, 90% to pass.
+
+  """
+
 pub const whole_bulletin = bulletin(storm_at: 2s) + lines_saying(fourth_sentence, from: 3s)
 
 pub const welcome = word_a_second("Good evening and welcome.")

@@ -5,11 +5,8 @@ import system { FakeDisk, FakeEnv, FakeLog, FakeStdin, FakeStdout }
 import tasks
 import unix { FakeTerminal }
 import extra/tui
-import ./stopwatch { Phase }
 import ./testing/keys { ctrl_e, ctrl_g, ctrl_n, ctrl_p, ctrl_q, ctrl_s, ctrl_x, home }
-import ./testing/scripts {
-  bulletin, first_sentence, greeting, lines_saying, second_sentence, two_sentences,
-}
+import ./testing/scripts { bulletin, greeting, lines_saying, two_sentences }
 import ./wording
 
 fn disk_with_script() -> FakeDisk {
@@ -94,14 +91,6 @@ test "an excuse is withdrawn when a followed file erases its word and writes it 
   expect code == 0
   expect io.read_text("caption-report-1.txt").contains("two -> deux (excused)\n")
   expect io.read_text("caption-report-2.txt").contains("two -> deux\n")
-}
-
-test "the screen says so while the caption file isn't there" {
-  run_as_written()
-  Env.arguments = ["news.txt", "--follow", "live.txt"]
-  Stdin.after(1s, ctrl_q)
-  expect main() == 0 and last_screen().contains("Can't follow the captions")
-  expect last_screen().contains("^Q quit")
 }
 
 test "a caption file that's emptied doesn't take the session's words with it" {
@@ -249,72 +238,6 @@ fn after_totals(text: Str) -> List<Text> {
     .map(line => copy line)
 }
 
-test "the clock doesn't start while the caption file can't be read, so no warm-up is scored" {
-  run_as_written()
-  follow_greeting()
-  Stdin.after(2s, ctrl_p)
-  Stdin.after(4s, ctrl_p)
-  Stdin.after(6500ms, ctrl_q)
-  (code, _) = tasks.all(
-    () => main(),
-    () => {
-      write_captions_after(1s, "warm up ")
-      Fs.denied = ["live.txt"]
-      _ = tasks.sleep(2s)
-      expect last_screen().contains("READY") and last_screen().contains("Not started")
-      expect last_screen().contains(`"live.txt": access is denied`)
-      Fs.denied = []
-      write_captions_after(2s, "Good evening to you. ")
-    },
-  )
-
-  expect code == 0 and printed().contains("4 matched (0 late), 0 missing, 0 changed, 0 added")
-  expect last_screen().contains("LIVE  0:02") and not last_screen().contains("Not started")
-}
-
-type Obstacle = denied | folder | device | link_loop
-
-// Keeps the caption file from being read for this long, and then puts it back as it was. Nothing
-// waits for a sync, or the meter could find the name missing meanwhile.
-fn block_captions(obstacle: Obstacle, time: Duration) {
-  io.rename("live.txt", "kept.txt", durable: false)
-  match obstacle {
-    :denied => Fs.denied = ["live.txt"]
-    :folder => io.make_folders("live.txt", durable: false)
-    :device => file_details.make_symlink("/dev/null", "live.txt")
-    :link_loop => file_details.make_symlink("live.txt", "live.txt")
-  }
-
-  _ = tasks.sleep(time)
-  Fs.denied = []
-  io.remove("live.txt", durable: false)
-  io.rename("kept.txt", "live.txt", durable: false)
-}
-
-test "whatever keeps the caption file from being read, only the start is refused" {
-  run_as_written()
-  follow_greeting()
-  obstacle = each(Obstacle.all)
-  for second in [2, 4, 6, 8] { Stdin.after(1s * second, ctrl_p) }
-  Stdin.after(10s, ctrl_s + ctrl_q)
-  (code, _) = tasks.all(
-    () => main(),
-    () => {
-      write_captions_after(1s, "warm up ")
-      block_captions(obstacle, 2s)
-      expect last_screen().contains("READY") and last_screen().contains("Not started")
-      write_captions_after(2s, "Good ")
-      block_captions(obstacle, 2s)
-      expect last_screen().contains("PAUSED")
-      block_captions(obstacle, 2s)
-      expect last_screen().contains("^P pause")
-    },
-  )
-
-  saved = io.read_text("caption-report-1.txt")
-  expect code == 0 and saved.ends_with("Final captions\nGood \n") and not saved.contains("Warning")
-}
-
 const four_sentences = bulletin(storm_at: 2s) + lines_saying("Stay safe out there.", from: 3s)
 
 const perfect =
@@ -428,202 +351,4 @@ test "a rewrite from before the finish keeps its warning, and leaves the verdict
 test "a finish keeps what was written to the followed file just before it" {
   saved = finish_following(() => write_captions_after(6990ms, "um "))
   expect saved.ends_with("Final captions\n{two_sentences}um \n")
-}
-
-test "a session can be finished while its file can't be read, and the screen goes on saying so" {
-  saved = finish_following(() => {
-    _ = tasks.sleep(6s)
-    block_captions(:denied, 2s)
-  })
-
-  expect saved.starts_with(finished_totals.replace("%, pass", "%, undecided"))
-  expect warnings_in(saved) == [unread_warning] and last_screen().contains("Can't follow")
-}
-
-const grade_serious = home + ctrl_g + ctrl_g + ctrl_g
-
-const unread_warning = "Warning: the caption file couldn't be read."
-
-type FileChange = add(Str) | delete | move_away | move_back | deny | allow
-
-// The times count from the start of the session.
-fn change_captions(changes: [(Duration, FileChange)]) {
-  var now = -1s
-  for (time, change) in changes {
-    _ = tasks.sleep(time - now)
-    now = time
-    match change {
-      :add(text) => Fs.files.get_or_insert("live.txt", []).extend(text)
-      :delete => _ = Fs.files.swap_remove("live.txt")
-      :move_away => io.rename("live.txt", "moved.txt")
-      :move_back => io.rename("moved.txt", "live.txt")
-      :deny => Fs.denied = ["live.txt"]
-      :allow => Fs.denied = []
-    }
-  }
-}
-
-// The trainer saves at 5s, pauses at 5.5s, and then finishes, presses the keys and saves at 6s. The
-// last of the three reports is saved at 8s.
-fn reports_after(changes: [(Duration, FileChange)], keys: Str = "") -> List<Text> {
-  start_sample("--follow live.txt")
-  press_at(5s, ctrl_s)
-  press_at(5500ms, ctrl_p)
-  press_at(6s, ctrl_x + keys + ctrl_s)
-  press_at(8s, ctrl_s)
-  tasks.all(() => saved_reports(), () => change_captions(changes)).0
-}
-
-fn warnings_in(text: Str) -> List<Text> {
-  text.lines().filter(line => line.starts_with("Warning")).map(line => copy line)
-}
-
-test "a session whose caption file was moved away warns of it and is undecided, for good" {
-  reports = reports_after(
-    [(1s, :add(first_sentence)), (1500ms, :move_away), (7s, :move_back)],
-    grade_serious,
-  )
-
-  expect reports[0].lines()[4] == unread_warning and reports[2] == reports[1]
-  for text in [reports[1], printed()] {
-    expect text.contains("4 matched (0 late), 4 missing")
-      and outcome_in(text) == "75.00%, undecided"
-    expect text.lines()[4] == unread_warning and warnings_in(text).size == 1
-  }
-}
-
-test "a caption file that can be read again leaves no warning" {
-  saved = reports_after([
-    (1s, :add(first_sentence)),
-    (1500ms, :deny),
-    (2s, :allow),
-    (2500ms, :add(second_sentence)),
-  ])[1]
-
-  expect saved.starts_with(finished_totals) and warnings_in(saved).is_empty()
-}
-
-// The final report, if the file is made afresh at 1.5s.
-fn after_deleting(warm_up: Str, time: Duration) -> Text {
-  Fs.files["live.txt"] = copy warm_up.bytes
-  reports_after([(time, :delete), (1500ms, :add(first_sentence)), (2s, :add(second_sentence))])[1]
-}
-
-test "deleting a warm-up before the start costs nothing" {
-  saved = after_deleting(each("warm up ", first_sentence), -500ms)
-  expect saved.starts_with(finished_totals) and warnings_in(saved).is_empty()
-}
-
-test "a warm-up that's deleted in the session comes back as a rewrite, however it begins" {
-  saved = after_deleting(each("warm up ", first_sentence), 300ms)
-  expect saved.contains("4 matched (0 late), 4 missing")
-  expect outcome_in(saved) == "75.00% to 100.00%, undecided"
-  expect warnings_in(saved) == ["Warning: the caption file was cut or rewritten, first at 0:01."]
-}
-
-// Ctrl-P, Ctrl-X, or a change to the caption file. `block` denies access to it, or allows it again.
-type Incident = pause | finish | write | delete | block
-
-// What the trainer and the caption file have been through, and what should come of it.
-type History {
-  phase: Phase = :ready,
-  file: Text? = none,
-  is_blocked: Bool = false,
-  known: Text = "",        // what the file held when it could last be read
-  was_gone: Bool = false,  // since then
-  is_rewritten: Bool = false,
-  captions: Text = "",
-}
-
-fn History.apply(edit self, incident: Incident) {
-  if @phase is :finished { return }
-  match incident {
-    :pause if @phase is :running => @phase = :paused
-    :pause => if @phase is :paused or not @is_blocked { @phase = :running }
-    :finish => if @phase is :paused { @phase = :finished }
-    :write => @file = (@file else "") + "Good "
-    :delete => @file = none
-    :block => @is_blocked = not @is_blocked
-  }
-
-  if not @is_blocked { @look_at_file() }
-}
-
-fn History.look_at_file(edit self) {
-  if @phase is :ready {
-    @known = @file else ""
-  } else if @file is some(text) {
-    match text.strip_prefix(@known) {
-      some(added) if not @was_gone or @known.is_empty() => @captions.add(added)
-      else => @is_rewritten = true
-    }
-
-    (@known, @was_gone) = (text, false)
-  } else {
-    @was_gone = true
-  }
-}
-
-fn History.is_unread(self) -> Bool { @phase is not :ready and (@file is none or @is_blocked) }
-
-// After each incident a report is saved, which reads the file. Any score is enough to pass.
-fn reports_through(incidents: [Incident]) -> List<Text> {
-  run_as_written()
-  follow_greeting()
-  Env.arguments.push("--pass=0")
-  var changes = List<(Duration, FileChange)>(), is_blocked = false
-  for at, incident in incidents {
-    time = 30ms * at
-    press_at(time + 20ms, ctrl_s)
-    match incident {
-      :pause => press_at(time, ctrl_p)
-      :finish => press_at(time, ctrl_x)
-      :write => changes.push((time + 10ms, :add("Good ")))
-      :delete => changes.push((time + 10ms, :delete))
-      :block => {
-        is_blocked = not is_blocked
-        changes.push((time + 10ms, if is_blocked { :deny } else { :allow }))
-      }
-    }
-  }
-
-  tasks.all(() => saved_reports(30ms * incidents.size), () => change_captions(changes)).0
-}
-
-test "there's a warning and no verdict just while the caption file is unread, or was at the finish" (
-  incidents: [Incident; 10],
-) {
-  var history = History {}
-  reports = reports_through(incidents)
-  for at, incident in incidents {
-    history.apply(incident)
-    warnings = warnings_in(reports[at])
-    expect (warnings.last() == unread_warning) == history.is_unread()
-    expect accuracy_in(reports[at]).contains("no words")
-      or outcome_in(reports[at]).contains(if warnings.is_empty() { "pass" } else { "undecided" })
-  }
-
-  expect warnings_in(printed()).has(unread_warning) == history.is_unread()
-}
-
-fn expect_captions_through(incidents: [Incident]) {
-  var history = History {}
-  reports = reports_through(incidents)
-  for at, incident in incidents {
-    history.apply(incident)
-    expect reports[at].ends_with("Final captions\n{history.captions}\n")
-    expect reports[at].contains("was cut or rewritten") == history.is_rewritten
-  }
-}
-
-test "a report has just the session's captions, and warns of a rewrite just if some were skipped" (
-  incidents: [Incident; 10],
-) {
-  expect_captions_through(incidents)
-}
-
-test "so it is after any four changes to the file, wherever the start comes among them" {
-  var incidents = List.filled_by(4, _ => each(Incident.write, :delete, :block))
-  incidents.insert(each(0..4), :pause)
-  expect_captions_through(incidents + [:write])
 }

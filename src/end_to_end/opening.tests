@@ -17,6 +17,17 @@ test "captions are timed from Ctrl-P, Ctrl-Q quits, and the terminal is put back
   expect run.summary?.ranking() == ["1. At 0:01, 2.0s behind"]
 }
 
+test "a key counts from the moment at which it's pressed, wherever that falls between ticks" {
+  (time, delay) = each((2995ms, "2.0s"), (3005ms, "2.1s"))
+  run = run_meter("news.txt", welcome, opened_at: each(-1000ms, -1007ms, -1051ms), meter => {
+    meter.press(0s, ctrl_p)
+    meter.press(time, "good ")
+    meter.press(4s, ctrl_q)
+  })
+
+  expect run.last_screen.contains("delay {delay}")
+}
+
 test "Ctrl-C isn't a success" {
   _ = run_meter("news.txt", welcome, exit_code: 130, meter => meter.press(0s, ctrl_c))
 }

@@ -19,6 +19,13 @@ pub data Report {
 // The heading is as in "1. At 0:01, 2.0s behind".
 pub data RankedPassage { heading: Text, said: Text, captioned: Text }
 
+// The two warnings, as `warnings` has them.
+pub const unread_warning = "the caption file couldn't be read."
+
+pub fn rewrite_warning(first_at: Str) -> Text {
+  "the caption file was cut or rewritten, first at {first_at}."
+}
+
 pub fn Report.of(text: Str) -> Report {
   (lists, captions) = without_last_break(text).cut_text("\n\nFinal captions\n")
   sections = lists.split_text("\n\n").map(section => section.lines())

@@ -110,6 +110,39 @@ test "a caption file that can be read again leaves no warning" {
   expect run.reports[0].text.starts_with(finished_totals) and run.reports[0].warnings == []
 }
 
+test "captions that were written while the file couldn't be read are timed from its return" {
+  run = run_meter(following, late_storm, meter => {
+    meter.press(0s, ctrl_p)
+    meter.change_file(1s, :add(first_sentence))
+    meter.change_file(1500ms, :block(:denied))
+    meter.change_file(2s, :add(second_sentence))
+    meter.change_file(4500ms, :unblock(:denied))
+    meter.press(5500ms, ctrl_p + ctrl_x + ctrl_s + ctrl_q)
+  })
+
+  saved = run.reports[0]
+  expect saved.words.starts_with("8 matched (4 late)")
+  expect saved.outcome() == "100.00%, pass" and saved.warnings == []
+}
+
+test "a file that's moved away and back is a rewrite, and deleting it adds a second warning" {
+  run = run_meter(following, late_storm, meter => {
+    meter.press(0s, ctrl_p)
+    meter.change_file(1s, :add(first_sentence))
+    meter.change_file(1500ms, :move_away)
+    meter.change_file(2500ms, :move_back)
+    meter.change_file(3s, :add(second_sentence))
+    meter.press(3500ms, ctrl_s)
+    meter.change_file(4s, :delete)
+    meter.press(5500ms, ctrl_p + ctrl_x + ctrl_s + ctrl_q)
+  })
+
+  (moved, deleted) = (run.reports[0], run.reports[1])
+  expect moved.words.starts_with("8 matched") and moved.outcome() == "100.00%, undecided"
+  expect moved.warnings == [rewrite_warning("0:02")]
+  expect deleted.warnings == [rewrite_warning("0:02"), unread_warning]
+}
+
 // The final report, if a warm-up is deleted at `time` and the file is made afresh at 1.5s.
 fn after_deleting(warm_up: Str, time: Duration) -> Report {
   run = run_meter(following, late_storm, warm_up, meter => {

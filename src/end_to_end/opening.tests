@@ -1,8 +1,8 @@
 // The command line, and opening and closing the meter.
 import io
-import ../main { run_meter }
+import ../main { run_meter, typing }
 import ../testing/keys { ctrl_c, ctrl_p, ctrl_q, ctrl_s }
-import ../testing/scripts { welcome }
+import ../testing/scripts { late_storm, two_sentences, welcome }
 
 with main
 
@@ -30,6 +30,23 @@ test "a key counts from the moment at which it's pressed, wherever that falls be
 
 test "Ctrl-C isn't a success" {
   _ = run_meter("news.txt", welcome, exit_code: 130, meter => meter.press(0s, ctrl_c))
+}
+
+test "Ctrl-C prints the summary, but saves no report" {
+  run = run_meter(typing, late_storm, exit_code: 130, meter => {
+    meter.press(0s, ctrl_p)
+    meter.press(2s, two_sentences)
+    meter.press(3s, ctrl_c)
+  })
+
+  expect run.summary is some(summary)
+    and summary.words.starts_with("8 matched")
+    and summary.outcome() == "100.00%, pass so far"
+  expect Fs.files.keys() == ["news.txt"]
+}
+
+test "quitting before the start prints no summary" {
+  expect run_meter(typing, late_storm, meter => meter.press(0s, ctrl_q)).summary is none
 }
 
 test "the terminal is put back after SIGTERM" {
@@ -100,6 +117,11 @@ test "a pass mark is refused unless it's from 0 to 100, with at most two decimal
   )
   lines = refusal("news.txt --pass={mark}", exit_code: 2).lines()
   expect lines.any(line => line.contains("--pass") and line.contains("from 0 to 100"))
+}
+
+test "it says so if the script isn't there" {
+  expect refusal("none.txt", exit_code: 1)
+    == `captionmeter: can't read the script: "none.txt": no such file or folder`
 }
 
 test "it says what's wrong with a script" {

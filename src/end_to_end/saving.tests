@@ -1,9 +1,9 @@
 // Saving reports with Ctrl-S.
 import io
-import ../main { run_meter }
-import ../testing/keys { backspace, ctrl_p, ctrl_q, ctrl_s }
+import ../main { run_meter, typing }
+import ../testing/keys { backspace, ctrl_j, ctrl_p, ctrl_q, ctrl_s }
 import ../testing/reports { Report }
-import ../testing/scripts { welcome }
+import ../testing/scripts { late_storm, two_sentences, welcome }
 
 with main
 
@@ -39,4 +39,30 @@ test "the folders for reports are only made by a save" {
   })
 
   expect io.exists("new") == saves and io.exists("new/june/caption-report-1.txt") == saves
+}
+
+test "Ctrl-J is a line break in the final captions" {
+  run = run_meter(typing, late_storm, meter => {
+    meter.press(0s, ctrl_p)
+    meter.press(2s, "Good evening" + ctrl_j + "to you. ")
+    meter.press(3s, ctrl_s + ctrl_q)
+  })
+
+  expect run.reports[0].words.starts_with("4 matched")
+  expect run.reports[0].captions == "Good evening\nto you. "
+}
+
+test "a report from before the start has nothing in it" {
+  run = run_meter(typing, late_storm, meter => {
+    meter.press(2s, two_sentences)
+    meter.press(3s, ctrl_s + ctrl_q)
+  })
+
+  saved = run.reports[0]
+  expect saved.opening.starts_with("Played 0:00 of 0:20")
+  expect saved.words
+    == "0 matched (0 late), 0 missing, 0 changed, 0 added, 0 excused, 0 not yet due."
+  expect saved.accuracy == "no words to score." and saved.delay is none
+  expect saved.passages == [] and saved.costliest == [] and saved.differences == []
+  expect saved.captions == ""
 }

@@ -1,5 +1,4 @@
 // The state of the screen, and what each key does to it.
-import io
 import extra/tui { Event }
 import ./captions
 import ./feed { Feed }
@@ -13,6 +12,7 @@ const page = 10
 const none_chosen = "Choose a difference with ← first."
 const none_ungraded = "Nothing is ungraded."
 const not_started = "Not started, since the caption file can't be read. Press Ctrl-P when it can."
+const rewritten = "The caption file got shorter or was rewritten. Following it from its new end."
 const not_paused = "To finish the session, pause first."
 const already_finished = "The session is finished."
 
@@ -21,7 +21,6 @@ pub data App {
   passage_count: Size,  // how many of the worst to list
   // With no feed, captions are typed at this screen.
   feed: Feed? = none,
-  feed_problem: io.Error? = none,  // why its file can't be read just now
   // This is as it was when it was chosen, and `selection` finds what has become of it.
   chosen: Difference? = none,
   charts_whole_program: Bool = false,
@@ -51,6 +50,14 @@ pub fn App.handle(edit self, event: Event, clock: Duration) -> Bool {
   }
 
   true
+}
+
+// Does nothing unless a file is followed.
+pub fn App.read_feed(edit self, clock: Duration) {
+  claim if old @session.stopwatch.phase is :finished { identical(self, old self) }
+
+  edit source = @feed else return
+  if source.update(edit @session, clock) { @notice = rewritten }
 }
 
 pub fn App.selection(self) -> Difference? { @session.differences[try @selected_index()] }
@@ -92,10 +99,7 @@ fn App.choose_next_ungraded(edit self) {
 }
 
 fn App.toggle_pause(edit self, clock: Duration) {
-  // A warm-up is only skipped if it has been read, but a file that isn't there yet has none.
-  if @session.stopwatch.phase is :ready
-      and @feed_problem is some(error)
-      and error.reason is not :missing {
+  if feed.may_hide_warm_up(@session) {
     @notice = not_started
     return
   }

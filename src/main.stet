@@ -63,52 +63,6 @@ const time_to_stop = 5s
 // A caption in a followed file can look later than it was by this much.
 const follow_interval = 50ms
 
-// After a failure, the next read picks up whatever this one missed.
-fn follow(edit state: App, path: Path) {
-  claim if Feed.read failed feed.FileRewritten and state.session.stopwatch.phase is not :ready {
-    state.session.rewritten_at is not none
-  }
-
-  // No score passes or fails once a read has failed in the session.
-  claim if Feed.read failed io.Error and state.session.stopwatch.phase is not :ready {
-    every score: accuracy.Accuracy { state.session.verdict(score) is :undecided }
-  }
-
-  // A failed read is remembered just until one works.
-  claim if Feed.read called {
-    state.session.last_read_failed == (Feed.read failed io.Error)
-  }
-
-  claim if old state.session.stopwatch.phase is :finished { identical(state, old state) }
-
-  if state.session.is_finished() { return }
-  edit source = state.feed else return
-  state.feed_problem = none
-  keys = source.read(path) catch e {
-    match e {
-      io.Error(error) => {
-        // A file that's gone before the start held only a warm-up.
-        if error.reason is :missing and state.session.stopwatch.phase is :ready {
-          source = Feed.new()
-        }
-
-        state.feed_problem = error
-      }
-      feed.FileRewritten(_) => {
-        state.session.note_rewrite(ui.elapsed())
-        state.notice =
-          "The caption file got shorter or was rewritten. Following it from its new end."
-      }
-    }
-
-    []
-  }
-
-  has_failed = state.feed_problem is not none
-  if has_failed != state.session.last_read_failed { state.session.note_read(has_failed) }
-  if not keys.is_empty() { state.session.receive(keys, ui.elapsed()) }
-}
-
 // The session goes on after a failure, so that the trainer can try again.
 fn save_report(edit state: App, folder: Path) {
   claim before report_files.save(_, saved) {
@@ -122,18 +76,21 @@ fn save_report(edit state: App, folder: Path) {
 }
 
 // Takes over the terminal, runs the view until it ends, and then puts the terminal back.
-fn run_on_screen(edit state: App, followed: Path?, report_folder: Path) -> ui.Ending {
+fn run_on_screen(edit state: App, report_folder: Path) -> ui.Ending {
   (ending, received) = terminal.full_screen(time_to_stop, screen => with ScreenIo = screen.io() {
     options = ui.Options { uses_mouse: false, uses_alt: false }
     ui.run(edit state, options, (edit draft, edit provider) => with ui.View = edit provider {
       // A key comes after all that has been written, even since the last time the file was read.
       ui.intercept_keys(_ => {
-        if followed is some(path) { follow(edit draft, path) }
+        draft.read_feed(ui.elapsed())
         false
       })
 
       view.show(edit draft)
-      if followed is some(path) and ui.every("follow", follow_interval) { follow(edit draft, path) }
+      if draft.feed is not none and ui.every("follow", follow_interval) {
+        draft.read_feed(ui.elapsed())
+      }
+
       if ui.is_pressed(:char('s'), mods: :ctrl) { save_report(edit draft, report_folder) }
     })
   })
@@ -155,9 +112,8 @@ fn main() -> u8 {
     passage_count: options.passages,
   }
 
-  followed = options.follow?.path()
-  if followed is some(path) {
-    state.feed = Feed.open(path) catch e {
+  if options.follow is some(file) {
+    state.feed = Feed.open(file.path()) catch e {
       return io.report(1, "captionmeter: can't follow the captions: {e}")
     }
   }
@@ -169,11 +125,11 @@ fn main() -> u8 {
   }
 
   report_folder: Path = if options.out is some(folder) { folder.path() } else { "." }
-  ending = run_on_screen(edit state, followed, report_folder) catch e {
+  ending = run_on_screen(edit state, report_folder) catch e {
     return io.report(1, "captionmeter: can't use the terminal: {e}")
   }
 
-  if state.session.stopwatch.phase is not :ready {
+  if state.session.has_started() {
     Console.print(report.summary(state.session, state.passage_count).trim_end())
   }
 

@@ -62,7 +62,7 @@ fn written_in(session: Session, entries: [Entry]) -> Text {
 }
 
 fn totals(session: Session) -> Text {
-  spec is_unread = session.last_read_failed and session.stopwatch.phase is not :ready
+  spec is_unread = session.read_error is not none and session.stopwatch.phase is not :ready
   spec last = if is_unread { "Warning: the caption file couldn't be read.\n" } else { "" }
   claim result.ends_with(last)
   claim if session.rewritten_at is some(time) {

@@ -1,4 +1,5 @@
 // One practice session. There are no ports here, so the caller passes in the clock.
+import io
 import ./accuracy { Accuracy, Percent, Verdict }
 import ./alignment { Alignment }
 import ./captions { Captions }
@@ -23,8 +24,8 @@ pub type Session {
   rulings: Rulings,
   // The program's time when a followed file was first found to have been cut or rewritten.
   pub readonly rewritten_at: Duration? = none,
-  // Whether a followed file was missing or unreadable at the last try.
-  pub readonly last_read_failed: Bool = false,
+  // Why a followed file couldn't be read, if it couldn't at the last try.
+  pub readonly read_error: io.Error? = none,
   // These follow from the fields above, by `refresh`.
   pub readonly entries: List<Entry> = [],
   pub readonly passages: List<Passage> = [],
@@ -71,7 +72,7 @@ pub type Session {
 
   // Nothing else records a rewrite or a failed read, or forgets one.
   claim every method except [note_rewrite] { @rewritten_at == old @rewritten_at }
-  claim every method except [note_read] { @last_read_failed == old @last_read_failed }
+  claim every method except [note_read] { @read_error == old @read_error }
 
   // Once it's finished, only grading and excusing change anything that a report could be made from.
   claim every method except [set_grade, toggle_excuse] {
@@ -159,6 +160,8 @@ pub fn Session.finish(edit self) {
   @refresh()
 }
 
+pub fn Session.has_started(self) -> Bool { @stopwatch.phase is not :ready }
+
 pub fn Session.is_finished(self) -> Bool { @stopwatch.phase is :finished }
 
 // Takes the captioner's characters and backspaces. Any from before the start are only a warm-up,
@@ -216,20 +219,21 @@ pub fn Session.note_rewrite(edit self, clock: Duration) {
   if @is_under_way() and @rewritten_at is none { @rewritten_at = @stopwatch.time }
 }
 
-// Records whether the captions' file could be read. After the finish, that no longer matters.
-pub fn Session.note_read(edit self, has_failed: Bool) {
+// Records why the captions' file couldn't be read, or none if it could. After the finish, that no
+// longer matters.
+pub fn Session.note_read(edit self, error: io.Error?) {
   claim @stopwatch == old @stopwatch
-  claim @last_read_failed
-    == if @stopwatch.phase is :finished { old @last_read_failed } else { has_failed }
+  claim @read_error == if @stopwatch.phase is :finished { old @read_error } else { error }
 
-  if not @is_finished() { @last_read_failed = has_failed }
+  if not @is_finished() { @read_error = error }
+
+  // This changes no entry. But every method has to leave the words judged, and this may be the
+  // first to be called on a new session, where none is yet.
   @refresh()
 }
 
 // Whether there may be captions that the meter couldn't read. None count before the start.
-pub fn Session.has_unread_file(self) -> Bool {
-  @last_read_failed and @stopwatch.phase is not :ready
-}
+pub fn Session.has_unread_file(self) -> Bool { @read_error is not none and @has_started() }
 
 // Takes one of `differences`.
 pub fn Session.set_grade(edit self, difference: Difference, grade: Grade) {
@@ -266,7 +270,7 @@ pub fn Session.score(self) -> Accuracy? { Accuracy.of(@entries, @differences) }
 // was what couldn't be read.
 pub fn Session.verdict(self, score: Accuracy) -> Verdict {
   claim result is :undecided or (@rewritten_at is none and result == score.verdict(@pass_mark))
-  claim if @last_read_failed and @stopwatch.phase is not :ready { result is :undecided }
+  claim if @read_error is not none and @stopwatch.phase is not :ready { result is :undecided }
 
   if @rewritten_at is not none or @has_unread_file() { return :undecided }
   score.verdict(@pass_mark)

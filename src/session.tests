@@ -98,7 +98,7 @@ test "a finished session takes no time, captions, backspaces or rewrite, and can
     1 => type_at(edit session, 7s, "<<<<<<")
     2 => session.note_rewrite(7s)
     3 => session.toggle_pause(7s)
-    4 => session.note_read(has_failed: true)
+    4 => session.note_read(io.error("live.txt", :missing))
     else => session.finish()
   }
 

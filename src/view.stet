@@ -40,8 +40,8 @@ pub fn show(edit app: App) {
   }))
 
   transcript_panel(app)
-  if app.feed_problem is some(problem) {
-    ui.label(" Can't follow the captions: {problem}", style: palette.missing)
+  if app.session.read_error is some(error) {
+    ui.label(" Can't follow the captions: {error}", style: palette.missing)
   } else {
     ui.canvas(height: :fixed(1), (edit frame) => draw_caption_line(edit frame, app.session))
   }

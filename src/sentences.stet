@@ -1,26 +1,25 @@
 // Where the script's sentences end. Text can't always show that, so these are only simple rules.
 import unicode
-import ./words
+import ./words { Parts }
 
-// Takes two words as they're written in the script, and the spaces and lone marks between them.
+// Takes two words as they're written in the script, and the spaces and lone marks between them. The
+// end mark can close the first word, stand by itself, or be joined to the front of the second.
 pub fn end_between(word: Str, gap: Str, next: Str) -> Bool {
-  (bare, touching) = unicode.split_suffix_where(split_opening(word).1, char => is_mark(char))
-  closing = if is_title_or_initials(bare) { touching.trim_prefix(".") } else { touching }
-
-  // A full stop that begins a word is part of it, as in ".5".
-  var marks = "{closing} {gap} {split_opening(next).0.replace(".", "")}"
-
-  // Greek's question mark is nearly always typed as a semicolon.
-  if bare.chars.any(char => unicode.script(char) is :greek) { marks = marks.replace(";", "?") }
-  unicode.words(marks).any(run => is_final(run))
+  parts = words.parts_of(word)
+  is_greek = parts.bare.chars.any(char => unicode.script(char) is :greek)
+  is_final(marks_closing(parts), is_greek)
+    or unicode.words(gap).any(marks => is_final(marks.char_list(), is_greek))
+    or is_final(marks_opening(words.parts_of(next)), is_greek)
 }
 
-// Returns the marks that a word begins with, and the rest of it.
-fn split_opening(word: Str) -> (Str, Str) {
-  unicode.split_prefix_where(word, char => is_mark(char))
+// The full stop of a title or initials is part of the word, as in "Mr." and "U.S.".
+fn marks_closing(word: Parts) -> List<Char> {
+  marks = if is_title_or_initials(word.bare) { word.closing.trim_prefix(".") } else { word.closing }
+  marks.char_list()
 }
 
-fn is_mark(char: Char) -> Bool { not words.is_spoken(char) }
+// So is a full stop that begins a word, as in ".5".
+fn marks_opening(word: Parts) -> List<Char> { word.opening.char_list().filter(char => char != '.') }
 
 // Takes a word without its last full stop, as in "Mr" or "U.S".
 fn is_title_or_initials(bare: Str) -> Bool {
@@ -28,11 +27,16 @@ fn is_title_or_initials(bare: Str) -> Bool {
     or bare.split('.').all(part => part.size == 1 and part[0].is_letter())
 }
 
-// Whether a run of marks ends a sentence. It goes on after "etc.," or "Calif.-", but quotation
-// marks, brackets and the like make no difference.
-fn is_final(run: Str) -> Bool {
-  run.char_list().last_where(char => is_end_mark(char) or is_pause_mark(char)) is some(last)
-    and is_end_mark(last)
+// Whether marks with no space among them end a sentence. The last end mark or pause mark decides,
+// so it goes on after "etc.," or "Calif.-", and quotation marks and brackets make no difference.
+fn is_final(marks: [Char], is_greek: Bool) -> Bool {
+  for mark in reverse marks {
+    // Greek's question mark is nearly always typed as a semicolon.
+    if is_end_mark(mark) or (is_greek and mark == ';') { return true }
+    if is_pause_mark(mark) { return false }
+  }
+
+  false
 }
 
 const sentence_terminals = ranges_of("Sentence_Terminal")

@@ -96,17 +96,25 @@ pub fn read_word(chars: [TimedChar]) -> Word {
   Word { text, key: key_of(text), time: last.time }
 }
 
+// A word with the marks at each end taken off, so that "(U.S.)" has "(", "U.S" and ".)".
+pub data Parts { opening: Str, bare: Str, closing: Str }
+
+pub fn parts_of(word: Str) -> Parts {
+  (opening, rest) = unicode.split_prefix_where(word, char => not is_spoken(char))
+  (bare, closing) = unicode.split_suffix_where(rest, char => not is_spoken(char))
+  Parts { opening, bare, closing }
+}
+
 // Drops case, and the punctuation around a word, but not the signs that make it another amount.
 fn key_of(text: Str) -> Text {
-  (before, rest) = unicode.split_prefix_where(text, char => not is_spoken(char))
-  (bare, after) = unicode.split_suffix_where(rest, char => not is_spoken(char))
+  Parts { opening, bare, closing } = parts_of(text)
   var key = ""
   if bare.chars.first() is some(first) and unicode.is_digit(first) {
-    if before.chars.any(char => is_like_minus(char)) { key.push('-') }
-    if before.ends_with(".") { key.push('.') }
+    if opening.chars.any(char => is_like_minus(char)) { key.push('-') }
+    if opening.ends_with(".") { key.push('.') }
   }
 
-  key.add(units_in(before) + bare.replace("’", "'") + units_in(after))
+  key.add(units_in(opening) + bare.replace("’", "'") + units_in(closing))
   unicode.nfc(unicode.fold_full(key))
 }
 

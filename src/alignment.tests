@@ -1,9 +1,9 @@
-import ./testing/sessions { captions_at, script_of, usual_limits }
+import ./testing/sessions { script_of, usual_limits }
 
 // Returns the position in the script of each word that's matched.
 fn matched(said: Str, captioned: Str, time: Duration) -> List<Int> {
   var alignment = Alignment.new(script_of(said), usual_limits)
-  alignment.follow(captions_at(captioned, time))
+  alignment.follow(words.words_at(captioned, time))
   alignment.matches().map(pair => pair.spoken)
 }
 
@@ -37,8 +37,8 @@ test "a caption can't be long before or long after its word" {
 
 test "erasing a word takes its match back" {
   var alignment = Alignment.new(script_of("one two three"), usual_limits)
-  alignment.follow(captions_at("three", 4s))
-  alignment.follow(captions_at("one two", 5s))
+  alignment.follow(words.words_at("three", 4s))
+  alignment.follow(words.words_at("one two", 5s))
   expect alignment.matches()
     == [Match { spoken: 0, captioned: 0 }, Match { spoken: 1, captioned: 1 }]
   alignment.follow([])
@@ -102,7 +102,7 @@ test "after every edit, no alignment is better" (speech: [(Sound, Gap); 7], step
     match step {
       :write(sound, gap) => {
         now += 1s * gap
-        captioned.append(captions_at(sound.name, now))
+        captioned.append(words.words_at(sound.name, now))
       }
       :erase => _ = captioned.pop()
     }

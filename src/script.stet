@@ -1,6 +1,6 @@
 // The reference script: every word that's spoken, and when.
 import ./sentences
-import ./words { Word }
+import ./words { Span, TimedChar, Word }
 
 // The words are in the order of their times, and there's at least one.
 pub type Script {
@@ -13,6 +13,12 @@ pub type Script {
 spec fn is_in_order(spoken: [Word]) -> Bool {
   every i in 0..spoken.size {
     every j in 0..i { spoken[j].time <= spoken[i].time }
+  }
+}
+
+spec fn has_times_in_order(speech: [TimedChar]) -> Bool {
+  every i in 0..speech.size {
+    every j in 0..i { speech[j].time <= speech[i].time }
   }
 }
 
@@ -36,29 +42,11 @@ ScriptError is Shown {
 // Reads lines such as "1:23.5 Hello,". Blank lines and those that begin with # are skipped. If all
 // of the rest have an end time too, as in "83.5 83.9 Hello,", those times are ignored.
 pub fn Script.parse(text: Str) -> Script {
-  plain = text.trim_prefix("\u{feff}").replace("\r\n", "\n").replace("\r", "\n")
-  lines = plain.lines()
-  has_end_times = lines.all(line => is_skipped(line) or has_end_time(line))
-  var spoken = List<Word>(), latest = 0s
-  var gaps: List<Text> = [""]  // what comes before each word, and after the last one so far
-  for index, line in lines {
-    invariant is_in_order(spoken) and every word in spoken { word.time <= latest }
-
-    if is_skipped(line) { continue }
-    (stamp, rest) = cut_field(line)
-    time = parse_time(stamp) else fail ScriptError.bad_line(index + 1, :bad_time)
-    said = if has_end_times { cut_field(rest).1 } else { rest }
-    if said.is_empty() { fail ScriptError.bad_line(index + 1, :no_word) }
-    if time < latest { fail ScriptError.bad_line(index + 1, :out_of_order) }
-    latest = time
-    spoken.append(words.words_at(said, time))
-    in_line = words.gaps_in(said)
-    gaps[gaps.size - 1].add("\n{in_line[0]}")
-    gaps.extend(in_line[1..])
-  }
-
-  if spoken.is_empty() { fail ScriptError.empty }
-  breaks_before = find_breaks(spoken, gaps)
+  speech = speech_in(text)
+  spans = words.find_words(speech, 0)
+  if spans.is_empty() { fail ScriptError.empty }
+  spoken = words_in(speech, spans)
+  breaks_before = find_breaks(spoken, spans, speech)
   Script { words: spoken, breaks_before }
 }
 
@@ -70,6 +58,51 @@ pub fn Script.spoken_by(self, now: Duration) -> Size {
   claim result <= @words.size and every at, word in @words { (at < result) == (word.time <= now) }
 
   @words.partition_point(word => word.time <= now)
+}
+
+// All that's said, with each character at the time of its line, and a line break after each line.
+fn speech_in(text: Str) -> List<TimedChar> {
+  claim if succeeds { has_times_in_order(result) }
+
+  plain = text.trim_prefix("\u{feff}").replace("\r\n", "\n").replace("\r", "\n")
+  lines = plain.lines()
+  has_end_times = lines.all(line => is_skipped(line) or has_end_time(line))
+  var speech = List<TimedChar>(), latest = 0s
+  for index, line in lines {
+    invariant every each in speech { each.time <= latest }
+
+    if is_skipped(line) { continue }
+    (stamp, rest) = cut_field(line)
+    time = parse_time(stamp) else fail ScriptError.bad_line(index + 1, :bad_time)
+    said = if has_end_times { cut_field(rest).1 } else { rest }
+    if said.is_empty() { fail ScriptError.bad_line(index + 1, :no_word) }
+    if time < latest { fail ScriptError.bad_line(index + 1, :out_of_order) }
+    latest = time
+    for char in said.chars { speech.push(TimedChar { char, time }) }
+    speech.push(TimedChar { char: '\n', time })
+  }
+
+  speech
+}
+
+fn words_in(speech: [TimedChar], spans: [Span]) -> List<Word> {
+  proved require has_times_in_order(speech)
+  proved require every at in 1..spans.size { spans[at - 1].end <= spans[at].start }
+  claim result.size == spans.size and is_in_order(result)
+
+  var spoken = List<Word>()
+  for at, span in spans {
+    // No word so far is later than any of the speech that's left.
+    invariant every word in spoken {
+      every i in spans[at - 1].end..speech.size { word.time <= speech[i].time }
+    }
+
+    invariant is_in_order(spoken) and spoken.size == at
+
+    spoken.push(words.read_word(speech[span.start..span.end]))
+  }
+
+  spoken
 }
 
 fn is_skipped(line: Str) -> Bool { line.trim().is_empty() or line.trim().starts_with("#") }
@@ -117,13 +150,15 @@ const min_words = 4
 const max_words = 30
 const long_silence = 2s
 
-fn find_breaks(spoken: [Word], gaps: [Text]) -> List<Bool> {
-  require gaps.size == spoken.size + 1
+// Each word was read from its span of the speech.
+fn find_breaks(spoken: [Word], spans: [Span], speech: [TimedChar]) -> List<Bool> {
+  require spans.size == spoken.size > 0
   claim result.size == spoken.size
 
-  var breaks = List<Bool>(), start = 0
-  for at, word in spoken {
-    is_break = ends_passage(spoken[start..at], gaps[at], word)
+  var breaks: List<Bool> = [false], start = 0
+  for at in 1..spoken.size {
+    gap = speech[spans[at - 1].end..spans[at].start]
+    is_break = ends_passage(spoken[start..at], gap, spoken[at])
     breaks.push(is_break)
     if is_break { start = at }
   }
@@ -131,9 +166,10 @@ fn find_breaks(spoken: [Word], gaps: [Text]) -> List<Bool> {
   breaks
 }
 
-fn ends_passage(so_far: [Word], gap: Str, next: Word) -> Bool {
-  last = so_far.last() else return false
+fn ends_passage(so_far: [Word], gap: [TimedChar], next: Word) -> Bool {
+  last = so_far[so_far.size - 1]
   so_far.size >= max_words
     or next.time - last.time >= long_silence
-    or (so_far.size >= min_words and sentences.end_between(last.text, gap, next.text))
+    or (so_far.size >= min_words
+      and sentences.end_between(last.text, words.text_of(gap), next.text))
 }

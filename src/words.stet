@@ -139,26 +139,6 @@ pub fn text_of(chars: [TimedChar]) -> Text {
   text
 }
 
-// Returns the words of a text that has one time throughout.
-pub fn words_at(text: Str, time: Duration) -> List<Word> {
-  claim every word in result { word.time == time }
-
-  chars = text.char_list().map(char => TimedChar { char, time })
-  find_words(chars, 0).map(span => read_word(chars[span.start..span.end]))
-}
-
-// Returns the spaces and lone marks before each word of a text, and then those after the last.
-pub fn gaps_in(text: Str) -> List<Text> {
-  chars = text.char_list().map(char => TimedChar { char, time: 0s })
-  var gaps = List<Text>(), start = 0
-  for span in find_words(chars, 0) {
-    gaps.push(text_of(chars[start..span.start]))
-    start = span.end
-  }
-
-  gaps + [text_of(chars[start..])]
-}
-
 // Letters, digits and the accents that combine with them. A variation selector is a mark too, but
 // it only styles a symbol.
 pub fn is_spoken(char: Char) -> Bool {

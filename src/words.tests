@@ -1,3 +1,9 @@
+// Returns the words of a text that has one time throughout.
+pub fn words_at(text: Str, time: Duration) -> List<Word> {
+  chars = text.char_list().map(char => TimedChar { char, time })
+  find_words(chars, 0).map(span => read_word(chars[span.start..span.end]))
+}
+
 fn keys(text: Str) -> List<Text> { words_at(text, 0s).map(word => word.key) }
 
 test "case and the punctuation around a word don't matter" {

@@ -4,14 +4,11 @@ import ../grades { Grade }
 import ../script { Script }
 import ../session { Session }
 import ../timing { Limits }
-import ../words { Word }
 import ./scripts { first_sentence, letter_sentences, word_a_second }
 
 pub const usual_limits = Limits { allowed: 4s, grace: 30s }
 
 pub fn script_of(said: Str) -> Script { Script.parse(word_a_second(said)) }
-
-pub fn captions_at(text: Str, time: Duration) -> List<Word> { words.words_at(text, time) }
 
 // A session on a script with these lines, which was started when the clock read 0s.
 pub fn started_on(

@@ -1,7 +1,7 @@
 // The accuracy score, its verdict, and the errors that cost it the most.
+import ./differences { Difference }
 import ./grades { Cost, Grade }
 import ./review { Entry }
-import ./rulings { Difference }
 
 pub type Percent = Decimal(2) where 0 <= it <= 100
 

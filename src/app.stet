@@ -1,9 +1,9 @@
 // The state of the screen, and what each key does to it.
 import extra/tui { Event }
 import ./captions
+import ./differences { Difference }
 import ./feed { Feed }
 import ./grades
-import ./rulings { Difference }
 import ./session { Session }
 
 // How many differences Page Up and Page Down move by.

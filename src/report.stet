@@ -1,9 +1,9 @@
 // A session written out as plain text.
 import printf
 import ./accuracy { Accuracy }
+import ./differences { Difference }
 import ./passages { Passage }
 import ./review { Entry }
-import ./rulings { Difference }
 import ./session { Session }
 import ./wording
 

@@ -3,10 +3,11 @@ import io
 import ./accuracy { Accuracy, Percent, Verdict }
 import ./alignment { Alignment }
 import ./captions { Captions }
+import ./differences { Difference }
 import ./grades { Grade }
 import ./passages { Passage }
 import ./review { Entry }
-import ./rulings { Difference, Rulings }
+import ./rulings { Rulings }
 import ./script { Script }
 import ./stopwatch { Stopwatch }
 import ./tally { Tally }
@@ -38,8 +39,8 @@ pub type Session {
   claim every method { @is_up_to_date() }
 
   // The differences and the passages are never out of date.
-  claim rulings.are_differences_of(@differences, @entries)
-  claim @differences == rulings.differences(@entries, @alignment.script)
+  claim differences.are_differences_of(@differences, @entries)
+  claim @differences == differences.find(@entries, @alignment.script)
   claim @passages == passages.split(@entries, @alignment.script)
   claim passages.are_passages_of(@passages, @entries)
 
@@ -322,7 +323,7 @@ fn Session.refresh(edit self) {
     == @entries.count(entry => entry.kind is :matched)
   prove @entries.count(entry => entry.kind == :missing and not entry.is_excused())
     <= @entries.count(entry => entry.kind is :missing)
-  @differences = rulings.differences(@entries, @alignment.script)
+  @differences = differences.find(@entries, @alignment.script)
   @passages = passages.split(@entries, @alignment.script)
 }
 

@@ -2,10 +2,10 @@
 // so only those that are in view have to be laid out.
 import unicode
 import extra/tui { Frame, Run, Style }
+import ./differences { Difference }
 import ./palette
 import ./passages { Passage }
 import ./review { Entry }
-import ./rulings { Difference }
 import ./session { Session }
 import ./wording
 

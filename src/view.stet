@@ -4,9 +4,9 @@ import extra/term_ui as ui
 import extra/tui { Frame, Run, Style }
 import ./app { App }
 import ./chart
+import ./differences { Difference }
 import ./palette
 import ./report
-import ./rulings { Difference }
 import ./session { Session }
 import ./tally { Tally }
 import ./transcript

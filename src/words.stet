@@ -7,8 +7,14 @@ pub data Word { text: Text, key: Text, time: Duration }
 
 pub data TimedChar { char: Char, time: Duration }
 
-// The characters from `start` up to `end`.
+// The positions from `start` up to `end`, in a list of characters or of words.
 pub data Span { start: Size, end: Size }
+
+pub fn Span.has(self, at: Int) -> Bool { @start <= at < @end }
+
+pub fn Span.positions(self) -> List<Int> { List.filled_by(@end - @start, at => @start + at) }
+
+pub fn Span.overlaps(self, other: Span) -> Bool { max(@start, other.start) < min(@end, other.end) }
 
 // Whether a word can't run on from the character before this position to the one at it. It ends
 // before a space or after a dash or an ellipsis, so "well-known" agrees with "well known".

@@ -8,22 +8,22 @@ import ./script { Script }
 import ./timing { Limits }
 import ./words { Word }
 
-// Positions in the script and in the captions.
+// A spoken word and the captioned word that it's matched with, by their positions.
 pub data Match { spoken: Size, captioned: Size }
 
 // The best chain has the most matches. Of those, it has the most joins, so that a stray "the" isn't
 // found in a sentence that was dropped. A match that's the next word after the match before it in
 // the speech is one join, or two if it's also the next in the captions. If there's still a tie, the
 // captioner gets the benefit of the doubt, and the best chain has the least delay.
-type Score { matches: Int = 0, joins: Int = 0, delay: Duration = 0s }
+type Merit { matches: Int = 0, joins: Int = 0, delay: Duration = 0s }
 
-fn Score.beats(self, other: Score) -> Bool {
+fn Merit.beats(self, other: Merit) -> Bool {
   (@matches, @joins, other.delay) > (other.matches, other.joins, @delay)
 }
 
 // A chain is named by the position of its last link, and is none if it's empty. `replaced` is the
 // chain that was the best to end at this spoken word when this one came.
-type Link { pair: Match, score: Score, previous: Size?, replaced: Size? }
+type Link { pair: Match, merit: Merit, previous: Size?, replaced: Size? }
 
 // Where the search stood after a captioned word. No later word can match the speech before
 // `window_start`, and `settled` is the best chain that ends in that speech.
@@ -80,7 +80,7 @@ pub fn Alignment.new(take script: Script, limits: Limits) -> Alignment {
 }
 
 // Brings the alignment up to date with the captions, whose times have to be in order.
-pub fn Alignment.follow(edit self, captioned: [Word]) {
+pub fn Alignment.update_to(edit self, captioned: [Word]) {
   claim @captioned == captioned
 
   var same = 0
@@ -159,8 +159,8 @@ fn Alignment.add_word(edit self, word: Word) {
       pair = Match { spoken, captioned: @captioned.size }
       (previous, before) = best_start(@links, earlier, adjacent, link_just_before(@links, pair))
       delay = before.delay + timing.delay_of(said.time, word.time)
-      score = Score { matches: before.matches + 1, joins: before.joins, delay }
-      @links.push(Link { pair, score, previous, replaced })
+      merit = Merit { matches: before.matches + 1, joins: before.joins, delay }
+      @links.push(Link { pair, merit, previous, replaced })
       @best_ending_at[spoken] = better(@links, replaced, @links.size - 1)
       progress.best = better(@links, progress.best, @links.size - 1)
     }
@@ -216,21 +216,21 @@ fn best_start(
   earlier: Size?,
   adjacent: Size?,
   just_before: Size?,
-) -> (Size?, Score) {
-  apart = (earlier, score_of(links, earlier))
+) -> (Size?, Merit) {
+  apart = (earlier, merit_of(links, earlier))
   or_joined(links, or_joined(links, apart, adjacent, 1), just_before, 2)
 }
 
-fn or_joined(links: [Link], best: (Size?, Score), chain: Size?, joins: Int) -> (Size?, Score) {
-  score = links[chain else return best].score
-  joined = Score { ..score, joins: score.joins + joins }
+fn or_joined(links: [Link], best: (Size?, Merit), chain: Size?, joins: Int) -> (Size?, Merit) {
+  merit = links[chain else return best].merit
+  joined = Merit { ..merit, joins: merit.joins + joins }
   if joined.beats(best.1) { (chain, joined) } else { best }
 }
 
 fn better(links: [Link], first: Size?, second: Size?) -> Size? {
-  if score_of(links, second).beats(score_of(links, first)) { second } else { first }
+  if merit_of(links, second).beats(merit_of(links, first)) { second } else { first }
 }
 
-fn score_of(links: [Link], chain: Size?) -> Score {
-  if chain is some(at) { links[at].score } else { Score {} }
+fn merit_of(links: [Link], chain: Size?) -> Merit {
+  if chain is some(at) { links[at].merit } else { Merit {} }
 }

@@ -3,7 +3,7 @@ import ./testing/sessions { script_of, usual_limits }
 // Returns the position in the script of each word that's matched.
 fn matched(said: Str, captioned: Str, time: Duration) -> List<Int> {
   var alignment = Alignment.new(script_of(said), usual_limits)
-  alignment.follow(words.words_at(captioned, time))
+  alignment.update_to(words.words_at(captioned, time))
   alignment.matches().map(pair => pair.spoken)
 }
 
@@ -37,11 +37,11 @@ test "a caption can't be long before or long after its word" {
 
 test "erasing a word takes its match back" {
   var alignment = Alignment.new(script_of("one two three"), usual_limits)
-  alignment.follow(words.words_at("three", 4s))
-  alignment.follow(words.words_at("one two", 5s))
+  alignment.update_to(words.words_at("three", 4s))
+  alignment.update_to(words.words_at("one two", 5s))
   expect alignment.matches()
     == [Match { spoken: 0, captioned: 0 }, Match { spoken: 1, captioned: 1 }]
-  alignment.follow([])
+  alignment.update_to([])
   expect alignment.matches().is_empty()
 }
 
@@ -107,7 +107,7 @@ test "after every edit, no alignment is better" (speech: [(Sound, Gap); 7], step
       :erase => _ = captioned.pop()
     }
 
-    alignment.follow(captioned)
+    alignment.update_to(captioned)
     pairs = alignment.matches()
     expect pairs.all(pair => can_match(script.words[pair.spoken], captioned[pair.captioned]))
     expect rank(script.words, captioned, pairs) == best_rank(script.words, captioned, [])

@@ -2,7 +2,7 @@
 import extra/tui { Frame, Style }
 import ./palette
 import ./session { Session }
-import ./wording
+import ./time_text
 
 // What happened to the words that were spoken in one column's time.
 type Column { worst: Duration? = none, has_missing: Bool = false, has_changed: Bool = false }
@@ -26,8 +26,8 @@ pub fn draw(edit frame: Frame, session: Session, focus: Duration?) {
   top = max(max(limits.allowed * 2, 1s), columns.filter_map(column => column.worst).max() else 0s)
 
   limit_row = height - 1 - (bar_size(limits.allowed, top, height) - 1) / 8
-  frame.put(0, 0, wording.seconds(top).pad_start(margin - 1), palette.muted)
-  frame.put(0, limit_row, wording.seconds(limits.allowed).pad_start(margin - 1), palette.plain)
+  frame.put(0, 0, time_text.seconds(top).pad_start(margin - 1), palette.muted)
+  frame.put(0, limit_row, time_text.seconds(limits.allowed).pad_start(margin - 1), palette.plain)
   frame.put(margin, limit_row, "┄".repeat(axis.columns), palette.muted)
   frame.put(1, height, "lost", palette.muted)
 
@@ -88,7 +88,7 @@ fn draw_times(edit frame: Frame, row: Int, axis: Axis) {
   for at in 0..axis.columns {
     time = axis.start + axis.step * at
     if time / axis.step % label_spacing != 0 { continue }
-    label = "╵{wording.clock(time)}"
+    label = "╵{time_text.clock(time)}"
     if at + label.char_count() <= axis.columns { frame.put(margin + at, row, label, palette.muted) }
   }
 }

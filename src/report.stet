@@ -5,7 +5,7 @@ import ./differences { Difference }
 import ./passages { Passage }
 import ./review { Entry }
 import ./session { Session }
-import ./wording
+import ./time_text
 
 // The passages, numbered from 1, and nothing else.
 spec fn is_listing(text: [u8], session: Session, listed: [Passage]) -> Bool {
@@ -67,27 +67,29 @@ fn totals(session: Session) -> Text {
   claim result.ends_with(last)
   claim if session.rewritten_at is some(time) {
     result.ends_with(
-      "Warning: the caption file was cut or rewritten, first at {wording.clock(time)}.\n" + last
+      "Warning: the caption file was cut or rewritten, first at {time_text.clock(time)}.\n" + last
     )
   }
 
   (limits, length) = (session.alignment.limits, session.alignment.script.length())
   tally = session.tally()
   opening = if session.is_finished() { "Finished at" } else { "Played" }
-  var text =
-    "{opening} {wording.clock(min(session.stopwatch.time, length))} of {wording.clock(length)}, "
-      + "with {wording.seconds(limits.allowed)} of delay allowed.\n"
-      + "Words: {tally.matched} matched ({tally.late} late), {tally.missing} missing, "
-      + "{tally.changed} changed, {tally.added} added, {tally.excused} excused, "
-      + "{tally.waiting} not yet due.\n"
-      + accuracy_line(session)
+  played = min(session.stopwatch.time, length)
+  var text = "{opening} {time_text.clock(played)} of {time_text.clock(length)}, "
+    + "with {time_text.seconds(limits.allowed)} of delay allowed.\n"
+    + "Words: {tally.matched} matched ({tally.late} late), {tally.missing} missing, "
+    + "{tally.changed} changed, {tally.added} added, {tally.excused} excused, "
+    + "{tally.waiting} not yet due.\n"
+    + accuracy_line(session)
 
   if tally.delays is some(delays) {
-    text.add("Delay: {wording.seconds(delays.mean)} mean, {wording.seconds(delays.worst)} worst.\n")
+    text.add(
+      "Delay: {time_text.seconds(delays.mean)} mean, {time_text.seconds(delays.worst)} worst.\n"
+    )
   }
 
   if session.rewritten_at is some(time) {
-    text.add("Warning: the caption file was cut or rewritten, first at {wording.clock(time)}.\n")
+    text.add("Warning: the caption file was cut or rewritten, first at {time_text.clock(time)}.\n")
   }
 
   if session.has_unread_file() { text.add("Warning: the caption file couldn't be read.\n") }
@@ -116,7 +118,7 @@ fn costliest_errors(session: Session, count: Size) -> Text {
 fn describe_passage(session: Session, rank: Int, passage: Passage) -> Text {
   entries = session.entries[passage.start..passage.end]
   delay = passage.worst else panic("only a passage with a delay is ranked")
-  "{rank}. At {wording.clock(passage.time)}, {wording.seconds(delay)} behind\n"
+  "{rank}. At {time_text.clock(passage.time)}, {time_text.seconds(delay)} behind\n"
     + "   Said:      {said_in(session, entries)}\n"
     + "   Captioned: {written_in(session, entries)}\n"
 }
@@ -135,7 +137,7 @@ fn describe(session: Session, difference: Difference) -> Text {
   }
 
   note = if difference.grade is :ungraded { "" } else { " ({difference.grade.name})" }
-  "{wording.clock(session.time_of(entries[0]))} {what}{note}\n"
+  "{time_text.clock(session.time_of(entries[0]))} {what}{note}\n"
 }
 
 // Whether the captions have just what was said, which can only have gone unmatched for its time.

@@ -146,6 +146,9 @@ pub proof fn missing_are_overdue(found: [Entry], alignment: Alignment, now: Dura
   if found.size > 0 { missing_are_overdue(found[..found.size - 1], alignment, now) }
 }
 
+// A point between two entries, as the number of spoken and of captioned words before it.
+type Place { spoken: Size, captioned: Size }
+
 // How many words ahead to look for the one that a misspelling was meant to be.
 const lookahead = 8
 
@@ -165,13 +168,14 @@ pub fn entries(alignment: Alignment, now: Duration, is_typing: Bool = false) -> 
 
   // The last match may be slightly ahead of the speech.
   spoken_end = max((matches.last()?.spoken else -1) + 1, alignment.script.spoken_by(now))
-  var found = List<Entry>(), start = Match { spoken: 0, captioned: 0 }
+  var found = List<Entry>(), start = Place { spoken: 0, captioned: 0 }
   for at, pair in matches {
     // Each match adds one matched entry, and the words between them add none.
     invariant matched_pairs(found) == matches[..at]
     invariant lack_only_lone_delays(found, alignment, spoken_end)
 
-    add_unmatched(edit found, alignment, start, pair, now)
+    at_match = Place { spoken: pair.spoken, captioned: pair.captioned }
+    add_unmatched(edit found, alignment, start, at_match, now)
     measured = timing.delay_of(
       alignment.script.words[pair.spoken].time,
       alignment.captioned[pair.captioned].time,
@@ -180,10 +184,10 @@ pub fn entries(alignment: Alignment, now: Duration, is_typing: Bool = false) -> 
       alignment.limits.is_late(measured) and is_alone(matches, at, alignment.script, spoken_end)
     delay: Duration? = if is_stray { none } else { measured }
     found.push(Entry { kind: :matched, spoken: pair.spoken, captioned: pair.captioned, delay })
-    start = Match { spoken: pair.spoken + 1, captioned: pair.captioned + 1 }
+    start = Place { spoken: pair.spoken + 1, captioned: pair.captioned + 1 }
   }
 
-  end = Match {
+  end = Place {
     spoken: spoken_end,
     captioned: max(start.captioned, alignment.captioned.size - if is_typing { 1 } else { 0 }),
   }
@@ -209,12 +213,12 @@ fn is_alone(matches: [Match], at: Size, script: Script, spoken_end: Size) -> Boo
     and not (has_next and matches.get(at + 1)?.spoken == spoken + 1)
 }
 
-// Adds the words that lie between two matches.
+// Adds the words from one place to another, none of which is matched.
 fn add_unmatched(
   edit found: List<Entry>,
   alignment: Alignment,
-  start: Match,
-  end: Match,
+  start: Place,
+  end: Place,
   now: Duration,
 ) {
   proved require is_in_sequence(found) and are_true(found, alignment, now)

@@ -3,7 +3,7 @@ import ./testing/sessions { script_of, usual_limits }
 // Writes the entries as in "same old>new -missing +added waiting?".
 fn reviewed(said: Str, written: Str, written_at: Duration, now: Duration) -> Text {
   var aligned = Alignment.new(script_of(said), usual_limits)
-  aligned.follow(words.words_at(written, written_at))
+  aligned.update_to(words.words_at(written, written_at))
   spoken = aligned.script.words
   entries(aligned, now)
     .map(entry => match entry.kind {

@@ -4,30 +4,24 @@ import ./grades { Grade }
 import ./review { Entry }
 import ./words { Span, Word }
 
-// A grade that the trainer gave to a difference. `wording` has the keys of the captioned words that
-// it was given for, from `start` on. `spoken` and `captioned` are the positions of the words that
+// A grade that the trainer gave to a difference. `seen` has the keys of the captioned words that it
+// was given for, from `start` on. `spoken` and `captioned` are the positions of the words that
 // it covers, which are fewer if a piece of the difference has since been ruled on again.
-type Ruling {
-  grade: Grade,
-  start: Size,
-  wording: List<Text>,
-  spoken: List<Int>,
-  captioned: List<Int>,
-}
+type Ruling { grade: Grade, start: Size, seen: List<Text>, spoken: List<Int>, captioned: List<Int> }
 
 // The oldest comes first. Of those that cover a word, the latest is in force.
 pub type Rulings { given: List<Ruling> = [] }
   claim every ruling in @given {
-    ruling.grade is not :ungraded and ruling.covers_only_its_wording()
+    ruling.grade is not :ungraded and ruling.covers_only_what_was_seen()
   }
 
-spec fn Ruling.covers_only_its_wording(self) -> Bool {
-  every at in @captioned { @start <= at < @start + @wording.size }
+spec fn Ruling.covers_only_what_was_seen(self) -> Bool {
+  every at in @captioned { @start <= at < @start + @seen.size }
 }
 
 // Whether the captions still have the words that the trainer saw, where they were.
 spec fn Ruling.stands(self, captioned: [Word]) -> Bool {
-  every at, key in @wording {
+  every at, key in @seen {
     @start + at < captioned.size and captioned[@start + at].key == key
   }
 }
@@ -84,7 +78,7 @@ pub fn Rulings.give(edit self, difference: Difference, grade: Grade, captioned: 
   @given.push(Ruling {
     grade,
     start: difference.captioned.start,
-    wording: wording_of(difference.captioned, captioned)
+    seen: keys_in(difference.captioned, captioned)
       else panic("the difference is in these captions"),
     spoken: difference.spoken.positions(),
     captioned: difference.captioned.positions(),
@@ -97,8 +91,8 @@ pub fn Rulings.withdraw_erased(edit self, captioned: [Word]) {
   claim @all_stand(captioned)
 
   @given.retain(ruling => {
-    given_for = Span { start: ruling.start, end: ruling.start + ruling.wording.size }
-    ruling.wording.is_empty() or wording_of(given_for, captioned) == ruling.wording
+    given_for = Span { start: ruling.start, end: ruling.start + ruling.seen.size }
+    ruling.seen.is_empty() or keys_in(given_for, captioned) == ruling.seen
   })
 }
 
@@ -143,7 +137,7 @@ fn latest_with(lists: [[Int]]) -> Map<Int, Size> {
   latest
 }
 
-fn wording_of(range: Span, captioned: [Word]) -> List<Text>? {
-  if range.end > captioned.size { return none }
-  captioned[range.start..range.end].map(word => word.key)
+fn keys_in(span: Span, captioned: [Word]) -> List<Text>? {
+  if span.end > captioned.size { return none }
+  captioned[span.start..span.end].map(word => word.key)
 }

@@ -180,7 +180,7 @@ pub fn Session.receive(edit self, keys: [Char], clock: Duration) {
     apply_keys(edit @captions, edit @rulings, keys, @stopwatch.time)
   }
 
-  @alignment.follow(@captions.words)
+  @alignment.update_to(@captions.words)
   @refresh()
 }
 

@@ -7,7 +7,7 @@ import ./palette
 import ./passages { Passage }
 import ./review { Entry }
 import ./session { Session }
-import ./wording
+import ./time_text
 
 // The entries from `start` up to `end`, which take a pair of rows.
 type Line { passage: Passage, start: Size, end: Size }
@@ -17,7 +17,7 @@ const roomy_rows = 14
 
 // Keeps the entry at `focus` in view, near the middle if there's enough after it.
 pub fn draw(edit frame: Frame, session: Session, focus: Size, selection: Difference?) {
-  margin = wording.clock(session.alignment.script.length()).size + 2
+  margin = time_text.clock(session.alignment.script.length()).size + 2
   (pitch, count) = if frame.rows >= roomy_rows {
     (3, (frame.rows + 1) / 3)
   } else {
@@ -27,7 +27,7 @@ pub fn draw(edit frame: Frame, session: Session, focus: Size, selection: Differe
   for index, line in lines_around(session, focus, frame.columns - margin, count) {
     row = index * pitch
     if line.start == line.passage.start {
-      frame.put(0, row, wording.clock(line.passage.time).pad_start(margin - 2), palette.muted)
+      frame.put(0, row, time_text.clock(line.passage.time).pad_start(margin - 2), palette.muted)
     }
 
     frame.put(margin - 2, row + 1, ">", palette.muted)

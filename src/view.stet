@@ -9,8 +9,8 @@ import ./palette
 import ./report
 import ./session { Session }
 import ./tally { Tally }
+import ./time_text
 import ./transcript
-import ./wording
 import ./words
 
 const tick = 100ms
@@ -63,8 +63,8 @@ fn clock_line(session: Session) {
   ui.styled_text(
     [
       Run { text: " {title} ", style: Style { color, bold: true, reverse: true } },
-      Run { text: " {wording.clock(now)}", style: palette.strong },
-      Run { text: " / {wording.clock(length)}", style: palette.muted },
+      Run { text: " {time_text.clock(now)}", style: palette.strong },
+      Run { text: " / {time_text.clock(length)}", style: palette.muted },
     ],
     wraps: false,
   )
@@ -81,11 +81,11 @@ fn delay_line(session: Session, totals: Tally) {
     ] {
       style = palette.for_delay(delay, limits)
       runs.push(Run { text: "{name} ", style: palette.muted })
-      runs.push(Run { text: "{wording.seconds(delay)}  ", style: Style { ..style, bold: true } })
+      runs.push(Run { text: "{time_text.seconds(delay)}  ", style: Style { ..style, bold: true } })
     }
   }
 
-  runs.push(Run { text: "allowed {wording.seconds(limits.allowed)} ", style: palette.muted })
+  runs.push(Run { text: "allowed {time_text.seconds(limits.allowed)} ", style: palette.muted })
   ui.styled_text(runs, wraps: false)
 }
 
@@ -135,10 +135,10 @@ fn worst_panel(app: App) {
         ui.styled_text(
           [
             Run {
-              text: wording.seconds(delay).pad_start(5),
+              text: time_text.seconds(delay).pad_start(5),
               style: palette.for_delay(delay, session.alignment.limits),
             },
-            Run { text: " {wording.clock(passage.time)} ", style: palette.muted },
+            Run { text: " {time_text.clock(passage.time)} ", style: palette.muted },
             Run { text: report.said_in(session, session.entries[passage.start..passage.end]) },
           ],
           wraps: false,

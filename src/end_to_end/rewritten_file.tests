@@ -6,7 +6,7 @@ import ../testing/scripts {
   finished_totals, first_sentence, four_sentences, greeting, late_storm, two_sentences, welcome,
   whole_bulletin,
 }
-import ../wording
+import ../time_text
 
 with main
 
@@ -156,7 +156,7 @@ test "every report from a session's first rewrite on has the warning, and no oth
       :pause => (is_started, is_running) = (true, not is_running)
       :save => in_reports.push(warnings)
       :cut | :rewrite if is_started and warnings.is_empty() =>
-        warnings.push(rewrite_warning(wording.clock(time)))
+        warnings.push(rewrite_warning(time_text.clock(time)))
       else => {}
     }
   }

@@ -27,12 +27,12 @@ These are the ones that neither SPEC.md nor README.md gives.
 
 ### Words and sentences
 - Case, and punctuation around a word, don't matter. Accents and punctuation inside it do, so "were"
-  isn't "we're", and "9" isn't "nine". Marks with no letter or digit, such as >> and ♪, aren't words.
+  isn't "we're", and "9" isn't "nine". Marks with no letter or digit, such as >> and ♪, aren't
+  words.
 - A currency sign or % that touches a word is part of it, and so is a minus sign or a decimal point
   that begins a number. So "-5", ".5", "$5" and "5%" aren't "5", and a minus sign parts no words.
 - Closing marks after an ellipsis, as in "really…?", stay with its word, and the next word is read
   as if a space came before it. So "to...-5" has minus five.
-- Several words on one line of a script share its time.
 - A title or initials have to be a whole word, so "1st.", "Q&A." and "Ph.D." end a sentence. So does
   another mark after their full stop, as in "U.S.?", or a full stop after a space, as in "Mr .".
 - A sentence goes on if a comma, colon, semicolon or dash is joined to its end mark, as in "etc.,"
@@ -40,8 +40,8 @@ These are the ones that neither SPEC.md nor README.md gives.
   After a word with Greek letters, ";" is a question mark.
 
 ### Time and matching
-- Captions from before the first Ctrl-P are ignored, and so is what a followed file held by then.
-  Those that come during a pause count as arriving at the moment of the pause.
+- Captions that are typed before the first Ctrl-P are ignored. Any that come during a pause count as
+  arriving at the moment of the pause.
 - The clock runs on after the last word, so that the captioner can finish.
 - Keys that arrive together do just what they would have done one at a time.
 - As many words as possible are matched. A tie goes to matches that are neighbors, and then to the
@@ -74,10 +74,8 @@ These are the ones that neither SPEC.md nor README.md gives.
 - The "Accuracy:" line says "1 words" when N is 1, for programs that read it.
 - `--pass` takes only digits and a point with one or two after it, so not "98%", "+98", "1e2" or
   "98.120". It's shown without trailing zeros.
-- Quitting saves nothing.
 
 ### Files
-- While a file is followed, typed text is ignored.
 - If the file to follow is there but can't be read when the meter is opened, it says so and exits.
   Later, that never stops a pause, a resume or a finish. If it couldn't be read at the finish, the
   screen goes on saying so.
@@ -85,7 +83,6 @@ These are the ones that neither SPEC.md nor README.md gives.
   Of what it held when the meter was opened, only the last 4 KB is watched for a rewrite.
 - The return of a file that went with text in it is a rewrite at the time when it's read, even if it
   was only moved away and back. One that was empty when it went is read from its start.
-- Captions that were written while the file couldn't be read arrive when it's read again.
 - The meter refuses to open if `--out` is below a file, is a link to nothing or can't be looked at.
 - A script or a followed file that's reached by a link inside the `--out` folder can only be read if
   the link stays in that folder or the working folder.

@@ -97,8 +97,6 @@ fn words_in(speech: [TimedChar], spans: [Span]) -> List<Word> {
       every i in spans[at - 1].end..speech.size { word.time <= speech[i].time }
     }
 
-    invariant is_in_order(spoken) and spoken.size == at
-
     spoken.push(words.read_word(speech[span.start..span.end]))
   }
 

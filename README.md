@@ -159,7 +159,7 @@ an excuse covers withdraws it. The excuse for an omission covers none, so no bac
 The same goes for a grade.
 
 ## The accuracy score
-Accuracy: 92.18% to 98.43%, pass. 16 words, 1 minor, 0 standard, 0 serious, 1 ungraded, 90% to pass.
+    Accuracy: 92.18% to 98.43%, pass. 16 words, 1 minor, 0 standard, 0 serious, 1 ungraded, 90% to pass.
 
 The score follows the NER method for live captions, which weighs each error by its harm.
 

@@ -56,6 +56,10 @@ pub fn App.handle(edit self, event: Event, clock: Duration) -> Bool {
 pub fn App.read_feed(edit self, clock: Duration) {
   claim if old @session.stopwatch.phase is :finished { identical(self, old self) }
 
+  // What's claimed of Feed.update holds of the session on the screen.
+  claim every Feed.update(_, updated, _) returned _ { identical(@session, updated) }
+  claim never uses Feed.read except [Feed.update]
+
   edit source = @feed else return
   if source.update(edit @session, clock) { @notice = rewritten }
 }

@@ -31,7 +31,7 @@ pub data Run { reports: List<Report>, summary: Report?, last_screen: Text }
 
 pub fn Run.outcomes(self) -> List<Text> { @reports.map(saved => saved.outcome()) }
 
-// For what both of them have to say.
+// These two have the same totals and lists, if nothing changed between the save and quitting.
 pub fn Run.last_report_and_summary(self) -> List<Report> {
   [@reports[@reports.size - 1], @summary else panic("a session that was started has a summary")]
 }
